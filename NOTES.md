@@ -1,0 +1,17 @@
+# Notes
+
+## Open questions about the spec
+- **What is an edge's penalty?** The spec gives each edge "a penalty", but the triangle inequality
+  is about pairs of labels. So a penalty is the edge's weight times an entry in a table of label
+  pairs. Edges share one table, unless they're given another.
+- **Must a table be symmetric?** The method doesn't need it, so no. The row is the label at the
+  edge's `from` end, and the triangle inequality has to hold in each direction.
+
+## Rules that must always hold
+1. My total never rises from one move to the next.
+2. A node that I pinned keeps its label.
+3. Each move switches the best set of nodes, and the search stops only when no move would help.
+4. With two labels, no labeling that keeps my pins is cheaper than the one that I get.
+5. Penalties that break the triangle inequality are refused, with three labels that really break
+   it, and penalties that keep it aren't accused.
+6. The breakdown is the exact cost of the labels that I get, and its parts add up to its total.
