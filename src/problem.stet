@@ -1,0 +1,134 @@
+// A labeling problem: its nodes and edges, and what a labeling of them costs.
+
+import ./penalties { Penalties }
+
+// A problem is refused if its largest costs and penalties could add up to more than this. It leaves
+// room for the differences and flows that a cut works out, so that none of them overflows an Int.
+pub const max_total = 1_000_000_000_000_000_000
+
+pub data Edge { from: Size, to: Size, weight: Int, table: Size }
+
+// Nodes, edges, labels and tables are each numbered from 0, in the order that they were added.
+pub type Problem {
+  pub readonly node_count: Size = 0,
+  pub readonly edges: List<Edge> = [],
+  pub readonly tables: List<Penalties>,
+  // This is `costs[label][node]`, since a move reads one label's cost for every node.
+  costs: List<List<Int>>,
+  // How much of `max_total` the nodes and edges haven't used.
+  headroom: Int = max_total,
+}
+
+// What a labeling costs. `by_node` adds up to `node_total`, `by_edge` adds up to `edge_total`, and
+// those two add up to `total`.
+pub data Breakdown {
+  total: Int,
+  node_total: Int,
+  edge_total: Int,
+  by_node: List<Int>,
+  by_edge: List<Int>,
+}
+
+pub type ProblemError =
+  | no_such_node(node: Int)
+  | no_such_label(label: Int)
+  | no_such_table(table: Int)
+  | wrong_label_count(expected: Int, given: Int)
+  | wrong_node_count(expected: Int, given: Int)
+  | negative_weight(weight: Int)
+  | total_too_large
+
+ProblemError is Shown {
+  fn text(self) -> Text {
+    match self {
+      :no_such_node(node) => "there is no node {node}"
+      :no_such_label(label) => "there is no label {label}"
+      :no_such_table(table) => "there is no table of penalties {table}"
+      :wrong_label_count(expected, given) =>
+        "the problem has {expected.with_noun("label", "labels")}, but this is for {given}"
+      :wrong_node_count(expected, given) =>
+        "the problem has {expected.with_noun("node", "nodes")}, but this is for {given}"
+      :negative_weight(weight) => "an edge's weight can't be negative, and this is {weight}"
+      :total_too_large => "the costs and penalties could add up to more than 10^18 (max_total)"
+    }
+  }
+}
+
+// Starts a problem that has no nodes. The penalties say how many labels it has, and become table 0.
+pub fn Problem.new(take penalties: Penalties) -> Problem {
+  costs = List.filled(penalties.label_count(), List<Int>())
+  Problem { tables: [penalties], costs }
+}
+
+pub fn Problem.label_count(self) -> Size { @costs.size }
+
+// Adds a node that has these costs, one for each label, and returns its number. A cost may be
+// negative.
+pub fn Problem.add_node(edit self, costs: [Int]) -> Size fails ProblemError {
+  if costs.size != @label_count() { fail :wrong_label_count(@label_count(), costs.size) }
+
+  var largest = 0
+  for cost in costs {
+    if not -@headroom <= cost <= @headroom { fail :total_too_large }
+    largest = max(largest, cost.abs())
+  }
+
+  @headroom -= largest
+  for label, cost in costs { @costs[label].push(cost) }
+  @node_count += 1
+  @node_count - 1
+}
+
+// Joins two nodes. The edge costs `weight` times the table's penalty from the label of `from` to
+// the label of `to`.
+pub fn Problem.add_edge(edit self, from: Int, to: Int, weight: Int = 1, table: Int = 0)
+    fails ProblemError {
+  @check_node(from)
+  @check_node(to)
+  if weight < 0 { fail :negative_weight(weight) }
+  if not 0 <= table < @tables.size { fail :no_such_table(table) }
+
+  largest = weight.checked_mul(@tables[table].largest) else fail :total_too_large
+  if largest > @headroom { fail :total_too_large }
+  @headroom -= largest
+  @edges.push(Edge { from, to, weight, table })
+}
+
+// Adds another table of penalties, and returns the number to give `add_edge` as its `table`.
+pub fn Problem.add_table(edit self, take penalties: Penalties) -> Size fails ProblemError {
+  given = penalties.label_count()
+  if given != @label_count() { fail :wrong_label_count(@label_count(), given) }
+
+  @tables.push(penalties)
+  @tables.size - 1
+}
+
+// Works out the cost of any labeling, which has a label for each node.
+pub fn Problem.breakdown(self, labels: [Int]) -> Breakdown fails ProblemError {
+  @check_labeling(labels)
+
+  by_node = List.filled_by(@node_count, node => @node_cost(node, labels[node]))
+  by_edge = @edges.map(edge => @edge_cost(edge, labels[edge.from], labels[edge.to]))
+  node_total = by_node.sum()
+  edge_total = by_edge.sum()
+  Breakdown { total: node_total + edge_total, node_total, edge_total, by_node, by_edge }
+}
+
+internal fn Problem.node_cost(self, node: Int, label: Int) -> Int { @costs[label][node] }
+
+internal fn Problem.edge_cost(self, edge: Edge, from_label: Int, to_label: Int) -> Int {
+  edge.weight * @tables[edge.table].rows[from_label][to_label]
+}
+
+fn Problem.check_node(self, node: Int) fails ProblemError {
+  if not 0 <= node < @node_count { fail :no_such_node(node) }
+}
+
+fn Problem.check_label(self, label: Int) fails ProblemError {
+  if not 0 <= label < @label_count() { fail :no_such_label(label) }
+}
+
+fn Problem.check_labeling(self, labels: [Int]) fails ProblemError {
+  if labels.size != @node_count { fail :wrong_node_count(@node_count, labels.size) }
+  for label in labels { @check_label(label) }
+}

@@ -1,0 +1,60 @@
+fn two_nodes() -> Problem {
+  var problem = Problem.new(Penalties.linear(3))
+  _ = problem.add_node([5, 0, 9])
+  _ = problem.add_node([-2, 4, 1])
+  problem
+}
+
+test "a breakdown has each node's cost and each edge's penalty" {
+  var problem = two_nodes()
+  expect problem.add_node([7, 7, 3]) == 2
+  problem.add_edge(0, 1, weight: 10)
+  problem.add_edge(1, 2)
+  expect problem.breakdown([1, 0, 2])
+    == Breakdown { total: 13, node_total: 1, edge_total: 12, by_node: [0, -2, 3], by_edge: [10, 2] }
+}
+
+test "an edge reads its own table, from the row of its first node" {
+  var problem = two_nodes()
+  uphill = problem.add_table(Penalties.of([[0, 3, 6], [0, 0, 3], [0, 0, 0]]))
+  problem.add_edge(0, 1, table: uphill)
+  problem.add_edge(1, 0, table: uphill)
+  problem.add_edge(1, 0)
+  expect problem.breakdown([0, 2]).by_edge == [6, 0, 2]
+}
+
+test "repeated edges add up, and an edge from a node to itself is free" {
+  var problem = two_nodes()
+  for (from, to) in [(0, 1), (0, 1), (1, 1)] { problem.add_edge(from, to) }
+  expect problem.breakdown([0, 1]).by_edge == [1, 1, 0]
+}
+
+test "what's refused leaves the problem as it was" {
+  var problem = two_nodes()
+  expect problem.add_node([1, 2]) fails :wrong_label_count(3, 2)
+  expect problem.add_node([1, 2, Int.max_value()]) fails :total_too_large
+  expect problem.add_node([1, 2, Int.min_value()]) fails :total_too_large
+  expect problem.add_edge(0, 2) fails :no_such_node(2)
+  expect problem.add_edge(-1, 1) fails :no_such_node(-1)
+  expect problem.add_edge(0, 1, weight: -1) fails :negative_weight(-1)
+  expect problem.add_edge(0, 1, weight: Int.max_value()) fails :total_too_large
+  expect problem.add_edge(0, 1, table: 1) fails :no_such_table(1)
+  expect problem.add_table(Penalties.uniform(2)) fails :wrong_label_count(3, 2)
+  expect problem == two_nodes()
+}
+
+test "a labeling needs one real label for each node" {
+  expect two_nodes().breakdown([0]) fails :wrong_node_count(2, 1)
+  expect two_nodes().breakdown([0, 3]) fails :no_such_label(3)
+  expect two_nodes().breakdown([-1, 0]) fails :no_such_label(-1)
+}
+
+test "nodes and edges may use all of max_total, and no more" {
+  var problem = Problem.new(Penalties.uniform(2))
+  _ = problem.add_node([0, max_total / 4])
+  _ = problem.add_node([max_total / 4, -1])
+  expect problem.add_edge(0, 1, weight: max_total / 2 + 1) fails :total_too_large
+  problem.add_edge(0, 1, weight: max_total / 2)
+  expect problem.add_node([0, -1]) fails :total_too_large
+  expect problem.breakdown([1, 0]).total == max_total
+}
