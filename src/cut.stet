@@ -1,0 +1,212 @@
+// Minimum cuts, by the algorithm of Boykov and Kolmogorov.
+//
+// A tree grows from each node that has excess, and from each that can absorb some. Where the two
+// kinds touch, flow goes from one root to the other. The trees are then repaired, and not grown
+// again from nothing, which is why this is fast on grids and maps.
+
+import ./network { Network }
+
+type Side = source | sink | free
+
+// An orphan has lost its way to a root, and is waiting for a new parent.
+type Role = root | child | orphan
+
+// A child's `link` is the arc that carries flow between it and its `parent`, so it points away from
+// the root on the source side, and toward the root on the sink side. `depth` was right when `stamp`
+// paths had been filled, and is only an estimate after that.
+type Node {
+  side: Side,
+  role: Role = :root,
+  is_active: Bool,
+  parent: u32 = 0,
+  link: u32 = 0,
+  depth: u32 = 1,
+  stamp: Int = 0,
+}
+
+// The trees grow from the `active` nodes.
+type Forest {
+  nodes: List<Node> = [],
+  active: Deque<u32> = Deque(),
+  orphans: Deque<u32> = Deque(),
+  paths_filled: Int = 0,
+}
+
+// Chooses the set of nodes whose excess, less the room on the arcs that leave the set, is greatest.
+// Of the sets that tie, it returns the smallest, which is inside all the others. It leaves a
+// maximum flow in the network.
+pub fn source_side(edit network: Network) -> List<Bool> {
+  var forest = Forest.new(network.excess)
+  while forest.active.pop_front() is some(node) {
+    forest.nodes[node].is_active = false
+    forest.grow(edit network, node)
+  }
+
+  forest.nodes.map(node => node.side == :source)
+}
+
+fn Forest.new(excess: [Int]) -> Forest {
+  var forest = Forest {}
+  forest.nodes.reserve(excess.size)
+  for node, amount in excess {
+    side: Side = if amount > 0 { :source } else if amount < 0 { :sink } else { :free }
+    forest.nodes.push(Node { side, is_active: side != :free })
+    if side != :free { forest.active.push_back(u32(node)) }
+  }
+
+  forest
+}
+
+// Takes in the node's free neighbors, and sends all the flow that it can to or from the others.
+fn Forest.grow(edit self, edit network: Network, node: u32) {
+  side = @nodes[node].side
+  if side == :free { return }
+
+  for arc in network.first_arc(node)..network.end_arc(node) {
+    neighbor = network.arcs[arc].head
+    link = if side == :source { u32(arc) } else { network.arcs[arc].twin }
+    while network.arcs[link].room > 0 {
+      if @nodes[neighbor].side == side {
+        if @is_shortcut(neighbor, node) { @attach(neighbor, node, link) }
+        break
+      }
+
+      if @nodes[neighbor].side == :free {
+        @attach(neighbor, node, link)
+        @activate(neighbor)
+        break
+      }
+
+      @fill_path(edit network, link)
+      while @orphans.pop_front() is some(orphan) { @adopt(network, orphan) }
+      if @nodes[node].side == :free { return }
+    }
+  }
+}
+
+// Whether the parent is nearer to a root, by an estimate that's at least as fresh. No descendant of
+// the node can pass this test, so taking the shortcut never makes a cycle.
+fn Forest.is_shortcut(self, node: u32, parent: u32) -> Bool {
+  @nodes[node].stamp <= @nodes[parent].stamp and @nodes[node].depth > @nodes[parent].depth
+}
+
+fn Forest.attach(edit self, node: u32, parent: u32, link: u32) {
+  Node { side, depth, stamp, .. } = @nodes[parent]
+  @nodes[node] = Node { ..@nodes[node], side, role: :child, parent, link, depth: depth + 1, stamp }
+}
+
+fn Forest.activate(edit self, node: u32) {
+  if @nodes[node].is_active { return }
+  @nodes[node].is_active = true
+  @active.push_back(node)
+}
+
+// Sends as much as fits from one root to another, by way of an arc that joins their trees.
+fn Forest.fill_path(edit self, edit network: Network, bridge: u32) {
+  head = network.arcs[bridge].head
+  tail = network.arcs[network.arcs[bridge].twin].head
+  amount =
+    min(network.arcs[bridge].room, min(@room_to_root(network, tail), @room_to_root(network, head)))
+  network.send(bridge, amount)
+  @send_to_root(edit network, tail, amount)
+  @send_to_root(edit network, head, amount)
+  @paths_filled += 1
+}
+
+fn Forest.room_to_root(self, network: Network, start: u32) -> Int {
+  var node = start, room = Int.max_value()
+  while @nodes[node].role == :child {
+    room = min(room, network.arcs[@nodes[node].link].room)
+    node = @nodes[node].parent
+  }
+
+  min(room, network.excess[node].abs())
+}
+
+// Orphans go to the front, so that those nearest to the root are adopted first.
+fn Forest.send_to_root(edit self, edit network: Network, start: u32, amount: Int) {
+  var node = start
+  while @nodes[node].role == :child {
+    link = @nodes[node].link
+    network.send(link, amount)
+    if network.arcs[link].room == 0 {
+      @nodes[node].role = :orphan
+      @orphans.push_front(node)
+    }
+
+    node = @nodes[node].parent
+  }
+
+  network.add_excess(node, if @nodes[node].side == :source { -amount } else { amount })
+  if network.excess[node] == 0 {
+    @nodes[node].role = :orphan
+    @orphans.push_front(node)
+  }
+}
+
+// Gives an orphan the parent that's nearest to a root, or frees it if no neighbor can reach one.
+fn Forest.adopt(edit self, network: Network, orphan: u32) {
+  var best_depth = u32.max_value()
+  for arc in network.first_arc(orphan)..network.end_arc(orphan) {
+    neighbor = network.arcs[arc].head
+    if @nodes[neighbor].side != @nodes[orphan].side { continue }
+    link = @link_to_parent(network, orphan, u32(arc))
+    if network.arcs[link].room > 0
+        and @measure_depth(neighbor) is some(depth)
+        and depth < best_depth {
+      best_depth = depth
+      @nodes[orphan].parent = neighbor
+      @nodes[orphan].link = link
+    }
+  }
+
+  if best_depth == u32.max_value() {
+    @release(network, orphan)
+  } else {
+    @attach(orphan, @nodes[orphan].parent, @nodes[orphan].link)
+  }
+}
+
+// Frees an orphan. Its children become orphans, and the neighbors that could take it in again
+// become active.
+fn Forest.release(edit self, network: Network, orphan: u32) {
+  for arc in network.first_arc(orphan)..network.end_arc(orphan) {
+    neighbor = network.arcs[arc].head
+    if @nodes[neighbor].side != @nodes[orphan].side { continue }
+    if network.arcs[@link_to_parent(network, orphan, u32(arc))].room > 0 { @activate(neighbor) }
+    if @nodes[neighbor].role == :child and @nodes[neighbor].parent == orphan {
+      @nodes[neighbor].role = :orphan
+      @orphans.push_back(neighbor)
+    }
+  }
+
+  @nodes[orphan].side = :free
+}
+
+// The link that a node would have if its parent were at the head of this arc of its own.
+fn Forest.link_to_parent(self, network: Network, node: u32, arc: u32) -> u32 {
+  if @nodes[node].side == :source { network.arcs[arc].twin } else { arc }
+}
+
+// Returns a node's true depth, or none if it hangs from an orphan. It stamps the nodes on the way,
+// so that the next walk can stop at them.
+fn Forest.measure_depth(edit self, start: u32) -> u32? {
+  var top = start, steps: u32 = 0
+  while @nodes[top].role == :child and @nodes[top].stamp != @paths_filled {
+    top = @nodes[top].parent
+    steps += 1
+  }
+
+  if @nodes[top].role == :orphan { return none }
+  @nodes[top].stamp = @paths_filled
+
+  var node = start, depth = @nodes[top].depth + steps
+  while node != top {
+    @nodes[node].stamp = @paths_filled
+    @nodes[node].depth = depth
+    node = @nodes[node].parent
+    depth -= 1
+  }
+
+  @nodes[start].depth
+}

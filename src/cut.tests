@@ -1,0 +1,75 @@
+import graph
+import random
+
+data Pipe { from: Size, to: Size, forward: Int, backward: Int }
+
+fn cut_of(excess: [Int], pipes: [Pipe]) -> List<Bool> {
+  var network = Network.new(excess.size, pipes.map(pipe => (pipe.from, pipe.to)))
+  for node, amount in excess { network.set_excess(node, amount) }
+  for edge, pipe in pipes { network.set_room(edge, pipe.forward, pipe.backward) }
+  source_side(edit network)
+}
+
+// The same cut by Dinic's algorithm, from the graph library.
+fn reference_cut(excess: [Int], pipes: [Pipe]) -> List<Bool> {
+  source = excess.size
+  sink = source + 1
+  var ends = List<(Int, Int)>(), capacities = List<u32>()
+  for node, amount in excess {
+    ends.push(if amount > 0 { (source, node) } else { (node, sink) })
+    capacities.push(u32(amount.abs()))
+  }
+
+  for pipe in pipes {
+    ends.extend([(pipe.from, pipe.to), (pipe.to, pipe.from)])
+    capacities.extend([u32(pipe.forward), u32(pipe.backward)])
+  }
+
+  network = graph.Network.from_edges(sink + 1, ends) else panic("every end is a node")
+  copy network.max_flow(source, sink, capacities).is_source_side[..source]
+}
+
+test "an empty network has an empty cut" { expect cut_of([], []) == [] }
+
+test "a node takes its neighbor along when leaving it would cost more" {
+  expect cut_of([9, -4], [Pipe { from: 0, to: 1, forward: 3, backward: 99 }]) == [true, false]
+  expect cut_of([9, -4], [Pipe { from: 0, to: 1, forward: 5, backward: 0 }]) == [true, true]
+}
+
+test "a tie goes to the smaller set" {
+  expect cut_of([0], []) == [false]
+  expect cut_of([9, -4], [Pipe { from: 0, to: 1, forward: 4, backward: 0 }]) == [true, false]
+  expect cut_of([4, -4], [Pipe { from: 0, to: 1, forward: 9, backward: 0 }]) == [false, false]
+}
+
+// These have repeated edges, loops, one-way edges and many ties.
+test "the cut of a random network is the graph library's" (seed: u64) {
+  var rng = random.new(seed)
+  node_count = rng.between(1, 60)
+  most_room = rng.between(1, 12)
+  excess = List.filled_by(node_count, _ => if rng.chance(0.4) { 0 } else { rng.between(-9, 9) })
+  pipes = List.filled_by(rng.below(3 * node_count), _ => Pipe {
+    from: rng.below(node_count),
+    to: rng.below(node_count),
+    forward: rng.between(0, most_room),
+    backward: rng.between(0, most_room),
+  })
+
+  expect cut_of(excess, pipes) == reference_cut(excess, pipes)
+}
+
+// A grid has deep trees, which lose whole branches at a time.
+test "the cut of a grid is the graph library's" (seed: u64) {
+  var rng = random.new(seed), pipes = List<Pipe>()
+  width = rng.between(1, 20)
+  most_room = rng.between(1, 40)
+  excess = List.filled_by(300, _ => rng.between(-20, 20))
+  for to in 0..excess.size {
+    for from in [to - 1, to - width] {
+      if from < 0 { continue }
+      pipes.push(Pipe { from, to, forward: rng.below(most_room), backward: rng.below(most_room) })
+    }
+  }
+
+  expect cut_of(excess, pipes) == reference_cut(excess, pipes)
+}
