@@ -1,5 +1,6 @@
 // A labeling problem: its nodes and edges, and what a labeling of them costs.
 
+import ./network { max_count }
 import ./penalties { Penalties }
 
 // A problem is refused if its largest costs and penalties could add up to more than this. It leaves
@@ -13,6 +14,8 @@ pub type Problem {
   pub readonly node_count: Size = 0,
   pub readonly edges: List<Edge> = [],
   pub readonly tables: List<Penalties>,
+  // For each node, the label that it has to have, if any.
+  pub readonly pins: List<Int?> = [],
   // This is `costs[label][node]`, since a move reads one label's cost for every node.
   costs: List<List<Int>>,
   // How much of `max_total` the nodes and edges haven't used.
@@ -37,6 +40,8 @@ pub type ProblemError =
   | wrong_node_count(expected: Int, given: Int)
   | negative_weight(weight: Int)
   | total_too_large
+  | too_many_nodes_or_edges
+  | pinned(node: Int, label: Int)
 
 ProblemError is Shown {
   fn text(self) -> Text {
@@ -50,6 +55,9 @@ ProblemError is Shown {
         "the problem has {expected.with_noun("node", "nodes")}, but this is for {given}"
       :negative_weight(weight) => "an edge's weight can't be negative, and this is {weight}"
       :total_too_large => "the costs and penalties could add up to more than 10^18 (max_total)"
+      :too_many_nodes_or_edges =>
+        "a problem can have {max_count.with_commas()} nodes, and as many edges"
+      :pinned(node, label) => "node {node} is pinned to label {label}"
     }
   }
 }
@@ -66,6 +74,7 @@ pub fn Problem.label_count(self) -> Size { @costs.size }
 // negative.
 pub fn Problem.add_node(edit self, costs: [Int]) -> Size fails ProblemError {
   if costs.size != @label_count() { fail :wrong_label_count(@label_count(), costs.size) }
+  if @node_count >= max_count { fail :too_many_nodes_or_edges }
 
   var largest = 0
   for cost in costs {
@@ -75,6 +84,7 @@ pub fn Problem.add_node(edit self, costs: [Int]) -> Size fails ProblemError {
 
   @headroom -= largest
   for label, cost in costs { @costs[label].push(cost) }
+  @pins.push(none)
   @node_count += 1
   @node_count - 1
 }
@@ -87,6 +97,7 @@ pub fn Problem.add_edge(edit self, from: Int, to: Int, weight: Int = 1, table: I
   @check_node(to)
   if weight < 0 { fail :negative_weight(weight) }
   if not 0 <= table < @tables.size { fail :no_such_table(table) }
+  if @edges.size >= max_count { fail :too_many_nodes_or_edges }
 
   largest = weight.checked_mul(@tables[table].largest) else fail :total_too_large
   if largest > @headroom { fail :total_too_large }
@@ -103,7 +114,35 @@ pub fn Problem.add_table(edit self, take penalties: Penalties) -> Size fails Pro
   @tables.size - 1
 }
 
-// Works out the cost of any labeling, which has a label for each node.
+// Holds a node to a label, whatever that costs. To pin it to another, unpin it first.
+pub fn Problem.pin(edit self, node: Int, label: Int) fails ProblemError {
+  @check_node(node)
+  @check_label(label)
+  if @pins[node] is some(held) and held != label { fail :pinned(node, held) }
+  @pins[node] = label
+}
+
+pub fn Problem.unpin(edit self, node: Int) fails ProblemError {
+  @check_node(node)
+  @pins[node] = none
+}
+
+// The labeling that ignores the edges. Each node has its pin, or else its cheapest label, and a tie
+// goes to the lowest.
+pub fn Problem.preferred_labels(self) -> List<Int> {
+  List.filled_by(@node_count, node => @pins[node] else @cheapest_label(node))
+}
+
+fn Problem.cheapest_label(self, node: Int) -> Int {
+  var best = 0
+  for label in 1..@label_count() {
+    if @node_cost(node, label) < @node_cost(node, best) { best = label }
+  }
+
+  best
+}
+
+// Works out the cost of any labeling, even one that breaks a pin.
 pub fn Problem.breakdown(self, labels: [Int]) -> Breakdown fails ProblemError {
   @check_labeling(labels)
 

@@ -58,3 +58,29 @@ test "nodes and edges may use all of max_total, and no more" {
   expect problem.add_node([0, -1]) fails :total_too_large
   expect problem.breakdown([1, 0]).total == max_total
 }
+
+test "a node prefers its pin, and then its cheapest and lowest label" {
+  var problem = two_nodes()
+  _ = problem.add_node([8, 3, 3])
+  expect problem.preferred_labels() == [1, 0, 1]
+  problem.pin(0, 2)
+  expect problem.preferred_labels() == [2, 0, 1]
+  problem.unpin(0)
+  expect problem.preferred_labels() == [1, 0, 1]
+}
+
+test "a second pin can't overrule the first" {
+  var problem = two_nodes()
+  problem.pin(1, 2)
+  problem.pin(1, 2)
+  expect problem.pin(1, 0) fails :pinned(1, 2)
+  expect problem.pins == [none, 2]
+}
+
+test "a pin needs a real node and a real label" {
+  var problem = two_nodes()
+  expect problem.pin(2, 0) fails :no_such_node(2)
+  expect problem.pin(0, 3) fails :no_such_label(3)
+  expect problem.unpin(-1) fails :no_such_node(-1)
+  expect problem == two_nodes()
+}
