@@ -4,8 +4,9 @@
 
 pub module
 
+import ./src/expansion
 import ./src/penalties
-import ./src/problem
+import ./src/problem as problems
 
 pub type LabelCount = penalties.LabelCount
 
@@ -13,10 +14,16 @@ pub type Penalties = penalties.Penalties
 pub type PenaltyError = penalties.PenaltyError
 pub type Triangle = penalties.Triangle
 
-pub type Problem = problem.Problem
-pub type ProblemError = problem.ProblemError
-pub type Edge = problem.Edge
-pub type Breakdown = problem.Breakdown
+pub type Problem = problems.Problem
+pub type ProblemError = problems.ProblemError
+pub type Edge = problems.Edge
+pub type Breakdown = problems.Breakdown
 
 // The most that a problem's largest costs and penalties may add up to.
-pub const max_total = problem.max_total
+pub const max_total = problems.max_total
+
+// Makes one move. It returns the cheapest labeling that comes from switching unpinned nodes to
+// `label`, and changes nothing unless the total falls. The labels have to keep the pins.
+pub fn expand(problem: Problem, labels: [Int], label: Int) -> List<Int> fails ProblemError {
+  expansion.expand(problem, labels, label)
+}

@@ -163,11 +163,19 @@ fn Problem.check_node(self, node: Int) fails ProblemError {
   if not 0 <= node < @node_count { fail :no_such_node(node) }
 }
 
-fn Problem.check_label(self, label: Int) fails ProblemError {
+internal fn Problem.check_label(self, label: Int) fails ProblemError {
   if not 0 <= label < @label_count() { fail :no_such_label(label) }
 }
 
 fn Problem.check_labeling(self, labels: [Int]) fails ProblemError {
   if labels.size != @node_count { fail :wrong_node_count(@node_count, labels.size) }
   for label in labels { @check_label(label) }
+}
+
+// A search can only start from a labeling that keeps the pins.
+internal fn Problem.check_start(self, labels: [Int]) fails ProblemError {
+  @check_labeling(labels)
+  for node, pin in @pins {
+    if pin is some(held) and labels[node] != held { fail :pinned(node, held) }
+  }
 }

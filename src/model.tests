@@ -1,0 +1,93 @@
+// A slow model of a problem, written from the spec, and random problems to compare with it.
+
+import random
+import ./penalties { Penalties }
+import ./problem { Problem }
+
+pub data Link { from: Int, to: Int, weight: Int, table: Int }
+
+pub data Model {
+  costs: List<List<Int>>,
+  links: List<Link>,
+  tables: List<List<List<Int>>>,
+  pins: List<Int?>,
+}
+
+// The numbers are small so that ties are common. Edges may repeat, loop or weigh nothing.
+pub fn random_model(edit rng: random.Rng, node_count: Size, label_count: Size) -> Model {
+  tables = List.filled_by(2, _ => random_table(edit rng, label_count))
+  costs = List.filled_by(node_count, _ => List.filled_by(label_count, _ => rng.between(-4, 12)))
+  links = List.filled_by(rng.between(0, 3 * node_count), _ => Link {
+    from: rng.below(node_count),
+    to: rng.below(node_count),
+    weight: rng.below(4),
+    table: rng.below(2),
+  })
+
+  var pins = List<Int?>()
+  for _ in 0..node_count {
+    pins.push(if rng.chance(0.15) { rng.below(label_count) } else { none })
+  }
+
+  Model { costs, links, tables, pins }
+}
+
+// Shortest paths keep the triangle inequality, and every table that keeps it is one of those.
+fn random_table(edit rng: random.Rng, size: Size) -> List<List<Int>> {
+  var rows =
+    List.filled_by(size, a => List.filled_by(size, b => if a == b { 0 } else { rng.below(6) }))
+  for via in 0..size {
+    for a in 0..size {
+      for b in 0..size { rows[a][b] = min(rows[a][b], rows[a][via] + rows[via][b]) }
+    }
+  }
+
+  rows
+}
+
+pub fn Model.problem(self) -> Problem {
+  var problem = Problem.new(Penalties.of(@tables[0]))
+  for rows in @tables[1..] { _ = problem.add_table(Penalties.of(rows)) }
+  for row in @costs { _ = problem.add_node(row) }
+  for link in @links {
+    problem.add_edge(link.from, link.to, link.weight, link.table)
+  }
+
+  for node, pin in @pins {
+    if pin is some(label) { problem.pin(node, label) }
+  }
+
+  problem
+}
+
+pub fn Model.random_start(self, edit rng: random.Rng) -> List<Int> {
+  @pins.map(pin => pin else rng.below(@tables[0].size))
+}
+
+pub fn Model.total(self, labels: [Int]) -> Int {
+  var total = 0
+  for node, label in labels { total += @costs[node][label] }
+  for link in @links {
+    total += link.weight * @tables[link.table][labels[link.from]][labels[link.to]]
+  }
+
+  total
+}
+
+// Tries every set of nodes. Of the cheapest, it takes the one that switches the fewest.
+pub fn Model.best_move(self, labels: [Int], label: Int) -> List<Int> {
+  moves = @labelings(labels.map(own => [own, label]))
+  best = moves.min_by(move => (@total(move), move.count(given => given == label)))
+  copy (best else panic("the labels keep the pins"))
+}
+
+// Every labeling that keeps the pins, and gives each node one of its choices.
+fn Model.labelings(self, choices: [List<Int>]) -> List<List<Int>> {
+  var found: List<List<Int>> = [[]]
+  for node, labels in choices {
+    allowed = labels.filter(label => @pins[node] is none or @pins[node] == label)
+    found = found.flat_map(start => allowed.map(label => start + [label]))
+  }
+
+  found
+}
