@@ -7,6 +7,7 @@ pub module
 import ./src/expansion
 import ./src/penalties
 import ./src/problem as problems
+import ./src/search
 
 pub type LabelCount = penalties.LabelCount
 
@@ -19,8 +20,20 @@ pub type ProblemError = problems.ProblemError
 pub type Edge = problems.Edge
 pub type Breakdown = problems.Breakdown
 
+pub type Solution = search.Solution
+pub type Move = search.Move
+
 // The most that a problem's largest costs and penalties may add up to.
 pub const max_total = problems.max_total
+
+// Starts from the preferred labels, and makes moves until none would lower the total. With two
+// labels the result is the true optimum. With more, a cheaper labeling may exist.
+pub fn solve(problem: Problem) -> Solution { search.solve(problem) }
+
+// The same, from labels of your own, such as an earlier solution's. They have to keep the pins.
+pub fn solve_from(problem: Problem, start: [Int]) -> Solution fails ProblemError {
+  search.solve_from(problem, start)
+}
 
 // Makes one move. It returns the cheapest labeling that comes from switching unpinned nodes to
 // `label`, and changes nothing unless the total falls. The labels have to keep the pins.

@@ -81,6 +81,12 @@ pub fn Model.best_move(self, labels: [Int], label: Int) -> List<Int> {
   copy (best else panic("the labels keep the pins"))
 }
 
+pub fn Model.optimum(self) -> Int {
+  labels = List.filled_by(@tables[0].size, label => label)
+  totals = @labelings(List.filled(@costs.size, labels)).map(labeling => @total(labeling))
+  totals.min() else panic("some labeling keeps the pins")
+}
+
 // Every labeling that keeps the pins, and gives each node one of its choices.
 fn Model.labelings(self, choices: [List<Int>]) -> List<List<Int>> {
   var found: List<List<Int>> = [[]]

@@ -145,12 +145,25 @@ fn Problem.cheapest_label(self, node: Int) -> Int {
 // Works out the cost of any labeling, even one that breaks a pin.
 pub fn Problem.breakdown(self, labels: [Int]) -> Breakdown fails ProblemError {
   @check_labeling(labels)
+  @itemize(labels)
+}
 
+internal fn Problem.itemize(self, labels: [Int]) -> Breakdown {
   by_node = List.filled_by(@node_count, node => @node_cost(node, labels[node]))
   by_edge = @edges.map(edge => @edge_cost(edge, labels[edge.from], labels[edge.to]))
   node_total = by_node.sum()
   edge_total = by_edge.sum()
   Breakdown { total: node_total + edge_total, node_total, edge_total, by_node, by_edge }
+}
+
+internal fn Problem.total(self, labels: [Int]) -> Int {
+  var total = 0
+  for node, label in labels { total += @node_cost(node, label) }
+  for edge in @edges {
+    total += @edge_cost(edge, labels[edge.from], labels[edge.to])
+  }
+
+  total
 }
 
 internal fn Problem.node_cost(self, node: Int, label: Int) -> Int { @costs[label][node] }

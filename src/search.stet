@@ -1,0 +1,47 @@
+// The whole search, which makes moves until none would help.
+
+import ./expansion
+import ./problem { Breakdown, Problem, ProblemError }
+
+// A label that was offered, the number of nodes that switched to it, and the total after that.
+pub data Move { label: Int, switched: Int, total: Int }
+
+// `moves` has every move that was made, in order, including those that switched nothing.
+// `start_total` is the total before the first.
+pub data Solution { labels: List<Int>, cost: Breakdown, start_total: Int, moves: List<Move> }
+
+pub fn solve_from(problem: Problem, start: [Int]) -> Solution fails ProblemError {
+  problem.check_start(start)
+  search(problem, copy start)
+}
+
+pub fn solve(problem: Problem) -> Solution { search(problem, problem.preferred_labels()) }
+
+fn search(problem: Problem, take start: List<Int>) -> Solution {
+  start_total = problem.total(start)
+  var labels = start, total = start_total, moves = List<Move>()
+  var network = expansion.network_for(problem)
+
+  // The labels take turns. The last `settled` of them are known not to help any more.
+  var label = 0, settled = 0
+  while settled < problem.label_count() {
+    moved = expansion.best_move(problem, labels, label, edit network)
+    switched = count_differences(labels, moved)
+
+    // A second move to the same label never helps, so even a move that did help settles its own.
+    settled = if switched == 0 { settled + 1 } else { 1 }
+    total = problem.total(moved)
+    labels = moved
+    moves.push(Move { label, switched, total })
+    label = if label + 1 < problem.label_count() { label + 1 } else { 0 }
+  }
+
+  cost = problem.itemize(labels)
+  Solution { labels, cost, start_total, moves }
+}
+
+fn count_differences(before: [Int], after: [Int]) -> Int {
+  var count = 0
+  for node, label in before { count += Int(label != after[node]) }
+  count
+}

@@ -1,0 +1,89 @@
+import random
+import ./model
+import ./penalties { Penalties }
+import ./problem { max_total }
+
+test "a problem with no nodes costs nothing" {
+  solution = solve(Problem.new(Penalties.uniform(3)))
+  expect solution.labels == [] and solution.cost.total == 0
+}
+
+test "a search records each move, and ends when every label has had its turn" {
+  var problem = Problem.new(Penalties.uniform(3))
+  for costs in [[9, 0, 9], [0, 1, 9], [9, 0, 9]] { _ = problem.add_node(costs) }
+  problem.add_edge(0, 1, weight: 2)
+  problem.add_edge(1, 2, weight: 2)
+
+  solution = solve(problem)
+  expect solution.labels == [1, 1, 1] and solution.start_total == 4
+  expect solution.moves.map(move => (move.label, move.switched, move.total))
+    == [(0, 0, 4), (1, 1, 1), (2, 0, 1), (0, 0, 1)]
+}
+
+test "a start that breaks a pin is refused" {
+  var problem = Problem.new(Penalties.uniform(2))
+  problem.pin(problem.add_node([0, 5]), 1)
+  expect solve_from(problem, [0]) fails :pinned(0, 1)
+  expect solve_from(problem, [2]) fails :no_such_label(2)
+}
+
+test "with two labels, the result is the true optimum from any start" (seed: u64) {
+  var rng = random.new(seed)
+  plain = model.random_model(edit rng, rng.between(0, 9), 2)
+  optimum = plain.optimum()
+  expect solve(plain.problem()).cost.total == optimum
+  expect solve_from(plain.problem(), plain.random_start(edit rng)).cost.total == optimum
+}
+
+test "a search makes the model's moves, and ends where none helps" (seed: u64) {
+  var rng = random.new(seed)
+  label_count = rng.between(1, 5)
+  plain = model.random_model(edit rng, rng.between(0, 7), label_count)
+  var labels = plain.random_start(edit rng)
+  solution = solve_from(plain.problem(), labels)
+
+  expect solution.start_total == plain.total(labels)
+  for move in solution.moves {
+    next = plain.best_move(labels, move.label)
+    expect move.total == plain.total(next) and move.total <= plain.total(labels)
+    expect move.switched == next.count(l => l == move.label) - labels.count(l => l == move.label)
+    labels = next
+  }
+
+  expect solution.labels == labels
+  for label in 0..label_count { expect plain.best_move(labels, label) == labels }
+}
+
+test "a larger solution keeps its pins, and its breakdown adds up" (seed: u64) {
+  var rng = random.new(seed)
+  plain = model.random_model(edit rng, 80, rng.between(2, 7))
+  Solution { labels, cost, .. } = solve(plain.problem())
+  for node, pin in plain.pins { expect pin is none or pin == labels[node] }
+  expect cost.total == plain.total(labels) and cost.total == cost.node_total + cost.edge_total
+  expect cost.by_node.sum() == cost.node_total and cost.by_edge.sum() == cost.edge_total
+}
+
+// Boykov, Veksler and Zabih showed this, for costs that aren't negative.
+test "with uniform penalties, the result is within twice the optimum" (seed: u64) {
+  var rng = random.new(seed)
+  var plain = model.random_model(edit rng, rng.between(1, 6), 3)
+  plain.tables = List.filled(2, Penalties.uniform(3).rows)
+  plain.costs = plain.costs.map(row => row.map(cost => cost.abs()))
+  expect solve(plain.problem()).cost.total <= 2 * plain.optimum()
+}
+
+test "scaling a problem up to max_total changes no label" (seed: u64) {
+  var rng = random.new(seed)
+  var plain = model.random_model(edit rng, rng.between(1, 5), rng.between(2, 4))
+  start = plain.random_start(edit rng)
+  small = solve_from(plain.problem(), start)
+
+  used = plain.costs.sum(row => row.map(cost => cost.abs()).max() else 0)
+    + plain.links.sum(link => link.weight * Penalties.of(plain.tables[link.table]).largest)
+  scale = max_total / max(used, 1)
+  plain.costs = plain.costs.map(row => row.map(cost => cost * scale))
+  for edit link in plain.links { link.weight *= scale }
+
+  large = solve_from(plain.problem(), start)
+  expect large.labels == small.labels and large.cost.total == small.cost.total * scale
+}
