@@ -36,6 +36,7 @@ type Forest {
 // Of the sets that tie, it returns the smallest, which is inside all the others. It leaves a
 // maximum flow in the network.
 pub fn source_side(edit network: Network) -> List<Bool> {
+  network.pool_excess()
   var forest = Forest.new(network.excess)
   while forest.active.pop_front() is some(node) {
     forest.nodes[node].is_active = false
