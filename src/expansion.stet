@@ -18,6 +18,9 @@ data Outcomes { neither: Int, only_from: Int, only_to: Int, both: Int }
 // Returns the cheapest labeling that comes from switching unpinned nodes to `label`. A node
 // switches only if every cheapest one switches it, so nothing changes unless the total falls.
 pub fn expand(problem: Problem, labels: [Int], label: Int) -> List<Int> fails ProblemError {
+  claim succeeds == (problem.allows(labels) and problem.has_label(label))
+  claim if succeeds { problem.allows(result) }
+
   problem.check_start(labels)
   problem.check_label(label)
 
@@ -35,6 +38,9 @@ internal fn best_move(
   label: Int,
   edit network: Network,
 ) -> List<Int> {
+  proved require problem.allows(labels), problem.has_label(label)
+  claim problem.allows(result)
+
   offers = List.filled_by(labels.size, node => problem.pins[node] else label)
   load(problem, labels, offers, edit network)
   switches = cut.source_side(edit network)

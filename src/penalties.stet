@@ -36,6 +36,10 @@ PenaltyError is Shown {
 pub fn Penalties.of(take rows: List<List<Int>>) -> Penalties fails PenaltyError {
   claim succeeds == (is_well_formed(old rows) and keeps_triangles(old rows))
   claim if succeeds { result.rows == old rows }
+  claim if is_well_formed(old rows) and fails { fails :broken_triangle(_) }
+  claim if fails :broken_triangle(Triangle { from, via, to }) {
+    (old rows)[from][to] > (old rows)[from][via] + (old rows)[via][to]
+  }
 
   check_entries(rows)
   if find_broken_triangle(rows) is some(triangle) { fail :broken_triangle(triangle) }

@@ -21,6 +21,18 @@ pub type Problem {
   // How much of `max_total` the nodes and edges haven't used.
   headroom: Int = max_total,
 }
+  claim @costs.size >= 1 and @pins.size == @node_count
+  claim every column in @costs { column.size == @node_count }
+  claim every table in @tables { table.rows.size == @costs.size }
+  claim every edge in @edges {
+    edge.from < @node_count
+      and edge.to < @node_count
+      and edge.weight >= 0
+      and edge.table < @tables.size
+  }
+  claim every pin in @pins {
+    if pin is some(label) { 0 <= label < @costs.size }
+  }
 
 // What a labeling costs. `by_node` adds up to `node_total`, `by_edge` adds up to `edge_total`, and
 // those two add up to `total`.
@@ -73,6 +85,19 @@ pub fn Problem.label_count(self) -> Size { @costs.size }
 // Adds a node that has these costs, one for each label, and returns its number. A cost may be
 // negative.
 pub fn Problem.add_node(edit self, costs: [Int]) -> Size fails ProblemError {
+  claim if fails { identical(self, old self) }
+  claim if succeeds {
+    result == old @node_count and @edges == old @edges and @pins == old @pins + [none]
+  }
+
+  claim if succeeds {
+    every label, cost in costs { @cost(result, label) == cost }
+  }
+
+  claim every node in 0..old @node_count {
+    every label in 0..@label_count() { @cost(node, label) == (old self).cost(node, label) }
+  }
+
   if costs.size != @label_count() { fail :wrong_label_count(@label_count(), costs.size) }
   if @node_count >= max_count { fail :too_many_nodes_or_edges }
 
@@ -93,6 +118,10 @@ pub fn Problem.add_node(edit self, costs: [Int]) -> Size fails ProblemError {
 // the label of `to`.
 pub fn Problem.add_edge(edit self, from: Int, to: Int, weight: Int = 1, table: Int = 0)
     fails ProblemError {
+  claim if fails { identical(self, old self) }
+  claim if succeeds { @edges == old @edges + [Edge { from, to, weight, table }] }
+  claim identical(self, Problem { ..old self, edges: @edges, headroom: @headroom })
+
   @check_node(from)
   @check_node(to)
   if weight < 0 { fail :negative_weight(weight) }
@@ -116,6 +145,11 @@ pub fn Problem.add_table(edit self, take penalties: Penalties) -> Size fails Pro
 
 // Holds a node to a label, whatever that costs. To pin it to another, unpin it first.
 pub fn Problem.pin(edit self, node: Int, label: Int) fails ProblemError {
+  claim if fails { identical(self, old self) }
+  claim if succeeds {
+    identical(self, Problem { ..old self, pins: (old @pins).with_item_at(node, label) })
+  }
+
   @check_node(node)
   @check_label(label)
   if @pins[node] is some(held) and held != label { fail :pinned(node, held) }
@@ -130,6 +164,8 @@ pub fn Problem.unpin(edit self, node: Int) fails ProblemError {
 // The labeling that ignores the edges. Each node has its pin, or else its cheapest label, and a tie
 // goes to the lowest.
 pub fn Problem.preferred_labels(self) -> List<Int> {
+  claim @allows(result)
+
   List.filled_by(@node_count, node => @pins[node] else @cheapest_label(node))
 }
 
@@ -144,11 +180,17 @@ fn Problem.cheapest_label(self, node: Int) -> Int {
 
 // Works out the cost of any labeling, even one that breaks a pin.
 pub fn Problem.breakdown(self, labels: [Int]) -> Breakdown fails ProblemError {
+  claim succeeds == @is_labeling(labels)
+  claim if succeeds { @is_breakdown(labels, result) }
+
   @check_labeling(labels)
   @itemize(labels)
 }
 
 internal fn Problem.itemize(self, labels: [Int]) -> Breakdown {
+  proved require @is_labeling(labels)
+  claim @is_breakdown(labels, result)
+
   by_node = List.filled_by(@node_count, node => @node_cost(node, labels[node]))
   by_edge = @edges.map(edge => @edge_cost(edge, labels[edge.from], labels[edge.to]))
   node_total = by_node.sum()
@@ -157,6 +199,9 @@ internal fn Problem.itemize(self, labels: [Int]) -> Breakdown {
 }
 
 internal fn Problem.total(self, labels: [Int]) -> Int {
+  proved require @is_labeling(labels)
+  claim result == @exact_total(labels)
+
   var total = 0
   for node, label in labels { total += @node_cost(node, label) }
   for edge in @edges {
@@ -187,8 +232,59 @@ fn Problem.check_labeling(self, labels: [Int]) fails ProblemError {
 
 // A search can only start from a labeling that keeps the pins.
 internal fn Problem.check_start(self, labels: [Int]) fails ProblemError {
+  claim succeeds == @allows(labels)
+
   @check_labeling(labels)
   for node, pin in @pins {
     if pin is some(held) and labels[node] != held { fail :pinned(node, held) }
   }
+}
+
+// The claims are written in terms of these definitions, which are never compiled.
+
+pub spec fn Problem.has_label(self, label: Int) -> Bool { 0 <= label < @costs.size }
+
+pub spec fn Problem.is_labeling(self, labels: [Int]) -> Bool {
+  labels.size == @node_count and every label in labels { @has_label(label) }
+}
+
+// Whether this is a labeling that keeps the pins.
+pub spec fn Problem.allows(self, labels: [Int]) -> Bool {
+  @is_labeling(labels) and every node, pin in @pins {
+    if pin is some(held) { labels[node] == held }
+  }
+}
+
+pub spec fn Problem.cost(self, node: Int, label: Int) -> Int {
+  if 0 <= node < @node_count and @has_label(label) { @costs[label][node] } else { 0 }
+}
+
+pub spec fn Problem.penalty(self, edge: Edge, from_label: Int, to_label: Int) -> Int {
+  if edge.table < @tables.size and @has_label(from_label) and @has_label(to_label) {
+    edge.weight * @tables[edge.table].rows[from_label][to_label]
+  } else {
+    0
+  }
+}
+
+pub spec fn label_at(labels: [Int], node: Int) -> Int { labels.get(node) else -1 }
+
+pub spec fn Problem.penalty_under(self, edge: Edge, labels: [Int]) -> Int {
+  @penalty(edge, label_at(labels, edge.from), label_at(labels, edge.to))
+}
+
+pub spec fn Problem.exact_total(self, labels: [Int]) -> Int {
+  range_list(0, @node_count).sum(node => @cost(node, label_at(labels, node)))
+    + @edges.sum(edge => @penalty_under(edge, labels))
+}
+
+pub spec fn Problem.is_breakdown(self, labels: [Int], parts: Breakdown) -> Bool {
+  parts.by_node.size == @node_count
+    and parts.by_edge.size == @edges.size
+    and (every node, cost in parts.by_node { cost == @cost(node, label_at(labels, node)) })
+    and (every index, edge in @edges { parts.by_edge[index] == @penalty_under(edge, labels) })
+    and parts.node_total == parts.by_node.sum()
+    and parts.edge_total == parts.by_edge.sum()
+    and parts.total == parts.node_total + parts.edge_total
+    and parts.total == @exact_total(labels)
 }
