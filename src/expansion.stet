@@ -8,43 +8,54 @@
 // than that end's share allowed for, and the difference is the room on the arc that leaves it. So a
 // set of nodes saves its gains less the room that leaves it, and the best set is a minimum cut.
 
+part proofs/bound
+
 import ./cut
 import ./network { Network }
-import ./problem { Edge, Problem, ProblemError }
+import ./problem { Edge, Problem, ProblemError, label_at }
 
 // What an edge costs, by which of its ends take their offers.
 data Outcomes { neither: Int, only_from: Int, only_to: Int, both: Int }
+
+internal data Moved { labels: List<Int>, total: Int }
 
 // Returns the cheapest labeling that comes from switching unpinned nodes to `label`. A node
 // switches only if every cheapest one switches it, so nothing changes unless the total falls.
 pub fn expand(problem: Problem, labels: [Int], label: Int) -> List<Int> fails ProblemError {
   claim succeeds == (problem.allows(labels) and problem.has_label(label))
-  claim if succeeds { problem.allows(result) }
+  claim if succeeds { is_best_move(problem, labels, label, result) }
+  claim if succeeds { problem.exact_total(result) <= problem.exact_total(labels) }
 
   problem.check_start(labels)
   problem.check_label(label)
 
   var network = network_for(problem)
-  best_move(problem, labels, label, edit network)
+  best_move(problem, labels, label, edit network).labels
 }
 
 internal fn network_for(problem: Problem) -> Network {
   Network.new(problem.node_count, problem.edges.map(edge => (edge.from, edge.to)))
 }
 
-internal fn best_move(
-  problem: Problem,
-  labels: [Int],
-  label: Int,
-  edit network: Network,
-) -> List<Int> {
+internal fn best_move(problem: Problem, labels: [Int], label: Int, edit network: Network) -> Moved {
   proved require problem.allows(labels), problem.has_label(label)
-  claim problem.allows(result)
+  claim is_best_move(problem, labels, label, result.labels)
+  claim result.total == problem.exact_total(result.labels)
 
   offers = List.filled_by(labels.size, node => problem.pins[node] else label)
   load(problem, labels, offers, edit network)
   switches = cut.source_side(edit network)
-  List.filled_by(labels.size, node => if switches[node] { offers[node] } else { labels[node] })
+  moved =
+    List.filled_by(labels.size, node => if switches[node] { offers[node] } else { labels[node] })
+
+  // Nothing is proved about the search for the cut, so its flow has to vouch for it.
+  total = problem.total(moved)
+  if total != lower_bound(problem, labels, offers, network) { panic("the cut isn't a minimum") }
+  prove every other: List<Int> {
+    if is_move(problem, labels, label, other) { is_mix(labels, offers, other) }
+  }
+
+  Moved { labels: moved, total }
 }
 
 fn load(problem: Problem, labels: [Int], offers: [Int], edit network: Network) {
@@ -63,6 +74,39 @@ fn load(problem: Problem, labels: [Int], offers: [Int], edit network: Network) {
   }
 }
 
+// Returns a total that no choice among the offers can beat. Flow only moves gain from one end of an
+// edge to the other, and however it's shared, no set saves more than all the positive gains. This
+// trusts nothing in the network, and the bound is tight if its flow is a maximum.
+fn lower_bound(problem: Problem, labels: [Int], offers: [Int], network: Network) -> Int {
+  proved require problem.is_labeling(labels), problem.is_labeling(offers)
+  claim every other: List<Int> {
+    if is_mix(labels, offers, other) { result <= problem.exact_total(other) }
+  }
+
+  var gains = List.filled_by(labels.size, node => {
+    problem.node_cost(node, labels[node]) - problem.node_cost(node, offers[node])
+  })
+
+  prove covers(problem, labels, offers, gains, 0) by {
+    nodes_are_covered(problem, labels, offers, gains)
+  }
+
+  for index, edge in problem.edges {
+    invariant gains.size == labels.size and covers(problem, labels, offers, gains, index)
+
+    outcomes = outcomes_of(problem, edge, labels, offers)
+    forward = network.forward_room(index)
+    if not 0 <= forward <= outcomes.room() { panic("an edge carries more than it has room for") }
+    spec before = gains
+    gains[edge.from] += outcomes.from_share(forward)
+    gains[edge.to] += outcomes.to_share(forward)
+    proof edge_is_covered(problem, labels, offers, before, gains, index, outcomes, forward)
+  }
+
+  proof gains_bound_the_total(problem, labels, offers, gains)
+  problem.total(labels) - gains.sum(gain => max(gain, 0))
+}
+
 fn outcomes_of(problem: Problem, edge: Edge, labels: [Int], offers: [Int]) -> Outcomes {
   Outcomes {
     neither: problem.edge_cost(edge, labels[edge.from], labels[edge.to]),
@@ -79,3 +123,25 @@ fn Outcomes.room(self) -> Int { @only_from + @only_to - @neither - @both }
 fn Outcomes.from_share(self, forward: Int) -> Int { @neither - @only_from + forward }
 
 fn Outcomes.to_share(self, forward: Int) -> Int { @only_from - @both - forward }
+
+// The claims are written in terms of these definitions, which are never compiled.
+
+// Whether `after` comes from switching some unpinned nodes to the label.
+pub spec fn is_move(problem: Problem, before: [Int], label: Int, after: [Int]) -> Bool {
+  problem.allows(after)
+    and every node, given in after { given == label or given == label_at(before, node) }
+}
+
+pub spec fn is_best_move(problem: Problem, before: [Int], label: Int, after: [Int]) -> Bool {
+  is_move(problem, before, label, after) and every other: List<Int> {
+    if is_move(problem, before, label, other) {
+      problem.exact_total(after) <= problem.exact_total(other)
+    }
+  }
+}
+
+// Whether each node in `mix` has its own label or its offer.
+spec fn is_mix(labels: [Int], offers: [Int], mix: [Int]) -> Bool {
+  mix.size == labels.size
+    and every node, given in mix { given == labels[node] or given == label_at(offers, node) }
+}

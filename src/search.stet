@@ -29,7 +29,7 @@ fn search(problem: Problem, take start: List<Int>) -> Solution {
   claim is_solution(problem, result)
 
   start_total = problem.total(start)
-  var labels = start, total = start_total, moves = List<Move>()
+  var labels = start, moves = List<Move>()
   var network = expansion.network_for(problem)
 
   // The labels take turns. The last `settled` of them are known not to help any more.
@@ -38,13 +38,12 @@ fn search(problem: Problem, take start: List<Int>) -> Solution {
     invariant problem.allows(labels) and problem.has_label(label)
 
     moved = expansion.best_move(problem, labels, label, edit network)
-    switched = count_differences(labels, moved)
+    switched = count_differences(labels, moved.labels)
 
     // A second move to the same label never helps, so even a move that did help settles its own.
     settled = if switched == 0 { settled + 1 } else { 1 }
-    total = problem.total(moved)
-    labels = moved
-    moves.push(Move { label, switched, total })
+    moves.push(Move { label, switched, total: moved.total })
+    labels = take moved.labels
     label = if label + 1 < problem.label_count() { label + 1 } else { 0 }
   }
 
