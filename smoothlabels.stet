@@ -28,15 +28,40 @@ pub const max_total = problems.max_total
 
 // Starts from the preferred labels, and makes moves until none would lower the total. With two
 // labels the result is the true optimum. With more, a cheaper labeling may exist.
-pub fn solve(problem: Problem) -> Solution { search.solve(problem) }
+pub fn solve(problem: Problem) -> Solution {
+  claim search.is_solution(problem, result)
+
+  // Nobody loses a pin, and no total is lower than this one if there are only two labels.
+  claim every node, pin in problem.pins {
+    if pin is some(held) { result.labels[node] == held }
+  }
+
+  claim if problem.label_count() == 2 {
+    every other: List<Int> {
+      if problem.allows(other) { result.cost.total <= problem.exact_total(other) }
+    }
+  }
+
+  search.solve(problem)
+}
 
 // The same, from labels of your own, such as an earlier solution's. They have to keep the pins.
 pub fn solve_from(problem: Problem, start: [Int]) -> Solution fails ProblemError {
+  claim succeeds == problem.allows(start)
+  claim if succeeds { search.is_solution(problem, result) }
+  claim if succeeds {
+    result.cost.total <= result.start_total == problem.exact_total(start)
+  }
+
   search.solve_from(problem, start)
 }
 
 // Makes one move. It returns the cheapest labeling that comes from switching unpinned nodes to
 // `label`, and changes nothing unless the total falls. The labels have to keep the pins.
 pub fn expand(problem: Problem, labels: [Int], label: Int) -> List<Int> fails ProblemError {
+  claim succeeds == (problem.allows(labels) and problem.has_label(label))
+  claim if succeeds { expansion.is_best_move(problem, labels, label, result) }
+  claim if succeeds { problem.exact_total(result) <= problem.exact_total(labels) }
+
   expansion.expand(problem, labels, label)
 }

@@ -1,7 +1,9 @@
 // The whole search, which makes moves until none would help.
 
-import ./expansion
-import ./problem { Breakdown, Problem, ProblemError }
+part proofs/two_labels
+
+import ./expansion { is_move }
+import ./problem { Breakdown, Edge, Problem, ProblemError, label_at }
 
 // A label that was offered, the number of nodes that switched to it, and the total after that.
 pub data Move { label: Int, switched: Int, total: Int }
@@ -13,6 +15,9 @@ pub data Solution { labels: List<Int>, cost: Breakdown, start_total: Int, moves:
 pub fn solve_from(problem: Problem, start: [Int]) -> Solution fails ProblemError {
   claim succeeds == problem.allows(start)
   claim if succeeds { is_solution(problem, result) }
+  claim if succeeds {
+    result.cost.total <= result.start_total == problem.exact_total(start)
+  }
 
   problem.check_start(start)
   search(problem, copy start)
@@ -27,6 +32,7 @@ pub fn solve(problem: Problem) -> Solution {
 fn search(problem: Problem, take start: List<Int>) -> Solution {
   proved require problem.allows(start)
   claim is_solution(problem, result)
+  claim result.cost.total <= result.start_total == problem.exact_total(old start)
 
   start_total = problem.total(start)
   var labels = start, moves = List<Move>()
@@ -36,6 +42,13 @@ fn search(problem: Problem, take start: List<Int>) -> Solution {
   var label = 0, settled = 0
   while settled < problem.label_count() {
     invariant problem.allows(labels) and problem.has_label(label)
+    invariant never_rises(start_total, moves, problem.exact_total(labels))
+    invariant problem.exact_total(labels) <= start_total
+    invariant every earlier in 0..problem.label_count() {
+      if turns_since(earlier, label, problem.label_count()) <= settled {
+        cannot_help(problem, labels, earlier)
+      }
+    }
 
     moved = expansion.best_move(problem, labels, label, edit network)
     switched = count_differences(labels, moved.labels)
@@ -47,17 +60,53 @@ fn search(problem: Problem, take start: List<Int>) -> Solution {
     label = if label + 1 < problem.label_count() { label + 1 } else { 0 }
   }
 
+  proof if problem.label_count() == 2 { two_labels_are_optimal(problem, labels) }
   cost = problem.itemize(labels)
   Solution { labels, cost, start_total, moves }
 }
 
 fn count_differences(before: [Int], after: [Int]) -> Int {
+  proved require before.size == after.size
+  claim (result == 0) == (before == after)
+
   var count = 0
   for node, label in before { count += Int(label != after[node]) }
   count
 }
 
-// The labels keep the pins, and the breakdown is theirs.
+// The claims are written in terms of these definitions, which are never compiled.
+
 pub spec fn is_solution(problem: Problem, solution: Solution) -> Bool {
-  problem.allows(solution.labels) and problem.is_breakdown(solution.labels, solution.cost)
+  problem.allows(solution.labels)
+    and problem.is_breakdown(solution.labels, solution.cost)
+    and never_rises(solution.start_total, solution.moves, solution.cost.total)
+    and (every label in 0..problem.label_count() { cannot_help(problem, solution.labels, label) })
+    and (problem.label_count() != 2 or is_optimum(problem, solution.labels))
+}
+
+// Whether the moves lead from one total to the other, and none is above the one before it.
+pub spec fn never_rises(start_total: Int, moves: [Move], end_total: Int) -> Bool {
+  (moves.last()?.total else start_total) == end_total and every at, move in moves {
+    move.total <= if at == 0 { start_total } else { moves[at - 1].total }
+  }
+}
+
+// Whether no set of nodes could lower the total by switching to the label.
+pub spec fn cannot_help(problem: Problem, labels: [Int], label: Int) -> Bool {
+  every other: List<Int> {
+    if is_move(problem, labels, label, other) {
+      problem.exact_total(labels) <= problem.exact_total(other)
+    }
+  }
+}
+
+// Whether no labeling that keeps the pins is cheaper.
+pub spec fn is_optimum(problem: Problem, labels: [Int]) -> Bool {
+  every other: List<Int> {
+    if problem.allows(other) { problem.exact_total(labels) <= problem.exact_total(other) }
+  }
+}
+
+spec fn turns_since(earlier: Int, label: Int, label_count: Int) -> Int {
+  if earlier < label { label - earlier } else { label + label_count - earlier }
 }
