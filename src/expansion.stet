@@ -92,6 +92,7 @@ fn lower_bound(problem: Problem, labels: [Int], offers: [Int], network: Network)
   }
 
   for index, edge in problem.edges {
+    // On the nodes and the edges so far, no set of nodes saves more than its gains.
     invariant gains.size == labels.size and covers(problem, labels, offers, gains, index)
 
     outcomes = outcomes_of(problem, edge, labels, offers)

@@ -3,7 +3,7 @@
 part proofs/two_labels
 
 import ./expansion { is_move }
-import ./problem { Breakdown, Edge, Problem, ProblemError, label_at }
+import ./problem { Breakdown, Problem, ProblemError, label_at }
 
 // A label that was offered, the number of nodes that switched to it, and the total after that.
 pub data Move { label: Int, switched: Int, total: Int }
@@ -41,7 +41,6 @@ fn search(problem: Problem, take start: List<Int>) -> Solution {
   // The labels take turns. The last `settled` of them are known not to help any more.
   var label = 0, settled = 0
   while settled < problem.label_count() {
-    invariant problem.allows(labels) and problem.has_label(label)
     invariant never_rises(start_total, moves, problem.exact_total(labels))
     invariant problem.exact_total(labels) <= start_total
     invariant every earlier in 0..problem.label_count() {

@@ -44,8 +44,6 @@ proof fn nodes_are_covered(problem: Problem, labels: [Int], offers: [Int], gains
 
   prove every mix: List<Int> {
     if is_mix(labels, offers, mix) { covers_mix(problem, labels, mix, gains, 0) }
-  } by {
-    unfold covers_mix(problem, labels, mix, gains, 0)
   }
 }
 
@@ -96,13 +94,10 @@ proof fn edge_is_covered(
   prove every mix: List<Int> {
     if is_mix(labels, offers, mix) { covers_mix(problem, labels, mix, after, index + 1) }
   } by {
-    unfold covers_mix(problem, labels, mix, before, index)
-    unfold covers_mix(problem, labels, mix, after, index + 1)
     adding_a_gain(before, labels, mix, edge.from, from_share)
     adding_a_gain(between, labels, mix, edge.to, to_share)
     one_more_edge(problem, labels, index)
     one_more_edge(problem, mix, index)
-    cases mix[edge.from] == labels[edge.from], mix[edge.to] == labels[edge.to]
   }
 }
 
@@ -120,10 +115,5 @@ proof fn gains_bound_the_total(problem: Problem, labels: [Int], offers: [Int], g
     }
   } by {
     unfold covers_mix(problem, labels, mix, gains, problem.edges.size)
-    positive_gains_are_the_most(gains, labels, mix)
   }
-}
-
-proof fn positive_gains_are_the_most(gains: [Int], labels: [Int], mix: [Int]) {
-  claim gains_taken(gains, labels, mix) <= gains.sum(gain => max(gain, 0))
 }

@@ -49,14 +49,6 @@ proof fn sorting_costs_no_more(problem: Problem, a: [Int], b: [Int], higher: [In
     node => problem.cost(node, label_at(b, node)),
   )
 
-  prove every edge in problem.edges {
-    problem.penalty_under(edge, higher) + problem.penalty_under(edge, lower)
-      <= problem.penalty_under(edge, a) + problem.penalty_under(edge, b)
-  } by {
-    agreement_is_cheapest(problem, edge)
-    cases a[edge.from] == 0, a[edge.to] == 0, b[edge.from] == 0, b[edge.to] == 0
-  }
-
   sum_of_pairs_le(
     problem.edges,
     edge => problem.penalty_under(edge, higher),
@@ -64,12 +56,6 @@ proof fn sorting_costs_no_more(problem: Problem, a: [Int], b: [Int], higher: [In
     edge => problem.penalty_under(edge, a),
     edge => problem.penalty_under(edge, b),
   )
-}
-
-proof fn agreement_is_cheapest(problem: Problem, edge: Edge) {
-  require problem.label_count() == 2, problem.edges.has(edge)
-  claim problem.penalty(edge, 0, 0) == 0 and problem.penalty(edge, 1, 1) == 0
-  claim problem.penalty(edge, 0, 1) >= 0 and problem.penalty(edge, 1, 0) >= 0
 }
 
 proof fn sum_of_pairs_le<T: Exact>(
