@@ -30,24 +30,36 @@ type Forest {
   active: Deque<u32> = Deque(),
   orphans: Deque<u32> = Deque(),
   paths_filled: Int = 0,
+  steps_left: Int,
 }
 
 // Chooses the set of nodes whose excess, less the room on the arcs that leave the set, is greatest.
 // Of the sets that tie, it returns the smallest, which is inside all the others. It leaves a
 // maximum flow in the network.
-pub fn source_side(edit network: Network) -> List<Bool> {
-  network.pool_excess()
-  var forest = Forest.new(network.excess)
+//
+// Heavy edges can make the paths long and thin. So once the trees have taken `patience` steps for
+// each node and arc, the excess is pooled where they were growing, and they start again. Growth
+// alone takes one step for each arc, so every start fills a path or finishes.
+pub fn source_side(edit network: Network, patience: Int = 8) -> List<Bool> {
+  require patience >= 1
+
+  allowance = patience * (network.excess.size + network.arcs.size)
+  var forest = Forest.new(network.excess, allowance)
   while forest.active.pop_front() is some(node) {
     forest.nodes[node].is_active = false
     forest.grow(edit network, node)
+    if forest.steps_left < 0 {
+      forest.active.push_front(node)
+      network.pool_excess(forest.active.map(center => center))
+      forest = Forest.new(network.excess, allowance)
+    }
   }
 
   forest.nodes.map(node => node.side == :source)
 }
 
-fn Forest.new(excess: [Int]) -> Forest {
-  var forest = Forest {}
+fn Forest.new(excess: [Int], steps_left: Int) -> Forest {
+  var forest = Forest { steps_left }
   forest.nodes.reserve(excess.size)
   for node, amount in excess {
     side: Side = if amount > 0 { :source } else if amount < 0 { :sink } else { :free }
@@ -58,12 +70,14 @@ fn Forest.new(excess: [Int]) -> Forest {
   forest
 }
 
-// Takes in the node's free neighbors, and sends all the flow that it can to or from the others.
+// Takes in the node's free neighbors, and sends all the flow that it can to or from the others. It
+// may stop early if the steps run out.
 fn Forest.grow(edit self, edit network: Network, node: u32) {
   side = @nodes[node].side
   if side == :free { return }
 
   for arc in network.first_arc(node)..network.end_arc(node) {
+    @steps_left -= 1
     neighbor = network.arcs[arc].head
     link = if side == :source { u32(arc) } else { network.arcs[arc].twin }
     while network.arcs[link].room > 0 {
@@ -80,7 +94,7 @@ fn Forest.grow(edit self, edit network: Network, node: u32) {
 
       @fill_path(edit network, link)
       while @orphans.pop_front() is some(orphan) { @adopt(network, orphan) }
-      if @nodes[node].side == :free { return }
+      if @nodes[node].side == :free or @steps_left < 0 { return }
     }
   }
 }
@@ -130,6 +144,7 @@ fn Forest.send_to_root(edit self, edit network: Network, start: u32, amount: Int
   while @nodes[node].role == :child {
     link = @nodes[node].link
     network.send(link, amount)
+    @steps_left -= 1
     if network.arcs[link].room == 0 {
       @nodes[node].role = :orphan
       @orphans.push_front(node)
@@ -145,20 +160,26 @@ fn Forest.send_to_root(edit self, edit network: Network, start: u32, amount: Int
   }
 }
 
-// Gives an orphan the parent that's nearest to a root, or frees it if no neighbor can reach one.
+// Gives an orphan a parent that's near a root, or frees it if no neighbor can reach one. The scan
+// begins at the parent that it lost, and stops at one that's as good. Otherwise a node with very
+// many neighbors would scan them all for each path that goes through it.
 fn Forest.adopt(edit self, network: Network, orphan: u32) {
-  var best_depth = u32.max_value()
-  for arc in network.first_arc(orphan)..network.end_arc(orphan) {
+  (first, end) = (network.first_arc(orphan), network.end_arc(orphan))
+  var arc = @link_to_parent(network, orphan, @nodes[orphan].link), best_depth = u32.max_value()
+  for _ in first..end {
+    arc = if first <= arc + 1 < end { arc + 1 } else { first }
+    @steps_left -= 1
     neighbor = network.arcs[arc].head
     if @nodes[neighbor].side != @nodes[orphan].side { continue }
-    link = @link_to_parent(network, orphan, u32(arc))
-    if network.arcs[link].room > 0
-        and @measure_depth(neighbor) is some(depth)
-        and depth < best_depth {
-      best_depth = depth
-      @nodes[orphan].parent = neighbor
-      @nodes[orphan].link = link
-    }
+    link = @link_to_parent(network, orphan, arc)
+    if network.arcs[link].room == 0 { continue }
+    depth = @measure_depth(neighbor) else continue
+    if depth >= best_depth { continue }
+
+    best_depth = depth
+    @nodes[orphan].parent = neighbor
+    @nodes[orphan].link = link
+    if depth < @nodes[orphan].depth { break }
   }
 
   if best_depth == u32.max_value() {
@@ -184,7 +205,8 @@ fn Forest.release(edit self, network: Network, orphan: u32) {
   @nodes[orphan].side = :free
 }
 
-// The link that a node would have if its parent were at the head of this arc of its own.
+// The link that a node would have if its parent were at the head of this arc of its own. Given the
+// link, it returns the arc.
 fn Forest.link_to_parent(self, network: Network, node: u32, arc: u32) -> u32 {
   if @nodes[node].side == :source { network.arcs[arc].twin } else { arc }
 }
@@ -198,6 +220,7 @@ fn Forest.measure_depth(edit self, start: u32) -> u32? {
     steps += 1
   }
 
+  @steps_left -= steps
   if @nodes[top].role == :orphan { return none }
   @nodes[top].stamp = @paths_filled
 

@@ -3,11 +3,12 @@ import random
 
 data Pipe { from: Size, to: Size, forward: Int, backward: Int }
 
-fn cut_of(excess: [Int], pipes: [Pipe]) -> List<Bool> {
+// With the least patience, even a small network is often pooled partway through.
+fn cut_of(excess: [Int], pipes: [Pipe], patience: Int = 1) -> List<Bool> {
   var network = Network.new(excess.size, pipes.map(pipe => (pipe.from, pipe.to)))
   for node, amount in excess { network.set_excess(node, amount) }
   for edge, pipe in pipes { network.set_room(edge, pipe.forward, pipe.backward) }
-  source_side(edit network)
+  source_side(edit network, patience)
 }
 
 // The same cut by Dinic's algorithm, from the graph library.
@@ -55,7 +56,8 @@ test "the cut of a random network is the graph library's" (seed: u64) {
     backward: rng.between(0, most_room),
   })
 
-  expect cut_of(excess, pipes) == reference_cut(excess, pipes)
+  expected = reference_cut(excess, pipes)
+  for patience in [1, 1_000] { expect cut_of(excess, pipes, patience) == expected }
 }
 
 // A grid has deep trees, which lose whole branches at a time.
@@ -71,5 +73,6 @@ test "the cut of a grid is the graph library's" (seed: u64) {
     }
   }
 
-  expect cut_of(excess, pipes) == reference_cut(excess, pipes)
+  expected = reference_cut(excess, pipes)
+  for patience in [1, 1_000] { expect cut_of(excess, pipes, patience) == expected }
 }

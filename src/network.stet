@@ -15,8 +15,6 @@ pub type Network {
   pub readonly excess: List<Int>,
   first_arcs: List<u32>,
   forward_arcs: List<u32>,
-  // The arcs of a spanning forest, from parent to child. Each comes before those below it.
-  spanning_arcs: List<u32>,
 }
 
 // Makes a network with an edge for each pair of nodes. It has no room and no excess.
@@ -43,32 +41,7 @@ pub fn Network.new(node_count: Size, ends: [(Size, Size)]) -> Network {
     forward_arcs.push(forward)
   }
 
-  spanning_arcs = span(arcs, first_arcs)
-  Network { arcs, excess: List.filled(node_count, 0), first_arcs, forward_arcs, spanning_arcs }
-}
-
-// Finds a spanning forest, breadth first. The arcs that it has found are also its queue.
-fn span(arcs: [Arc], first_arcs: [u32]) -> List<u32> {
-  node_count = first_arcs.size - 1
-  var is_seen = List.filled(node_count, false), found = List<u32>(), done = 0
-  for root in 0..node_count {
-    if is_seen[root] { continue }
-    is_seen[root] = true
-    var node = root
-    loop {
-      for arc in first_arcs[node]..first_arcs[node + 1] {
-        if is_seen[arcs[arc].head] { continue }
-        is_seen[arcs[arc].head] = true
-        found.push(u32(arc))
-      }
-
-      if done == found.size { break }
-      node = arcs[found[done]].head
-      done += 1
-    }
-  }
-
-  found
+  Network { arcs, excess: List.filled(node_count, 0), first_arcs, forward_arcs }
 }
 
 pub fn Network.set_excess(edit self, node: Int, excess: Int) { @excess[node] = excess }
@@ -95,15 +68,38 @@ pub fn Network.send(edit self, arc: u32, amount: Int) {
 
 pub fn Network.add_excess(edit self, node: u32, amount: Int) { @excess[node] += amount }
 
-// Passes each node's excess up the spanning forest, as far as there's room. Where edges are heavy,
-// this lets small amounts cancel or travel together, when each would otherwise need a long path of
-// its own. On a chain or a tree it finds a maximum flow by itself, in one pass.
-pub fn Network.pool_excess(edit self) {
-  for at in reverse 0..@spanning_arcs.size {
-    Arc { head: child, twin: up, room } = @arcs[@spanning_arcs[at]]
-    amount = @excess[child].clamp(-room, @arcs[up].room)
-    @send(up, amount)
-    @excess[child] -= amount
-    @excess[@arcs[up].head] += amount
+// Passes each node's excess toward the first of the centers that it's connected to, as far as
+// there's room. This lets small amounts cancel or travel together, when each would otherwise need a
+// long path of its own. On a chain or a tree it finds a maximum flow by itself, in one pass.
+pub fn Network.pool_excess(edit self, centers: [u32]) {
+  var is_seen = List.filled(@excess.size, false)
+  for center in centers {
+    if is_seen[center] { continue }
+    for down in reverse @spanning_arcs(center, edit is_seen) {
+      Arc { head: child, twin: up, room } = @arcs[down]
+      amount = @excess[child].clamp(-room, @arcs[up].room)
+      @send(up, amount)
+      @excess[child] -= amount
+      @excess[@arcs[up].head] += amount
+    }
+  }
+}
+
+// The arcs of a breadth-first tree, from parent to child, and each before those below it. The list
+// is also the search's queue.
+fn Network.spanning_arcs(self, root: u32, edit is_seen: [Bool]) -> List<u32> {
+  var found = List<u32>(), node = root, done = 0
+  is_seen[root] = true
+  loop {
+    for arc in @first_arc(node)..@end_arc(node) {
+      Arc { head, twin, room } = @arcs[arc]
+      if is_seen[head] or (room == 0 and @arcs[twin].room == 0) { continue }
+      is_seen[head] = true
+      found.push(u32(arc))
+    }
+
+    if done == found.size { return found }
+    node = @arcs[found[done]].head
+    done += 1
   }
 }
