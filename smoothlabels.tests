@@ -1,0 +1,40 @@
+// The README's problem. A sensor's second reading disagrees with those around it.
+fn readings() -> Problem {
+  var problem = Problem.new(Penalties.uniform(2))
+  for costs in [[0, 4], [3, 0], [0, 4], [6, 0], [6, 0]] { _ = problem.add_node(costs) }
+  for node in 1..5 { problem.add_edge(node - 1, node, weight: 2) }
+  problem
+}
+
+test "a blip is smoothed away, and a real change is kept" {
+  solution = solve(readings())
+  expect solution.labels == [0, 0, 0, 1, 1]
+  expect solution.cost == Breakdown {
+    total: 5,
+    node_total: 3,
+    edge_total: 2,
+    by_node: [0, 3, 0, 0, 0],
+    by_edge: [0, 0, 2, 0],
+  }
+}
+
+test "a solution can be corrected with a pin, and solved again" {
+  var problem = readings()
+  var labels = solve(problem).labels
+  problem.pin(1, 1)
+  labels[1] = 1
+  solution = solve_from(problem, labels)
+  expect solution.labels == [0, 1, 0, 1, 1] and solution.cost.total == 6
+}
+
+test "a caller can make the moves one at a time" {
+  problem = readings()
+  expect expand(problem, [0, 0, 0, 0, 0], 1) == [0, 0, 0, 1, 1]
+}
+
+test "a refusal says what's wrong" {
+  expect "{ProblemError.wrong_label_count(3, 2)}" == "the problem has 3 labels, but this is for 2"
+  expect "{ProblemError.wrong_node_count(1, 4)}" == "the problem has 1 node, but this is for 4"
+  expect "{ProblemError.pinned(7, 2)}" == "node 7 is pinned to label 2"
+  expect "{PenaltyError.negative(1, 0)}" == "the penalty from label 1 to 0 is negative"
+}
