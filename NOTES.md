@@ -15,3 +15,15 @@
 5. Penalties that break the triangle inequality are refused, with three labels that really break
    it, and penalties that keep it aren't accused.
 6. The breakdown is the exact cost of the labels that I get, and its parts add up to its total.
+
+## Other rules that a user would notice
+- A move switches a node only if every best set has it, so a tie changes nothing, and the labels
+  don't depend on the order of the edges.
+- A node whose cheapest labels tie starts with the lowest. Labels take their turns from 0 upward.
+- `moves` includes the moves that switched nothing.
+- Pinning a node to a second label is refused until it's unpinned.
+- Repeated edges add up, and an edge from a node to itself is allowed and costs nothing.
+- A problem with no nodes, or with one label, is allowed. A negative weight isn't.
+- A refused call leaves the problem as it was.
+- If several triangles are broken, the one named is the first by `from`, then `via`, then `to`.
+- A label count below 1 or a negative cap for a ready-made table is the caller's bug, and panics.
