@@ -41,6 +41,7 @@ fn search(problem: Problem, take start: List<Int>) -> Solution {
   // The labels take turns. The last `settled` of them are known not to help any more.
   var label = 0, settled = 0
   while settled < problem.label_count() {
+    // The moves so far lead down to these labels, and no settled label can improve them.
     invariant never_rises(start_total, moves, problem.exact_total(labels))
     invariant problem.exact_total(labels) <= start_total
     invariant every earlier in 0..problem.label_count() {
