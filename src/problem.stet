@@ -33,6 +33,8 @@ pub type Problem {
   claim every pin in @pins {
     if pin is some(label) { 0 <= label < @costs.size }
   }
+  // Only `unpin` lets a pin go. This also covers the methods that are added later.
+  claim every method except [unpin] { keeps_pins(old @pins, @pins) }
 
 // What a labeling costs. `by_node` adds up to `node_total`, `by_edge` adds up to `edge_total`, and
 // those two add up to `total`.
@@ -76,6 +78,8 @@ ProblemError is Shown {
 
 // Starts a problem that has no nodes. The penalties say how many labels it has, and become table 0.
 pub fn Problem.new(take penalties: Penalties) -> Problem {
+  claim result.node_count == 0 and result.edges.is_empty() and result.tables == [old penalties]
+
   costs = List.filled(penalties.label_count(), List<Int>())
   Problem { tables: [penalties], costs }
 }
@@ -136,6 +140,14 @@ pub fn Problem.add_edge(edit self, from: Int, to: Int, weight: Int = 1, table: I
 
 // Adds another table of penalties, and returns the number to give `add_edge` as its `table`.
 pub fn Problem.add_table(edit self, take penalties: Penalties) -> Size fails ProblemError {
+  claim succeeds == ((old penalties).rows.size == @label_count())
+  claim if fails { identical(self, old self) }
+  claim if succeeds {
+    result == old @tables.size and @tables == old @tables + [old penalties]
+  }
+
+  claim identical(self, Problem { ..old self, tables: @tables })
+
   given = penalties.label_count()
   if given != @label_count() { fail :wrong_label_count(@label_count(), given) }
 
@@ -145,6 +157,8 @@ pub fn Problem.add_table(edit self, take penalties: Penalties) -> Size fails Pro
 
 // Holds a node to a label, whatever that costs. To pin it to another, unpin it first.
 pub fn Problem.pin(edit self, node: Int, label: Int) fails ProblemError {
+  claim succeeds
+    == (@has_node(node) and @has_label(label) and ((old @pins)[node] else label) == label)
   claim if fails { identical(self, old self) }
   claim if succeeds {
     identical(self, Problem { ..old self, pins: (old @pins).with_item_at(node, label) })
@@ -157,6 +171,12 @@ pub fn Problem.pin(edit self, node: Int, label: Int) fails ProblemError {
 }
 
 pub fn Problem.unpin(edit self, node: Int) fails ProblemError {
+  claim succeeds == @has_node(node)
+  claim if fails { identical(self, old self) }
+  claim if succeeds {
+    identical(self, Problem { ..old self, pins: (old @pins).with_item_at(node, none) })
+  }
+
   @check_node(node)
   @pins[node] = none
 }
@@ -241,6 +261,12 @@ internal fn Problem.check_start(self, labels: [Int]) fails ProblemError {
 }
 
 // The claims are written in terms of these definitions, which are never compiled.
+
+spec fn keeps_pins(before: [Int?], after: [Int?]) -> Bool {
+  before.size <= after.size and every node, pin in before { pin is none or after[node] == pin }
+}
+
+pub spec fn Problem.has_node(self, node: Int) -> Bool { 0 <= node < @node_count }
 
 pub spec fn Problem.has_label(self, label: Int) -> Bool { 0 <= label < @costs.size }
 
