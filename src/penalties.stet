@@ -6,6 +6,7 @@ pub type LabelCount = Size where it >= 1
 // edge's ends have those labels.
 pub type Penalties { pub readonly rows: List<List<Int>>, pub readonly largest: Int }
   claim is_well_formed(@rows) and keeps_triangles(@rows)
+  claim is_largest(@rows, @largest)
 
 // Three labels for which going straight costs more than going by way of the middle one.
 pub data Triangle { from: Int, via: Int, to: Int }
@@ -49,6 +50,13 @@ pub fn Penalties.of(take rows: List<List<Int>>) -> Penalties fails PenaltyError 
 
 // Every disagreement costs 1. This is the Potts model, for labels that have no order.
 pub fn Penalties.uniform(label_count: LabelCount) -> Penalties {
+  claim result.rows.size == label_count
+  claim every from, row in result.rows {
+    every to, penalty in row {
+      penalty == if from == to { 0 } else { 1 }
+    }
+  }
+
   Penalties.linear(label_count, cap: 1)
 }
 
@@ -56,11 +64,16 @@ pub fn Penalties.uniform(label_count: LabelCount) -> Penalties {
 // are levels, such as depths. A low cap keeps real jumps from being smoothed away.
 pub fn Penalties.linear(label_count: LabelCount, cap: Int = Int.max_value()) -> Penalties {
   require cap >= 0
+  claim result.rows.size == label_count
+  claim every from, row in result.rows {
+    every to, penalty in row { penalty == min(max(from - to, to - from), cap) }
+  }
 
   rows = List.filled_by(label_count, from => {
     List.filled_by(label_count, to => min((from - to).abs(), cap))
   })
 
+  prove rows[0][label_count - 1] == min(label_count - 1, cap)
   Penalties { rows, largest: min(label_count - 1, cap) }
 }
 
@@ -89,9 +102,18 @@ fn find_broken_triangle(rows: [List<Int>]) -> Triangle? {
 }
 
 fn largest_entry(rows: [List<Int>]) -> Int {
+  proved require is_well_formed(rows)
+  claim is_largest(rows, result)
+
   var largest = 0
   for row in rows {
-    for penalty in row { largest = max(largest, penalty) }
+    invariant any earlier in rows { earlier.has(largest) }
+
+    for penalty in row {
+      invariant any earlier in rows { earlier.has(largest) }
+
+      largest = max(largest, penalty)
+    }
   }
 
   largest
@@ -112,4 +134,11 @@ pub spec fn keeps_triangles(rows: [List<Int>]) -> Bool {
       every to in 0..rows.size { rows[from][to] <= rows[from][via] + rows[via][to] }
     }
   }
+}
+
+// No entry is above it, and some entry reaches it.
+pub spec fn is_largest(rows: [List<Int>], largest: Int) -> Bool {
+  (every row in rows {
+    every penalty in row { penalty <= largest }
+  }) and any row in rows { row.has(largest) }
 }

@@ -60,3 +60,10 @@ test "three labels are refused exactly when a detour is cheaper" (p: [Small; 6])
 
   expect broken.is_empty()
 }
+
+test "the largest penalty is found in any row and any column" {
+  (from, to) = (each(0..4), each(0..4))
+  var rows = Penalties.uniform(4).rows
+  if from != to { rows[from][to] = 2 }
+  expect Penalties.of(rows).largest == if from == to { 1 } else { 2 }
+}

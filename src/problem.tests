@@ -99,3 +99,12 @@ test "a pin outlasts every other call that builds the problem" {
   expect problem.unpin(3) fails :no_such_node(3)
   expect problem.pins == [2, none, 0]
 }
+
+test "an edge counts the largest penalty in its own table toward the limit" {
+  var problem = Problem.new(Penalties.uniform(2))
+  node = problem.add_node([0, 0])
+  table = problem.add_table(Penalties.of([[0, 1], [1_000, 0]]))
+  expect problem.add_edge(node, node, max_total / 1_000 + 1, table) fails :total_too_large
+  problem.add_edge(node, node, max_total / 1_000, table)
+  expect problem.add_edge(node, node) fails :total_too_large
+}
