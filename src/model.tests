@@ -33,7 +33,7 @@ pub fn random_model(edit rng: random.Rng, node_count: Size, label_count: Size) -
 }
 
 // Shortest paths keep the triangle inequality, and every table that keeps it is one of those.
-fn random_table(edit rng: random.Rng, size: Size) -> List<List<Int>> {
+pub fn random_table(edit rng: random.Rng, size: Size) -> List<List<Int>> {
   var rows =
     List.filled_by(size, a => List.filled_by(size, b => if a == b { 0 } else { rng.below(6) }))
   for via in 0..size {
@@ -69,6 +69,17 @@ pub fn Model.total(self, labels: [Int]) -> Int {
   for node, label in labels { total += @costs[node][label] }
   for link in @links {
     total += link.weight * @tables[link.table][labels[link.from]][labels[link.to]]
+  }
+
+  total
+}
+
+// What the largest costs and penalties add up to, ignoring signs.
+pub fn Model.worst_case(self) -> i128 {
+  var total: i128 = 0
+  for row in @costs { total += row.map(cost => cost.abs()).max() else 0 }
+  for link in @links {
+    total += i128(link.weight) * (@tables[link.table].flat_map(row => row).max() else 0)
   }
 
   total

@@ -33,6 +33,9 @@ pub type Problem {
   claim every pin in @pins {
     if pin is some(label) { 0 <= label < @costs.size }
   }
+  claim @node_count <= max_count and @edges.size <= max_count
+  claim 0 <= @headroom <= max_total
+    and @headroom == max_total - worst_case_of(@node_count, @costs, @edges, @tables)
   // Only `unpin` lets a pin go. This also covers the methods that are added later.
   claim every method except [unpin] { keeps_pins(old @pins, @pins) }
 
@@ -89,6 +92,10 @@ pub fn Problem.label_count(self) -> Size { @costs.size }
 // Adds a node that has these costs, one for each label, and returns its number. A cost may be
 // negative.
 pub fn Problem.add_node(edit self, costs: [Int]) -> Size fails ProblemError {
+  claim succeeds
+    == (costs.size == @label_count()
+      and old @node_count < max_count
+      and (old self).worst_case() + largest_size(costs) <= max_total)
   claim if fails { identical(self, old self) }
   claim if succeeds {
     result == old @node_count and @edges == old @edges and @pins == old @pins + [none]
@@ -106,7 +113,9 @@ pub fn Problem.add_node(edit self, costs: [Int]) -> Size fails ProblemError {
   if @node_count >= max_count { fail :too_many_nodes_or_edges }
 
   var largest = 0
-  for cost in costs {
+  for label, cost in costs {
+    invariant largest == largest_size(costs[..label])
+
     if not -@headroom <= cost <= @headroom { fail :total_too_large }
     largest = max(largest, cost.abs())
   }
@@ -115,6 +124,8 @@ pub fn Problem.add_node(edit self, costs: [Int]) -> Size fails ProblemError {
   for label, cost in costs { @costs[label].push(cost) }
   @pins.push(none)
   @node_count += 1
+  prove costs_of(@costs, @node_count - 1) == costs
+  prove every node in 0..old @node_count { costs_of(@costs, node) == costs_of(old @costs, node) }
   @node_count - 1
 }
 
@@ -122,6 +133,13 @@ pub fn Problem.add_node(edit self, costs: [Int]) -> Size fails ProblemError {
 // the label of `to`.
 pub fn Problem.add_edge(edit self, from: Int, to: Int, weight: Int = 1, table: Int = 0)
     fails ProblemError {
+  claim succeeds
+    == (@has_node(from)
+      and @has_node(to)
+      and weight >= 0
+      and 0 <= table < @tables.size
+      and old @edges.size < max_count
+      and (old self).worst_case() + weight * @tables[table].largest <= max_total)
   claim if fails { identical(self, old self) }
   claim if succeeds { @edges == old @edges + [Edge { from, to, weight, table }] }
   claim identical(self, Problem { ..old self, edges: @edges, headroom: @headroom })
@@ -291,6 +309,36 @@ pub spec fn Problem.penalty(self, edge: Edge, from_label: Int, to_label: Int) ->
   } else {
     0
   }
+}
+
+// What each node's largest cost and each edge's largest penalty add up to, ignoring signs.
+pub spec fn Problem.worst_case(self) -> Int { worst_case_of(@node_count, @costs, @edges, @tables) }
+
+spec fn worst_case_of(
+  node_count: Int,
+  costs: [List<Int>],
+  edges: [Edge],
+  tables: [Penalties],
+) -> Int {
+  range_list(0, node_count).sum(node => largest_size(costs_of(costs, node)))
+    + edges.sum(edge => edge.limit(tables))
+}
+
+pub spec fn Problem.node_limit(self, node: Int) -> Int { largest_size(costs_of(@costs, node)) }
+
+pub spec fn Edge.limit(self, tables: [Penalties]) -> Int {
+  if @table < tables.size { @weight * tables[@table].largest } else { 0 }
+}
+
+spec fn costs_of(costs: [List<Int>], node: Int) -> [Int] {
+  costs.map(column => column.get(node) else 0)
+}
+
+pub spec fn largest_size(costs: [Int]) -> Int {
+  claim result >= 0 and every cost in costs { -result <= cost <= result }
+
+  last = costs.last() else return 0
+  max(largest_size(costs[..costs.size - 1]), max(last, -last))
 }
 
 pub spec fn label_at(labels: [Int], node: Int) -> Int { labels.get(node) else -1 }

@@ -1,3 +1,6 @@
+import random
+import ./model { Link, Model }
+
 fn two_nodes() -> Problem {
   var problem = Problem.new(Penalties.linear(3))
   _ = problem.add_node([5, 0, 9])
@@ -107,4 +110,65 @@ test "an edge counts the largest penalty in its own table toward the limit" {
   expect problem.add_edge(node, node, max_total / 1_000 + 1, table) fails :total_too_large
   problem.add_edge(node, node, max_total / 1_000, table)
   expect problem.add_edge(node, node) fails :total_too_large
+}
+
+// Makes one random call on the problem. It changes the model to match before it knows whether the
+// call will be refused. A few of these costs or weights are enough to reach the limit.
+fn call_both(edit rng: random.Rng, edit problem: Problem, edit plain: Model) {
+  (node, label) = (rng.below(plain.costs.size), rng.below(3))
+  unit = max_total / 100
+  match rng.below(5) {
+    0 => {
+      costs = List.filled_by(3, _ => unit * rng.between(-9, 9))
+      plain.costs.push(costs)
+      plain.pins.push(none)
+      _ = problem.add_node(costs)
+    }
+    1 => {
+      (to, table) = (rng.below(plain.costs.size), rng.below(plain.tables.size))
+      weight = unit * rng.below(4)
+      plain.links.push(Link { from: node, to, weight, table })
+      problem.add_edge(node, to, weight, table)
+    }
+    2 => {
+      rows = model.random_table(edit rng, 3)
+      plain.tables.push(rows)
+      _ = problem.add_table(Penalties.of(rows))
+    }
+    3 => {
+      plain.pins[node] = label
+      problem.pin(node, label)
+    }
+    else => {
+      plain.pins[node] = none
+      problem.unpin(node)
+    }
+  }
+}
+
+test "a problem that's built in any order is the model's, and refuses only what it must" (
+  seed: u64,
+) {
+  var rng = random.new(seed)
+  var plain = model.random_model(edit rng, 3, 3)
+  var problem = plain.problem()
+  for _ in 0..60 {
+    var wanted = copy plain
+    was_accepted = {
+      call_both(edit rng, edit problem, edit wanted)
+      true
+    } catch _ {
+      false
+    }
+
+    moves_a_pin = any node, pin in plain.pins {
+      pin is not none and wanted.pins[node] is not none and wanted.pins[node] != pin
+    }
+
+    expect was_accepted == (wanted.worst_case() <= 1_000_000_000_000_000_000 and not moves_a_pin)
+    if was_accepted { plain = wanted }
+
+    labels = plain.random_start(edit rng)
+    expect problem.pins == plain.pins and problem.breakdown(labels).total == plain.total(labels)
+  }
 }

@@ -78,9 +78,7 @@ test "scaling a problem up to max_total changes no label" (seed: u64) {
   start = plain.random_start(edit rng)
   small = solve_from(plain.problem(), start)
 
-  used = plain.costs.sum(row => row.map(cost => cost.abs()).max() else 0)
-    + plain.links.sum(link => link.weight * Penalties.of(plain.tables[link.table]).largest)
-  scale = max_total / max(used, 1)
+  scale = max_total / max(Int(plain.worst_case()), 1)
   plain.costs = plain.costs.map(row => row.map(cost => cost * scale))
   for edit link in plain.links { link.weight *= scale }
 
