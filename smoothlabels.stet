@@ -29,7 +29,7 @@ pub const max_total = problems.max_total
 // Starts from the preferred labels, and makes moves until none would lower the total. With two
 // labels the result is the true optimum. With more, a cheaper labeling may exist.
 pub fn solve(problem: Problem) -> Solution {
-  claim search.is_solution(problem, result)
+  claim search.is_solution(problem, problem.preferred_labels(), result)
 
   // Nobody loses a pin, and no total is lower than this one if there are only two labels.
   claim every node, pin in problem.pins {
@@ -48,7 +48,7 @@ pub fn solve(problem: Problem) -> Solution {
 // The same, from labels of your own, such as an earlier solution's. They have to keep the pins.
 pub fn solve_from(problem: Problem, start: [Int]) -> Solution fails ProblemError {
   claim succeeds == problem.allows(start)
-  claim if succeeds { search.is_solution(problem, result) }
+  claim if succeeds { search.is_solution(problem, start, result) }
   claim if succeeds {
     result.cost.total <= result.start_total == problem.exact_total(start)
   }

@@ -203,6 +203,7 @@ pub fn Problem.unpin(edit self, node: Int) fails ProblemError {
 // goes to the lowest.
 pub fn Problem.preferred_labels(self) -> List<Int> {
   claim @allows(result)
+  claim every node, pin in @pins { pin is not none or @is_cheapest(node, result[node]) }
 
   List.filled_by(@node_count, node => @pins[node] else @cheapest_label(node))
 }
@@ -301,6 +302,12 @@ pub spec fn Problem.allows(self, labels: [Int]) -> Bool {
 
 pub spec fn Problem.cost(self, node: Int, label: Int) -> Int {
   if 0 <= node < @node_count and @has_label(label) { @costs[label][node] } else { 0 }
+}
+
+// Whether no label costs the node less, and no lower one costs it the same.
+pub spec fn Problem.is_cheapest(self, node: Int, label: Int) -> Bool {
+  (every other in 0..@costs.size { @cost(node, label) <= @cost(node, other) })
+    and every lower in 0..label { @cost(node, label) < @cost(node, lower) }
 }
 
 pub spec fn Problem.penalty(self, edge: Edge, from_label: Int, to_label: Int) -> Int {

@@ -14,7 +14,7 @@ pub data Solution { labels: List<Int>, cost: Breakdown, start_total: Int, moves:
 
 pub fn solve_from(problem: Problem, start: [Int]) -> Solution fails ProblemError {
   claim succeeds == problem.allows(start)
-  claim if succeeds { is_solution(problem, result) }
+  claim if succeeds { is_solution(problem, start, result) }
   claim if succeeds {
     result.cost.total <= result.start_total == problem.exact_total(start)
   }
@@ -24,14 +24,14 @@ pub fn solve_from(problem: Problem, start: [Int]) -> Solution fails ProblemError
 }
 
 pub fn solve(problem: Problem) -> Solution {
-  claim is_solution(problem, result)
+  claim is_solution(problem, problem.preferred_labels(), result)
 
   search(problem, problem.preferred_labels())
 }
 
 fn search(problem: Problem, take start: List<Int>) -> Solution {
   proved require problem.allows(start)
-  claim is_solution(problem, result)
+  claim is_solution(problem, old start, result)
   claim result.cost.total <= result.start_total == problem.exact_total(old start)
 
   start_total = problem.total(start)
@@ -42,6 +42,7 @@ fn search(problem: Problem, take start: List<Int>) -> Solution {
   var label = 0, settled = 0
   while settled < problem.label_count() {
     // The moves so far lead down to these labels, and no settled label can improve them.
+    invariant is_history(problem, old start, moves, labels)
     invariant never_rises(start_total, moves, problem.exact_total(labels))
     invariant problem.exact_total(labels) <= start_total
     invariant every earlier in 0..problem.label_count() {
@@ -67,6 +68,7 @@ fn search(problem: Problem, take start: List<Int>) -> Solution {
 
 fn count_differences(before: [Int], after: [Int]) -> Int {
   proved require before.size == after.size
+  claim result == differences(before, after)
   claim (result == 0) == (before == after)
 
   var count = 0
@@ -76,12 +78,35 @@ fn count_differences(before: [Int], after: [Int]) -> Int {
 
 // The claims are written in terms of these definitions, which are never compiled.
 
-pub spec fn is_solution(problem: Problem, solution: Solution) -> Bool {
+pub spec fn is_solution(problem: Problem, start: [Int], solution: Solution) -> Bool {
   problem.allows(solution.labels)
     and problem.is_breakdown(solution.labels, solution.cost)
+    and solution.start_total == problem.exact_total(start)
+    and is_history(problem, start, solution.moves, solution.labels)
     and never_rises(solution.start_total, solution.moves, solution.cost.total)
     and (every label in 0..problem.label_count() { cannot_help(problem, solution.labels, label) })
     and (problem.label_count() != 2 or is_optimum(problem, solution.labels))
+}
+
+// Whether there are labelings that lead from `start` to `end`, with each move the record of a step.
+pub spec fn is_history(problem: Problem, start: [Int], moves: [Move], end: [Int]) -> Bool {
+  last = moves.last() else return end == start
+  any before: List<Int> {
+    is_history(problem, start, moves[..moves.size - 1], before)
+      and is_record(problem, before, last, end)
+  }
+}
+
+// Whether the step is a best move to its label, and the count and the total are its real ones.
+pub spec fn is_record(problem: Problem, before: [Int], move: Move, after: [Int]) -> Bool {
+  problem.has_label(move.label)
+    and expansion.is_best_move(problem, before, move.label, after)
+    and move.switched == differences(before, after)
+    and move.total == problem.exact_total(after)
+}
+
+spec fn differences(before: [Int], after: [Int]) -> Int {
+  range_list(0, before.size).count(node => label_at(before, node) != label_at(after, node))
 }
 
 // Whether the moves lead from one total to the other, and none is above the one before it.
