@@ -1,5 +1,6 @@
 // A slow model of a problem, written from the spec, and random problems to compare with it.
 
+import graph
 import random
 import ./penalties { Penalties }
 import ./problem { Problem }
@@ -30,6 +31,25 @@ pub fn random_model(edit rng: random.Rng, node_count: Size, label_count: Size) -
   }
 
   Model { costs, links, tables, pins }
+}
+
+// A picture, whose patches each favor one label. Its moves switch whole regions.
+pub fn random_picture(edit rng: random.Rng, width: Size, height: Size, label_count: Size) -> Model {
+  var picture = Model { ..random_model(edit rng, width * height, label_count), links: [] }
+  for to in 0..width * height {
+    (x, y) = (to % width, to / width)
+    picture.costs[to][(x / 5 + y / 4) % label_count] -= 4
+    if rng.chance(0.9) { picture.pins[to] = none }
+    if x > 0 {
+      picture.links.push(Link { from: to - 1, to, weight: rng.below(6), table: 0 })
+    }
+
+    if y > 0 {
+      picture.links.push(Link { from: to - width, to, weight: rng.below(6), table: 1 })
+    }
+  }
+
+  picture
 }
 
 // Shortest paths keep the triangle inequality, and every table that keeps it is one of those.
@@ -64,6 +84,12 @@ pub fn Model.random_start(self, edit rng: random.Rng) -> List<Int> {
   @pins.map(pin => pin else rng.below(@tables[0].size))
 }
 
+pub fn Model.preferred_labels(self) -> List<Int> {
+  List.filled_by(@pins.size, node => {
+    @pins[node] else @costs[node].find_min_by(cost => cost) else panic("there is a label")
+  })
+}
+
 pub fn Model.total(self, labels: [Int]) -> Int {
   var total = 0
   for node, label in labels { total += @costs[node][label] }
@@ -92,6 +118,32 @@ pub fn Model.best_move(self, labels: [Int], label: Int) -> List<Int> {
   copy (best else panic("the labels keep the pins"))
 }
 
+// The same move, for a problem that has too many sets to try. This is the network of Kolmogorov and
+// Zabih, cut by the graph library. The nodes on the source's side switch, and a pin is a high cost.
+pub fn Model.best_move_by_flow(self, labels: [Int], label: Int) -> List<Int> {
+  (source, sink) = (labels.size, labels.size + 1)
+  var ends = List<(Int, Int)>(), capacities = List<u32>()
+  var prices = List.filled_by(labels.size, node => @costs[node][label] - @costs[node][labels[node]])
+  for Link { from, to, weight, table } in @links {
+    rows = @tables[table]
+    (a, b) = (labels[from], labels[to])
+    prices[from] += weight * (rows[label][b] - rows[a][b])
+    prices[to] -= weight * rows[label][b]
+    ends.push((to, from))
+    capacities.push(u32(weight * (rows[a][label] + rows[label][b] - rows[a][b])))
+  }
+
+  for node, pin in @pins {
+    price = if pin is none { prices[node] } else { 1_000_000_000 }
+    ends.push(if price < 0 { (source, node) } else { (node, sink) })
+    capacities.push(u32(price.abs()))
+  }
+
+  network = graph.Network.from_edges(sink + 1, ends) else panic("every end is a node")
+  switches = network.max_flow(source, sink, capacities).is_source_side
+  List.filled_by(labels.size, node => if switches[node] { label } else { labels[node] })
+}
+
 pub fn Model.optimum(self) -> Int {
   labels = List.filled_by(@tables[0].size, label => label)
   totals = @labelings(List.filled(@costs.size, labels)).map(labeling => @total(labeling))
@@ -107,4 +159,13 @@ fn Model.labelings(self, choices: [List<Int>]) -> List<List<Int>> {
   }
 
   found
+}
+
+test "the model's two ways of making a move agree" (seed: u64) {
+  var rng = random.new(seed)
+  plain = random_model(edit rng, rng.between(0, 8), 4)
+  start = plain.random_start(edit rng)
+  for label in 0..4 {
+    expect plain.best_move_by_flow(start, label) == plain.best_move(start, label)
+  }
 }

@@ -54,6 +54,38 @@ test "a search makes the model's moves, and ends where none helps" (seed: u64) {
   for label in 0..label_count { expect plain.best_move(labels, label) == labels }
 }
 
+// The model makes its own search, and doesn't follow the solution's choice of labels or its ending.
+fn expect_same_search(plain: model.Model, start: [Int], solution: Solution) {
+  label_count = plain.tables[0].size
+  var labels = copy start, moves = List<Move>(), tried = Set<Int>()
+  while tried.size < label_count {
+    label = moves.size % label_count
+    next = plain.best_move_by_flow(labels, label)
+    if next != labels { tried = Set() }
+    tried.add(label)
+    switched = next.count(l => l == label) - labels.count(l => l == label)
+    moves.push(Move { label, switched, total: plain.total(next) })
+    labels = next
+  }
+
+  expect solution.start_total == plain.total(start)
+  expect solution.moves == moves
+  expect solution.labels == labels
+}
+
+test "a search of hundreds of nodes and many labels is the model's, move for move" (seed: u64) {
+  set_time_limit(120s)
+  var rng = random.new(seed)
+  label_count = rng.between(3, 9)
+  tangle = model.random_model(edit rng, rng.between(8, 300), label_count)
+  picture = model.random_picture(edit rng, rng.between(1, 20), 20, label_count)
+  for plain in [tangle, picture] {
+    expect_same_search(plain, plain.preferred_labels(), solve(plain.problem()))
+    start = plain.random_start(edit rng)
+    expect_same_search(plain, start, solve_from(plain.problem(), start))
+  }
+}
+
 test "a larger solution keeps its pins, and its breakdown adds up" (seed: u64) {
   var rng = random.new(seed)
   plain = model.random_model(edit rng, 80, rng.between(2, 7))
