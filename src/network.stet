@@ -1,5 +1,7 @@
 // A flow network whose shape is fixed, so that one can be loaded again for each move.
 
+part proofs/wiring
+
 // The most nodes, and the most edges. It lets 32 bits number the two arcs of every edge, which
 // makes a search much kinder to the cache.
 pub const max_count = 2_000_000_000
@@ -8,6 +10,9 @@ pub const max_count = 2_000_000_000
 // goes the other way.
 pub data Arc { head: u32, twin: u32, room: Int }
 
+// What the proofs know of an arc, apart from its room. It goes from `tail` to `head`.
+pub data Wire { tail: Size, head: Size, twin: Size, edge: Size }
+
 // A node's arcs lie together, from its place in `first_arcs` up to the next node's. Its `excess` is
 // what it has yet to send, and is negative if it can still absorb some.
 pub type Network {
@@ -15,33 +20,89 @@ pub type Network {
   pub readonly excess: List<Int>,
   first_arcs: List<u32>,
   forward_arcs: List<u32>,
+  pub readonly wires: ProofOnly<List<Wire>>,
 }
+  claim @excess.size <= max_count and @first_arcs.size == @excess.size + 1
+  claim @arcs.size <= 2 * max_count and follows_wires(@arcs, @wires)
+  claim are_paired(@wires, @excess.size)
+  claim are_grouped(@wires, @first_arcs)
+  claim are_numbered(@wires, @forward_arcs)
 
 // Makes a network with an edge for each pair of nodes. It has no room and no excess.
 pub fn Network.new(node_count: Size, ends: [(Size, Size)]) -> Network {
   require node_count <= max_count, ends.size <= max_count
+  proved require are_nodes(ends, node_count)
+  claim never panics
+  claim result.excess.size == node_count and result.edge_count() == ends.size
+  claim every edge, pair in ends { result.joins(edge, pair.0, pair.1) }
 
-  var first_arcs = List.filled(node_count + 1, u32(0))
-  for (from, to) in ends {
-    first_arcs[from + 1] += 1
-    first_arcs[to + 1] += 1
-  }
-
-  for node in 0..node_count { first_arcs[node + 1] += first_arcs[node] }
-
+  first_arcs = find_first_arcs(node_count, ends)
   var arcs = List.filled(2 * ends.size, Arc { head: 0, twin: 0, room: 0 })
   var next_arcs = copy first_arcs, forward_arcs = List<u32>()
-  for (from, to) in ends {
+  spec var wires = arcs.map(_ => Wire { tail: 0, head: 0, twin: 0, edge: 0 })
+  proof first_arcs_rise(ends, first_arcs)
+  for edge, (from, to) in ends {
+    invariant arcs.size == 2 * ends.size and follows_wires(arcs, wires)
+    invariant every arc in arcs { arc.room == 0 }
+    invariant forward_arcs.size == edge and next_arcs.size == node_count + 1
+    invariant every node in 0..node_count {
+      next_arcs[node] == first_arcs[node] + degree(ends[..edge], node)
+    }
+
+    invariant are_placed(ends, wires, first_arcs, next_arcs, forward_arcs)
+
+    proof edge_has_places(ends, first_arcs, edge)
+    spec next_before = next_arcs
     forward = next_arcs[from]
     next_arcs[from] += 1
     backward = next_arcs[to]
     next_arcs[to] += 1
     arcs[forward] = Arc { head: u32(to), twin: backward, room: 0 }
     arcs[backward] = Arc { head: u32(from), twin: forward, room: 0 }
+    proof placing_an_edge(
+      ends, wires, first_arcs, next_before, next_arcs, forward_arcs, forward, backward,
+    )
+    spec wires = with_edge(wires, edge, from, to, forward, backward)
     forward_arcs.push(forward)
   }
 
-  Network { arcs, excess: List.filled(node_count, 0), first_arcs, forward_arcs }
+  proof all_are_placed(ends, wires, first_arcs, next_arcs, forward_arcs)
+  Network {
+    arcs,
+    excess: List.filled(node_count, 0),
+    first_arcs,
+    forward_arcs,
+    wires: proof_only(wires),
+  }
+}
+
+fn find_first_arcs(node_count: Size, ends: [(Size, Size)]) -> List<u32> {
+  proved require node_count <= max_count, ends.size <= max_count, are_nodes(ends, node_count)
+  claim never panics
+  claim result.size == node_count + 1 and are_first_arcs(ends, result)
+
+  var first_arcs = List.filled(node_count + 1, u32(0))
+  for edge, (from, to) in ends {
+    invariant first_arcs.size == node_count + 1 and first_arcs[0] == 0
+    invariant every node, count in first_arcs {
+      count == degree(ends[..edge], node - 1) and count <= 2 * edge
+    }
+
+    first_arcs[from + 1] += 1
+    first_arcs[to + 1] += 1
+  }
+
+  for node in 0..node_count {
+    invariant first_arcs.size == node_count + 1
+    invariant every other, count in first_arcs {
+      count == if other <= node { arcs_before(ends, other) } else { degree(ends, other - 1) }
+    }
+
+    proof one_more_node(ends, node)
+    first_arcs[node + 1] += first_arcs[node]
+  }
+
+  first_arcs
 }
 
 pub fn Network.set_excess(edit self, node: Int, excess: Int) { @excess[node] = excess }
@@ -102,4 +163,64 @@ fn Network.spanning_arcs(self, root: u32, edit is_seen: [Bool]) -> List<u32> {
     node = @arcs[found[done]].head
     done += 1
   }
+}
+
+// The claims are written in terms of these definitions, which are never compiled.
+
+pub spec fn are_nodes(ends: [(Size, Size)], node_count: Int) -> Bool {
+  every pair in ends { pair.0 < node_count and pair.1 < node_count }
+}
+
+pub spec fn Network.edge_count(self) -> Int { @forward_arcs.size }
+
+pub spec fn Network.joins(self, edge: Int, from: Int, to: Int) -> Bool {
+  @forward_arcs.get(edge) is some(arc)
+    and @wires.get(arc) is some(wire)
+    and wire.tail == from
+    and wire.head == to
+}
+
+spec fn follows_wires(arcs: [Arc], wires: [Wire]) -> Bool {
+  arcs.size == wires.size
+    and every at, arc in arcs { arc.head == wires[at].head and arc.twin == wires[at].twin }
+}
+
+// Each arc has a twin, which joins the same nodes the other way.
+spec fn are_paired(wires: [Wire], node_count: Int) -> Bool {
+  every arc, wire in wires {
+    wire.tail < node_count
+      and wire.head < node_count
+      and wire.twin < wires.size
+      and wire.twin != arc
+      and wires[wire.twin].twin == arc
+      and wires[wire.twin].tail == wire.head
+      and wires[wire.twin].head == wire.tail
+  }
+}
+
+// A node's arcs are just those from its first arc up to the next node's.
+spec fn are_grouped(wires: [Wire], first_arcs: [u32]) -> Bool {
+  opaque
+
+  every node in 0..first_arcs.size - 1 {
+    are_arcs_of(wires, node, first_arcs[node], first_arcs[node + 1])
+  }
+}
+
+pub spec fn are_arcs_of(wires: [Wire], node: Int, first: Int, end: Int) -> Bool {
+  first <= end <= wires.size
+    and every arc, wire in wires { (wire.tail == node) == (first <= arc < end) }
+}
+
+// An edge's arcs are just its forward arc and that one's twin.
+spec fn are_numbered(wires: [Wire], forward_arcs: [u32]) -> Bool {
+  opaque
+
+  (every edge, arc in forward_arcs { arc < wires.size and wires[arc].edge == edge })
+    and every arc, wire in wires {
+      wire.edge < forward_arcs.size
+        and wire.twin < wires.size
+        and wires[wire.twin].edge == wire.edge
+        and (forward_arcs[wire.edge] == arc or forward_arcs[wire.edge] == wire.twin)
+    }
 }
