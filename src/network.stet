@@ -1,10 +1,14 @@
 // A flow network whose shape is fixed, so that one can be loaded again for each move.
 
-part proofs/wiring
+part proofs/flow, proofs/wiring
 
 // The most nodes, and the most edges. It lets 32 bits number the two arcs of every edge, which
 // makes a search much kinder to the cache.
 pub const max_count = 2_000_000_000
+
+// The most room on an edge's two arcs together, and the most that a network's excesses may add up
+// to, ignoring signs. A move needs twice its problem's `max_total`.
+pub const max_amount = 2_000_000_000_000_000_000
 
 // One direction of an edge. `room` is how much more can flow to `head`, and `twin` is the arc that
 // goes the other way.
@@ -27,6 +31,7 @@ pub type Network {
   claim are_paired(@wires, @excess.size)
   claim are_grouped(@wires, @first_arcs)
   claim are_numbered(@wires, @forward_arcs)
+  claim rooms_fit(@arcs, @wires)
 
 // Makes a network with an edge for each pair of nodes. It has no room and no excess.
 pub fn Network.new(node_count: Size, ends: [(Size, Size)]) -> Network {
@@ -109,6 +114,10 @@ pub fn Network.set_excess(edit self, node: Int, excess: Int) { @excess[node] = e
 
 pub fn Network.set_room(edit self, edge: Int, forward: Int, backward: Int) {
   require forward >= 0, backward >= 0
+  proved require 0 <= edge < @edge_count(), forward + backward <= max_amount
+  claim never panics
+  claim @forward_rooms() == (old self).forward_rooms().with_item_at(edge, forward)
+  claim @capacities() == (old self).capacities().with_item_at(edge, forward + backward)
 
   arc = @forward_arcs[edge]
   @arcs[arc].room = forward
@@ -123,8 +132,20 @@ pub fn Network.end_arc(self, node: u32) -> u32 { @first_arcs[node + 1] }
 
 // Sends flow along one arc of a path. The nodes at the path's ends need `add_excess` too.
 pub fn Network.send(edit self, arc: u32, amount: Int) {
+  spec wire = (old @wires)[arc]
+  spec before = old @arcs
+
+  proved require arc < @arcs.size, -@arcs[wire.twin].room <= amount <= @arcs[arc].room
+  claim never panics
+  claim is_sent(before, @arcs, arc, wire.twin, amount)
+  claim @capacities() == (old self).capacities()
+  claim every node in 0..@excess.size {
+    @held(node) == (old self).held(node) - outflow(wire, node, amount)
+  }
+
   @arcs[arc].room -= amount
   @arcs[@arcs[arc].twin].room += amount
+  proof sending_moves_flow(old self, self, arc, amount)
 }
 
 pub fn Network.add_excess(edit self, node: u32, amount: Int) { @excess[node] += amount }
@@ -133,26 +154,56 @@ pub fn Network.add_excess(edit self, node: u32, amount: Int) { @excess[node] += 
 // there's room. This lets small amounts cancel or travel together, when each would otherwise need a
 // long path of its own. On a chain or a tree it finds a maximum flow by itself, in one pass.
 pub fn Network.pool_excess(edit self, centers: [u32]) {
+  proved require @imbalance() <= max_amount, every center in centers { center < @excess.size }
+  claim never panics
+  claim terminates
+  claim @is_flow_from(old self) and @imbalance() <= (old self).imbalance()
+
   var is_seen = List.filled(@excess.size, false)
   for center in centers {
+    invariant is_seen.size == @excess.size
+    invariant @is_flow_from(old self) and @imbalance() <= (old self).imbalance()
+
     if is_seen[center] { continue }
     for down in reverse @spanning_arcs(center, edit is_seen) {
-      Arc { head: child, twin: up, room } = @arcs[down]
-      amount = @excess[child].clamp(-room, @arcs[up].room)
-      @send(up, amount)
-      @excess[child] -= amount
-      @excess[@arcs[up].head] += amount
+      invariant @is_flow_from(old self) and @imbalance() <= (old self).imbalance()
+
+      @pass_up(down)
     }
   }
+}
+
+// Passes as much as fits of the excess at an arc's head back to its tail.
+fn Network.pass_up(edit self, down: u32) {
+  proved require down < @arcs.size, @imbalance() <= max_amount
+  claim never panics
+  claim @is_flow_from(old self) and @imbalance() <= (old self).imbalance()
+
+  Arc { head: child, twin: up, room } = @arcs[down]
+  amount = @excess[child].clamp(-room, @arcs[up].room)
+  @send(up, amount)
+  @excess[child] -= amount
+  @excess[@arcs[up].head] += amount
 }
 
 // The arcs of a breadth-first tree, from parent to child, and each before those below it. The list
 // is also the search's queue.
 fn Network.spanning_arcs(self, root: u32, edit is_seen: [Bool]) -> List<u32> {
+  proved require root < @excess.size, is_seen.size == @excess.size
+  claim never panics
+  claim terminates
+  claim every arc in result { arc < @arcs.size }
+
   var found = List<u32>(), node = root, done = 0
   is_seen[root] = true
   loop {
+    invariant node < @excess.size and 0 <= done <= found.size
+    decreases is_seen.count(seen => not seen) + found.size - done
+
+    spec reachable = is_seen.count(seen => not seen) + found.size
     for arc in @first_arc(node)..@end_arc(node) {
+      invariant is_seen.count(seen => not seen) + found.size == reachable and done <= found.size
+
       Arc { head, twin, room } = @arcs[arc]
       if is_seen[head] or (room == 0 and @arcs[twin].room == 0) { continue }
       is_seen[head] = true
@@ -223,4 +274,97 @@ spec fn are_numbered(wires: [Wire], forward_arcs: [u32]) -> Bool {
         and wires[wire.twin].edge == wire.edge
         and (forward_arcs[wire.edge] == arc or forward_arcs[wire.edge] == wire.twin)
     }
+}
+
+spec fn rooms_fit(arcs: [Arc], wires: [Wire]) -> Bool {
+  arcs.size == wires.size and every at, arc in arcs {
+    0 <= arc.room <= max_amount
+      and wires[at].twin < arcs.size
+      and arc.room + arcs[wires[at].twin].room <= max_amount
+  }
+}
+
+pub spec fn is_sent(before: [Arc], after: [Arc], arc: Int, twin: Int, amount: Int) -> Bool {
+  after.size == before.size and every at in 0..after.size {
+    after[at].room
+      == before[at].room + if at == arc { -amount } else if at == twin { amount } else { 0 }
+  }
+}
+
+pub spec fn Network.room(self, arc: Int) -> Int {
+  if 0 <= arc < @arcs.size { @arcs[arc].room } else { 0 }
+}
+
+// For each edge, the room on its forward arc.
+pub spec fn Network.forward_rooms(self) -> [Int] { forward_rooms_of(@arcs, @forward_arcs) }
+
+spec fn forward_rooms_of(arcs: [Arc], forward_arcs: [u32]) -> [Int] {
+  opaque
+
+  claim result.size == forward_arcs.size
+
+  forward_arcs.map(arc => arcs.get(arc)?.room else 0)
+}
+
+// For each edge, the room on its two arcs together.
+pub spec fn Network.capacities(self) -> [Int] { capacities_of(@arcs, @forward_arcs) }
+
+spec fn capacities_of(arcs: [Arc], forward_arcs: [u32]) -> [Int] {
+  opaque
+
+  claim result.size == forward_arcs.size
+
+  forward_arcs.map(at => if arcs.get(at) is some(arc) {
+    arc.room + (arcs.get(arc.twin)?.room else 0)
+  } else {
+    0
+  })
+}
+
+// The forward room of the edges from a node, less that of the edges to it. Whatever flows out of
+// the node lowers this, and whatever flows in raises it.
+pub spec fn Network.held(self, node: Int) -> Int {
+  held_by(@wires, @forward_arcs, @forward_rooms(), node)
+}
+
+spec fn held_by(wires: [Wire], forward_arcs: [u32], rooms: [Int], node: Int) -> Int {
+  opaque
+
+  range_list(0, rooms.size).sum(edge => held_on(wires, forward_arcs, rooms, node, edge))
+}
+
+spec fn held_on(wires: [Wire], forward_arcs: [u32], rooms: [Int], node: Int, edge: Int) -> Int {
+  if forward_arcs.get(edge) is some(arc) and wires.get(arc) is some(wire) {
+    outflow(wire, node, rooms.get(edge) else 0)
+  } else {
+    0
+  }
+}
+
+// What a node loses when this amount goes along a wire.
+pub spec fn outflow(wire: Wire, node: Int, amount: Int) -> Int {
+  (if node == wire.tail { amount } else { 0 }) - (if node == wire.head { amount } else { 0 })
+}
+
+// What the excesses add up to, ignoring signs.
+pub spec fn Network.imbalance(self) -> Int { total_size(@excess) }
+
+pub spec fn total_size(amounts: [Int]) -> Int {
+  claim result >= 0 and every amount in amounts { -result <= amount <= result }
+
+  amounts.sum(amount => max(amount, -amount))
+}
+
+pub spec fn Network.has_shape_of(self, other: Network) -> Bool {
+  @wires == other.wires
+    and @first_arcs == other.first_arcs
+    and @forward_arcs == other.forward_arcs
+    and @capacities() == other.capacities()
+}
+
+// Whether sending flow could have made this network from the other, with no excess made or lost.
+pub spec fn Network.is_flow_from(self, other: Network) -> Bool {
+  @has_shape_of(other) and every node in 0..@excess.size {
+    @excess[node] - @held(node) == other.excess[node] - other.held(node)
+  }
 }
