@@ -38,8 +38,7 @@ type Forest {
 // maximum flow in the network.
 //
 // Heavy edges can make the paths long and thin. So once the trees have taken `patience` steps for
-// each node and arc, the excess is pooled where they were growing, and they start again. Growth
-// alone takes one step for each arc, so every start fills a path or finishes.
+// each node and arc, the excess is pooled where they were growing, and they start again.
 pub fn source_side(edit network: Network, patience: Int = 8) -> List<Bool> {
   require patience >= 1
 
@@ -48,7 +47,7 @@ pub fn source_side(edit network: Network, patience: Int = 8) -> List<Bool> {
   while forest.active.pop_front() is some(node) {
     forest.nodes[node].is_active = false
     forest.grow(edit network, node)
-    if forest.steps_left < 0 {
+    if forest.should_restart() {
       forest.active.push_front(node)
       network.pool_excess(forest.active.map(center => center))
       forest = Forest.new(network.excess, allowance)
@@ -70,6 +69,12 @@ fn Forest.new(excess: [Int], steps_left: Int) -> Forest {
   forest
 }
 
+// Once the steps have run out, it doesn't matter by how many.
+fn Forest.spend(edit self, steps: u32) { @steps_left = @steps_left.saturating_sub(steps) }
+
+// Every start has to fill a path or finish, or else the search could go round forever.
+fn Forest.should_restart(self) -> Bool { @steps_left < 0 and @paths_filled > 0 }
+
 // Takes in the node's free neighbors, and sends all the flow that it can to or from the others. It
 // may stop early if the steps run out.
 fn Forest.grow(edit self, edit network: Network, node: u32) {
@@ -77,7 +82,7 @@ fn Forest.grow(edit self, edit network: Network, node: u32) {
   if side == :free { return }
 
   for arc in network.first_arc(node)..network.end_arc(node) {
-    @steps_left -= 1
+    @spend(1)
     neighbor = network.arcs[arc].head
     link = if side == :source { u32(arc) } else { network.arcs[arc].twin }
     while network.arcs[link].room > 0 {
@@ -87,14 +92,20 @@ fn Forest.grow(edit self, edit network: Network, node: u32) {
       }
 
       if @nodes[neighbor].side == :free {
+        // An estimate can drift above any true depth. Starting again keeps it from overflowing.
+        if @nodes[node].depth == u32.max_value() {
+          @steps_left = -1
+          return
+        }
+
         @attach(neighbor, node, link)
         @activate(neighbor)
         break
       }
 
       @fill_path(edit network, link)
-      while @orphans.pop_front() is some(orphan) { @adopt(network, orphan) }
-      if @nodes[node].side == :free or @steps_left < 0 { return }
+      @adopt_orphans(network)
+      if @nodes[node].side == :free or @should_restart() { return }
     }
   }
 }
@@ -144,7 +155,7 @@ fn Forest.send_to_root(edit self, edit network: Network, start: u32, amount: Int
   while @nodes[node].role == :child {
     link = @nodes[node].link
     network.send(link, amount)
-    @steps_left -= 1
+    @spend(1)
     if network.arcs[link].room == 0 {
       @nodes[node].role = :orphan
       @orphans.push_front(node)
@@ -160,6 +171,10 @@ fn Forest.send_to_root(edit self, edit network: Network, start: u32, amount: Int
   }
 }
 
+fn Forest.adopt_orphans(edit self, network: Network) {
+  while @orphans.pop_front() is some(orphan) { @adopt(network, orphan) }
+}
+
 // Gives an orphan a parent that's near a root, or frees it if no neighbor can reach one. The scan
 // begins at the parent that it lost, and stops at one that's as good. Otherwise a node with very
 // many neighbors would scan them all for each path that goes through it.
@@ -168,7 +183,7 @@ fn Forest.adopt(edit self, network: Network, orphan: u32) {
   var arc = @link_to_parent(network, orphan, @nodes[orphan].link), best_depth = u32.max_value()
   for _ in first..end {
     arc = if first <= arc + 1 < end { arc + 1 } else { first }
-    @steps_left -= 1
+    @spend(1)
     neighbor = network.arcs[arc].head
     if @nodes[neighbor].side != @nodes[orphan].side { continue }
     link = @link_to_parent(network, orphan, arc)
@@ -220,7 +235,7 @@ fn Forest.measure_depth(edit self, start: u32) -> u32? {
     steps += 1
   }
 
-  @steps_left -= steps
+  @spend(steps)
   if @nodes[top].role == :orphan { return none }
   @nodes[top].stamp = @paths_filled
 

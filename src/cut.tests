@@ -43,6 +43,18 @@ test "a tie goes to the smaller set" {
   expect cut_of([4, -4], [Pipe { from: 0, to: 1, forward: 9, backward: 0 }]) == [false, false]
 }
 
+test "the trees start again before an estimate of depth can overflow" {
+  var network = Network.new(2, [(0, 1)])
+  network.set_excess(0, 5)
+  network.set_room(0, 5, 0)
+
+  var forest = Forest.new(network.excess, 100)
+  forest.paths_filled = 1
+  forest.nodes[0].depth = u32.max_value()
+  forest.grow(edit network, 0)
+  expect forest.should_restart()
+}
+
 // These have repeated edges, loops, one-way edges and many ties.
 test "the cut of a random network is the graph library's" (seed: u64) {
   var rng = random.new(seed)
