@@ -4,7 +4,9 @@
 // kinds touch, flow goes from one root to the other. The trees are then repaired, and not grown
 // again from nothing, which is why this is fast on grids and maps.
 
-import ./network { Network }
+part proofs/depths, proofs/forest
+
+import ./network { Arc, Network, Wire, max_amount, max_count }
 
 type Side = source | sink | free
 
@@ -229,23 +231,51 @@ fn Forest.link_to_parent(self, network: Network, node: u32, arc: u32) -> u32 {
 // Returns a node's true depth, or none if it hangs from an orphan. It stamps the nodes on the way,
 // so that the next walk can stop at them.
 fn Forest.measure_depth(edit self, start: u32) -> u32? {
+  spec before = old @nodes
+
+  proved require start < @nodes.size <= max_count, @nodes[start].side != :free
+  proved require are_ordered(@nodes, @paths_filled), fresh_are_exact(@nodes, @paths_filled)
+  claim never panics
+  claim terminates
+  claim is_restamped(before, @nodes, @paths_filled)
+  claim are_ordered(@nodes, @paths_filled) and fresh_are_exact(@nodes, @paths_filled)
+  claim stale_count(@nodes, @paths_filled) <= stale_count(before, @paths_filled)
+  claim if result is some(depth) {
+    @nodes[start].stamp == @paths_filled and @nodes[start].depth == depth
+  }
+
+  proof depth_is_bounded(before, start)
   var top = start, steps: u32 = 0
   while @nodes[top].role == :child and @nodes[top].stamp != @paths_filled {
+    invariant top < before.size and before[top].side != :free
+    invariant top_of(before, @paths_filled, top) == top_of(before, @paths_filled, start)
+    invariant true_depth(before, top) + steps == true_depth(before, start)
+    decreases true_depth(before, top)
+
     top = @nodes[top].parent
     steps += 1
   }
 
   @spend(steps)
   if @nodes[top].role == :orphan { return none }
+  proof fresh_depth_is_true(before, @paths_filled, top)
   @nodes[top].stamp = @paths_filled
 
   var node = start, depth = @nodes[top].depth + steps
   while node != top {
+    invariant node < before.size and before[node].side != :free and @nodes.size == before.size
+    invariant top_of(before, @paths_filled, node) == top and depth == true_depth(before, node)
+    invariant is_stamped_below(before, @nodes, @paths_filled, node)
+    invariant @nodes[top].stamp == @paths_filled
+    invariant node == start or @nodes[start].stamp == @paths_filled
+    decreases depth
+
     @nodes[node].stamp = @paths_filled
     @nodes[node].depth = depth
     node = @nodes[node].parent
     depth -= 1
   }
 
+  proof stamping_keeps_order(before, @nodes, @paths_filled, top)
   @nodes[start].depth
 }
