@@ -174,16 +174,42 @@ fn Forest.send_to_root(edit self, edit network: Network, start: u32, amount: Int
 }
 
 fn Forest.adopt_orphans(edit self, network: Network) {
-  while @orphans.pop_front() is some(orphan) { @adopt(network, orphan) }
+  proved require network.arcs.size > 0, @is_adopting(network, none)
+  claim never panics
+  claim terminates
+  claim @is_whole(network) and is_repair(old @nodes, @nodes, network)
+
+  while @orphans.pop_front() is some(orphan) {
+    invariant @is_adopting(network, none) and is_repair(old @nodes, @nodes, network)
+
+    // An orphan is freed or made fresh, and then it can't become an orphan again.
+    decreases stale_count(@nodes, @paths_filled)
+
+    @adopt(network, orphan)
+  }
 }
 
 // Gives an orphan a parent that's near a root, or frees it if no neighbor can reach one. The scan
 // begins at the parent that it lost, and stops at one that's as good. Otherwise a node with very
 // many neighbors would scan them all for each path that goes through it.
 fn Forest.adopt(edit self, network: Network, orphan: u32) {
+  proved require network.arcs.size > 0
+  proved require @is_adopting(network, orphan), orphan < @nodes.size, @nodes[orphan].is_orphan()
+  claim never panics
+  claim terminates
+  claim @is_adopting(network, none)
+  claim is_repair(old @nodes, @nodes, network)
+  claim stale_count(@nodes, @paths_filled) < stale_count(old @nodes, @paths_filled)
+
   (first, end) = (network.first_arc(orphan), network.end_arc(orphan))
   var arc = @link_to_parent(network, orphan, @nodes[orphan].link), best_depth = u32.max_value()
   for _ in first..end {
+    invariant @is_adopting(network, orphan) and @nodes[orphan].is_orphan()
+    invariant is_repair(old @nodes, @nodes, network)
+    invariant stale_count(@nodes, @paths_filled) <= stale_count(old @nodes, @paths_filled)
+    invariant arc < network.arcs.size
+    invariant best_depth == u32.max_value() or @has_candidate(network, orphan)
+
     arc = if first <= arc + 1 < end { arc + 1 } else { first }
     @spend(1)
     neighbor = network.arcs[arc].head
@@ -209,7 +235,21 @@ fn Forest.adopt(edit self, network: Network, orphan: u32) {
 // Frees an orphan. Its children become orphans, and the neighbors that could take it in again
 // become active.
 fn Forest.release(edit self, network: Network, orphan: u32) {
+  proved require @is_adopting(network, orphan), orphan < @nodes.size, @nodes[orphan].is_orphan()
+  claim never panics
+  claim terminates
+  claim @is_adopting(network, none)
+  claim is_repair(old @nodes, @nodes, network)
+  claim stale_count(@nodes, @paths_filled) < stale_count(old @nodes, @paths_filled)
+
   for arc in network.first_arc(orphan)..network.end_arc(orphan) {
+    invariant @is_adopting(network, orphan) and @nodes[orphan].is_orphan()
+    invariant is_shaken(old @nodes, @nodes)
+    invariant stale_count(@nodes, @paths_filled) == stale_count(old @nodes, @paths_filled)
+    invariant every done in 0..arc {
+      if network.wires[done].tail == orphan { is_let_go(@nodes, network, done) }
+    }
+
     neighbor = network.arcs[arc].head
     if @nodes[neighbor].side != @nodes[orphan].side { continue }
     if network.arcs[@link_to_parent(network, orphan, u32(arc))].room > 0 { @activate(neighbor) }

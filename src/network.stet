@@ -128,7 +128,11 @@ pub fn Network.forward_room(self, edge: Int) -> Int { @arcs[@forward_arcs[edge]]
 
 pub fn Network.first_arc(self, node: u32) -> u32 { @first_arcs[node] }
 
-pub fn Network.end_arc(self, node: u32) -> u32 { @first_arcs[node + 1] }
+pub fn Network.end_arc(self, node: u32) -> u32 {
+  claim are_arcs_of(@wires, node, @first_arc(node), result)
+
+  @first_arcs[node + 1]
+}
 
 // Sends flow along one arc of a path. The nodes at the path's ends need `add_excess` too.
 pub fn Network.send(edit self, arc: u32, amount: Int) {

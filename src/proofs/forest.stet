@@ -5,6 +5,8 @@ part of cut
 
 spec fn Node.is_child(self) -> Bool { @side != :free and @role == :child }
 
+spec fn Node.is_orphan(self) -> Bool { @side != :free and @role == :orphan }
+
 spec fn Node.is_stale(self, now: Int) -> Bool { @side != :free and @stamp != now }
 
 spec fn stale_count(nodes: [Node], now: Int) -> Int { nodes.count(node => node.is_stale(now)) }
@@ -39,4 +41,123 @@ spec fn fresh_are_exact(nodes: [Node], now: Int) -> Bool {
         and node.depth == nodes[node.parent].depth + 1
     }
   }
+}
+
+// A child's link joins it to its parent, the way that flow goes on its side, and has room.
+spec fn are_linked(nodes: [Node], wires: [Wire], arcs: [Arc]) -> Bool {
+  every at, node in nodes {
+    (node.link == 0 or node.link < wires.size)
+      and (not node.is_child() or is_link(wires, arcs, node.side, at, node.parent, node.link))
+  }
+}
+
+spec fn is_link(
+  wires: [Wire],
+  arcs: [Arc],
+  side: Side,
+  child: Int,
+  parent: Int,
+  link: u32,
+) -> Bool {
+  link < wires.size
+    and link < arcs.size
+    and arcs[link].room > 0
+    and if side == :source {
+      wires[link].tail == parent and wires[link].head == child
+    } else {
+      wires[link].tail == child and wires[link].head == parent
+    }
+}
+
+// Only a root has any excess, and its sign is that of the root's side.
+spec fn roots_hold(nodes: [Node], excess: [Int]) -> Bool {
+  nodes.size == excess.size and every at, node in nodes {
+    (excess[at] > 0) == (node.role == :root and node.side == :source)
+      and (excess[at] < 0) == (node.role == :root and node.side == :sink)
+  }
+}
+
+spec fn lists_active(active: [u32], nodes: [Node]) -> Bool {
+  (every at in active { at < nodes.size }) and every at, node in nodes {
+    not node.is_active or any listed in active { listed == at }
+  }
+}
+
+// The queue has each orphan once, apart from one that's being adopted, and has nothing else.
+spec fn lists_orphans(orphans: [u32], nodes: [Node], current: u32?) -> Bool {
+  every at: u32 {
+    orphans.count_of(at) == Int(at < nodes.size and nodes[at].is_orphan() and current != at)
+  }
+}
+
+spec fn Forest.is_sound(self, network: Network) -> Bool {
+  @paths_filled >= 0
+    and roots_hold(@nodes, network.excess)
+    and are_ordered(@nodes, @paths_filled)
+    and are_linked(@nodes, network.wires, network.arcs)
+    and lists_active(@active.items(), @nodes)
+}
+
+// Whether a tree could grow or send flow by this arc, though the node that has it isn't active.
+spec fn is_overlooked(nodes: [Node], wires: [Wire], arcs: [Arc], arc: Int) -> Bool {
+  if not 0 <= arc < min(wires.size, arcs.size) { return false }
+  Wire { tail, head, twin, .. } = wires[arc]
+  tail < nodes.size
+    and head < nodes.size
+    and twin < arcs.size
+    and nodes[tail].side != :free
+    and not nodes[tail].is_active
+    and nodes[head].side != nodes[tail].side
+    and if nodes[tail].side == :source { arcs[arc].room > 0 } else { arcs[twin].room > 0 }
+}
+
+// A repair may free nodes, but it moves none to another tree, and overlooks no more arcs.
+spec fn is_repair(before: [Node], after: [Node], network: Network) -> Bool {
+  after.size == before.size
+    and (every at, node in after { node.side == before[at].side or node.side == :free })
+    and every arc in 0..network.arcs.size {
+      if is_overlooked(after, network.wires, network.arcs, arc) {
+        is_overlooked(before, network.wires, network.arcs, arc)
+      }
+    }
+}
+
+// What holds from when a path has been filled until its last orphan has been dealt with.
+spec fn Forest.is_adopting(self, network: Network, current: u32?) -> Bool {
+  @is_sound(network)
+    and fresh_are_exact(@nodes, @paths_filled)
+    and lists_orphans(@orphans.items(), @nodes, current)
+}
+
+spec fn Forest.is_whole(self, network: Network) -> Bool {
+  @is_sound(network) and @orphans.size == 0 and every node in @nodes { not node.is_orphan() }
+}
+
+// Whether an orphan's `parent` and `link` name a fresh node that could take it in.
+spec fn Forest.has_candidate(self, network: Network, orphan: u32) -> Bool {
+  @nodes.get(orphan) is some(node)
+    and @nodes.get(node.parent) is some(parent)
+    and parent.side == node.side
+    and parent.stamp == @paths_filled
+    and parent.depth < u32.max_value()
+    and is_link(network.wires, network.arcs, node.side, orphan, node.parent, node.link)
+}
+
+// All that has changed is that some nodes have become orphans, or active.
+spec fn is_shaken(before: [Node], after: [Node]) -> Bool {
+  after.size == before.size and every at, node in after {
+    node == Node { ..before[at], role: node.role, is_active: node.is_active }
+      and (node.role == before[at].role or node.role == :orphan)
+      and (node.is_active or not before[at].is_active)
+  }
+}
+
+// Whether the node at an arc's head is ready for the one at its tail to be freed.
+spec fn is_let_go(nodes: [Node], network: Network, arc: Int) -> Bool {
+  Wire { tail, head, twin, .. } = network.wires.get(arc) else return false
+  if tail >= nodes.size or head >= nodes.size { return false }
+  nodes[head].side != nodes[tail].side
+    or ((nodes[head].is_active
+        or network.room(if nodes[tail].side == :source { twin } else { arc }) == 0)
+      and not (nodes[head].is_child() and nodes[head].parent == tail))
 }
