@@ -4,7 +4,7 @@
 // kinds touch, flow goes from one root to the other. The trees are then repaired, and not grown
 // again from nothing, which is why this is fast on grids and maps.
 
-part proofs/depths, proofs/forest
+part proofs/depths, proofs/forest, proofs/paths
 
 import ./network { Arc, Network, Wire, max_amount, max_count }
 
@@ -131,19 +131,46 @@ fn Forest.activate(edit self, node: u32) {
 
 // Sends as much as fits from one root to another, by way of an arc that joins their trees.
 fn Forest.fill_path(edit self, edit network: Network, bridge: u32) {
+  proved require @is_whole(network), @work_left(network) <= max_amount
+  proved require bridge < network.arcs.size, network.arcs[bridge].room > 0
+  proved require @nodes[network.wires[bridge].tail].side == :source
+  proved require @nodes[network.wires[bridge].head].side == :sink
+  claim never panics
+  claim terminates
+  claim @is_adopting(network, none) and is_shaken(old @nodes, @nodes)
+  claim network.is_flow_from(old network)
+  claim @paths_filled > 0 and @work_left(network) < (old self).work_left(old network)
+  claim every arc in 0..network.arcs.size {
+    if is_overlooked(@nodes, network.wires, network.arcs, arc) {
+      is_overlooked(old @nodes, network.wires, old network.arcs, arc)
+    }
+  }
+
   head = network.arcs[bridge].head
   tail = network.arcs[network.arcs[bridge].twin].head
   amount =
     min(network.arcs[bridge].room, min(@room_to_root(network, tail), @room_to_root(network, head)))
   network.send(bridge, amount)
+  proof path_is_untouched(old @nodes, old network, @nodes, network, tail, amount)
   @send_to_root(edit network, tail, amount)
+  proof path_is_untouched(old @nodes, old network, @nodes, network, head, amount)
   @send_to_root(edit network, head, amount)
   @paths_filled += 1
 }
 
 fn Forest.room_to_root(self, network: Network, start: u32) -> Int {
+  proved require network.imbalance() <= max_amount
+  proved require @is_whole(network), start < @nodes.size, @nodes[start].side != :free
+  claim never panics
+  claim terminates
+  claim 0 < result <= path_room(@nodes, network, start)
+
   var node = start, room = Int.max_value()
   while @nodes[node].role == :child {
+    invariant node < @nodes.size and @nodes[node].side != :free and room > 0
+    invariant min(room, path_room(@nodes, network, node)) <= path_room(@nodes, network, start)
+    decreases true_depth(@nodes, node)
+
     room = min(room, network.arcs[@nodes[node].link].room)
     node = @nodes[node].parent
   }
@@ -153,8 +180,36 @@ fn Forest.room_to_root(self, network: Network, start: u32) -> Int {
 
 // Orphans go to the front, so that those nearest to the root are adopted first.
 fn Forest.send_to_root(edit self, edit network: Network, start: u32, amount: Int) {
+  spec side = (old @nodes)[start].side
+  spec owed = if side == :source { amount } else { -amount }
+
+  proved require @is_sound(network), lists_orphans(@orphans.items(), @nodes, none)
+  proved require start < @nodes.size, side != :free, 0 < amount <= path_room(@nodes, network, start)
+  claim never panics
+  claim terminates
+  claim @is_sound(network) and lists_orphans(@orphans.items(), @nodes, none)
+  claim changes_one_side(old @nodes, old network, @nodes, network, side)
+  claim network.imbalance() == (old network).imbalance() - amount
+  claim is_flow_but_for(old network, network, start, owed)
+
   var node = start
   while @nodes[node].role == :child {
+    invariant node < @nodes.size and @nodes[node].side == side
+    invariant @is_sound(network) and lists_orphans(@orphans.items(), @nodes, none)
+    invariant changes_one_side(old @nodes, old network, @nodes, network, side)
+    invariant amount <= path_room(@nodes, network, node)
+    invariant network.has_shape_of(old network) and network.excess == old network.excess
+    invariant every at in 0..network.excess.size {
+      network.held(at)
+        == (old network).held(at)
+          + (if at == start { owed } else { 0 })
+          - (if at == node { owed } else { 0 })
+    }
+
+    decreases true_depth(old @nodes, node)
+
+    spec nodes_before = @nodes
+    spec network_before = network
     link = @nodes[node].link
     network.send(link, amount)
     @spend(1)
@@ -163,6 +218,14 @@ fn Forest.send_to_root(edit self, edit network: Network, start: u32, amount: Int
       @orphans.push_front(node)
     }
 
+    proof path_is_untouched(
+      nodes_before,
+      network_before,
+      @nodes,
+      network,
+      @nodes[node].parent,
+      amount,
+    )
     node = @nodes[node].parent
   }
 

@@ -161,3 +161,6 @@ spec fn is_let_go(nodes: [Node], network: Network, arc: Int) -> Bool {
         or network.room(if nodes[tail].side == :source { twin } else { arc }) == 0)
       and not (nodes[head].is_child() and nodes[head].parent == tail))
 }
+
+// This falls when a path is filled, which takes excess from both of its ends, and at each restart.
+spec fn Forest.work_left(self, network: Network) -> Int { network.imbalance() + @paths_filled }
