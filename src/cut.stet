@@ -4,7 +4,7 @@
 // kinds touch, flow goes from one root to the other. The trees are then repaired, and not grown
 // again from nothing, which is why this is fast on grids and maps.
 
-part proofs/depths, proofs/forest, proofs/paths
+part proofs/depths, proofs/forest, proofs/growth, proofs/paths
 
 import ./network { Arc, Network, Wire, max_amount, max_count }
 
@@ -43,10 +43,18 @@ type Forest {
 // each node and arc, the excess is pooled where they were growing, and they start again.
 pub fn source_side(edit network: Network, patience: Int = 8) -> List<Bool> {
   require patience >= 1
+  proved require patience <= 1_000_000_000, network.imbalance() <= max_amount
+  claim never panics
+  claim terminates
+  claim network.is_flow_from(old network) and is_least_cut(network, result)
 
   allowance = patience * (network.excess.size + network.arcs.size)
   var forest = Forest.new(network.excess, allowance)
   while forest.active.pop_front() is some(node) {
+    invariant network.is_flow_from(old network) and forest.can_grow(network)
+    invariant forest.overlooks_only(network, 0, 0)
+    decreases (forest.work_left(network), forest.turns_left())
+
     forest.nodes[node].is_active = false
     forest.grow(edit network, node)
     if forest.should_restart() {
@@ -56,13 +64,20 @@ pub fn source_side(edit network: Network, patience: Int = 8) -> List<Bool> {
     }
   }
 
+  proof grown_trees_are_a_cut(forest, network)
   forest.nodes.map(node => node.side == :source)
 }
 
 fn Forest.new(excess: [Int], steps_left: Int) -> Forest {
+  proved require excess.size <= max_count
+  claim never panics
+  claim result.is_new(excess)
+
   var forest = Forest { steps_left }
   forest.nodes.reserve(excess.size)
   for node, amount in excess {
+    invariant forest.is_new(excess[..node])
+
     side: Side = if amount > 0 { :source } else if amount < 0 { :sink } else { :free }
     forest.nodes.push(Node { side, is_active: side != :free })
     if side != :free { forest.active.push_back(u32(node)) }
@@ -80,14 +95,31 @@ fn Forest.should_restart(self) -> Bool { @steps_left < 0 and @paths_filled > 0 }
 // Takes in the node's free neighbors, and sends all the flow that it can to or from the others. It
 // may stop early if the steps run out.
 fn Forest.grow(edit self, edit network: Network, node: u32) {
+  proved require node < @nodes.size, @can_grow(network)
+  proved require @overlooks_only(network, network.first_arc(node), network.end_arc(node))
+  claim never panics
+  claim terminates
+  claim network.is_flow_from(old network) and @can_grow(network)
+  claim @is_no_further_back(network, old self, old network)
+  claim @should_restart() or @overlooks_only(network, 0, 0)
+
   side = @nodes[node].side
   if side == :free { return }
 
   for arc in network.first_arc(node)..network.end_arc(node) {
+    invariant network.is_flow_from(old network) and @can_grow(network) and @nodes[node].side == side
+    invariant @is_no_further_back(network, old self, old network)
+    invariant @overlooks_only(network, arc, (old network).end_arc(node))
+
     @spend(1)
     neighbor = network.arcs[arc].head
     link = if side == :source { u32(arc) } else { network.arcs[arc].twin }
     while network.arcs[link].room > 0 {
+      invariant network.is_flow_from(old network) and @can_grow(network)
+      invariant @nodes[node].side == side and @is_no_further_back(network, old self, old network)
+      invariant @overlooks_only(network, arc, (old network).end_arc(node))
+      decreases @work_left(network)
+
       if @nodes[neighbor].side == side {
         if @is_shortcut(neighbor, node) { @attach(neighbor, node, link) }
         break
@@ -381,4 +413,26 @@ fn Forest.measure_depth(edit self, start: u32) -> u32? {
 
   proof stamping_keeps_order(before, @nodes, @paths_filled, top)
   @nodes[start].depth
+}
+
+// The claims are written in terms of these definitions, which are never compiled.
+
+// Whether a set has every node that has excess to send, and no arc with room leaves it.
+pub spec fn is_closed(network: Network, set: [Bool]) -> Bool {
+  set.size == network.excess.size
+    and (every node, excess in network.excess { excess <= 0 or set[node] })
+    and every arc, wire in network.wires {
+      network.room(arc) == 0 or not set[wire.tail] or set[wire.head]
+    }
+}
+
+// Whether this is the least closed set, and none of it can absorb anything, so no more could flow.
+pub spec fn is_least_cut(network: Network, set: [Bool]) -> Bool {
+  is_closed(network, set)
+    and (every node, excess in network.excess { excess >= 0 or not set[node] })
+    and every other: List<Bool> {
+      if is_closed(network, other) {
+        every node, is_in in set { other[node] or not is_in }
+      }
+    }
 }
