@@ -1,5 +1,7 @@
 // A labeling problem: its nodes and edges, and what a labeling of them costs.
 
+part proofs/limit
+
 import ./network { max_count }
 import ./penalties { Penalties }
 
@@ -221,6 +223,7 @@ fn Problem.cheapest_label(self, node: Int) -> Int {
 pub fn Problem.breakdown(self, labels: [Int]) -> Breakdown fails ProblemError {
   claim succeeds == @is_labeling(labels)
   claim if succeeds { @is_breakdown(labels, result) }
+  claim never panics
 
   @check_labeling(labels)
   @itemize(labels)
@@ -229,9 +232,18 @@ pub fn Problem.breakdown(self, labels: [Int]) -> Breakdown fails ProblemError {
 internal fn Problem.itemize(self, labels: [Int]) -> Breakdown {
   proved require @is_labeling(labels)
   claim @is_breakdown(labels, result)
+  claim never panics
 
   by_node = List.filled_by(@node_count, node => @node_cost(node, labels[node]))
   by_edge = @edges.map(edge => @edge_cost(edge, labels[edge.from], labels[edge.to]))
+  prove every done in 0..=@node_count { -max_total <= by_node[..done].sum() <= max_total } by {
+    node_costs_are_limited(self, labels, done)
+  }
+
+  prove every done in 0..=@edges.size { 0 <= by_edge[..done].sum() <= max_total } by {
+    edge_costs_are_limited(self, labels, done)
+  }
+
   node_total = by_node.sum()
   edge_total = by_edge.sum()
   Breakdown { total: node_total + edge_total, node_total, edge_total, by_node, by_edge }
@@ -240,10 +252,21 @@ internal fn Problem.itemize(self, labels: [Int]) -> Breakdown {
 internal fn Problem.total(self, labels: [Int]) -> Int {
   proved require @is_labeling(labels)
   claim result == @exact_total(labels)
+  claim never panics
 
   var total = 0
-  for node, label in labels { total += @node_cost(node, label) }
-  for edge in @edges {
+  for node, label in labels {
+    invariant total == @cost_of_nodes(labels, node)
+
+    proof node_costs_are_limited(self, labels, node + 1)
+    total += @node_cost(node, label)
+  }
+
+  proof node_costs_are_limited(self, labels, @node_count)
+  for index, edge in @edges {
+    invariant total == @cost_of_nodes(labels, @node_count) + @cost_of_edges(labels, index)
+
+    proof edge_costs_are_limited(self, labels, index + 1)
     total += @edge_cost(edge, labels[edge.from], labels[edge.to])
   }
 
@@ -253,6 +276,11 @@ internal fn Problem.total(self, labels: [Int]) -> Int {
 internal fn Problem.node_cost(self, node: Int, label: Int) -> Int { @costs[label][node] }
 
 internal fn Problem.edge_cost(self, edge: Edge, from_label: Int, to_label: Int) -> Int {
+  proved require @edges.has(edge), @has_label(from_label), @has_label(to_label)
+  claim never panics
+  claim result == @penalty(edge, from_label, to_label) and 0 <= result <= max_total
+
+  proof penalty_is_limited(self, edge, from_label, to_label)
   edge.weight * @tables[edge.table].rows[from_label][to_label]
 }
 

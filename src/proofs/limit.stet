@@ -1,0 +1,84 @@
+// Why no sum of a problem's costs passes `max_total`.
+
+part of problem
+
+// These four add up the first `done` nodes or edges.
+
+spec fn Problem.cost_of_nodes(self, labels: [Int], done: Int) -> Int {
+  range_list(0, done).sum(node => @cost(node, label_at(labels, node)))
+}
+
+spec fn Problem.cost_of_edges(self, labels: [Int], done: Int) -> Int {
+  require 0 <= done <= @edges.size
+
+  @edges[..done].sum(edge => @penalty_under(edge, labels))
+}
+
+pub spec fn Problem.limit_of_nodes(self, done: Int) -> Int {
+  range_list(0, done).sum(node => @node_limit(node))
+}
+
+pub spec fn Problem.limit_of_edges(self, done: Int) -> Int {
+  require 0 <= done <= @edges.size
+
+  @edges[..done].sum(edge => edge.limit(@tables))
+}
+
+pub proof fn limits_fit(problem: Problem, nodes: Int, edges: Int) {
+  require 0 <= nodes <= problem.node_count, 0 <= edges <= problem.edges.size
+  claim problem.limit_of_nodes(nodes) >= 0 and problem.limit_of_edges(edges) >= 0
+  claim problem.limit_of_nodes(nodes) + problem.limit_of_edges(edges) <= max_total
+  claim every edge in problem.edges { 0 <= edge.limit(problem.tables) <= max_total }
+
+  prove every edge in problem.edges { edge.limit(problem.tables) >= 0 }
+  prove 0 <= problem.limit_of_nodes(nodes) <= problem.limit_of_nodes(problem.node_count)
+  prove 0 <= problem.limit_of_edges(edges) <= problem.limit_of_edges(problem.edges.size)
+}
+
+pub proof fn penalty_is_limited(problem: Problem, edge: Edge, from_label: Int, to_label: Int) {
+  require problem.edges.has(edge)
+  claim 0 <= problem.penalty(edge, from_label, to_label) <= edge.limit(problem.tables) <= max_total
+
+  limits_fit(problem, 0, 0)
+}
+
+proof fn node_costs_are_limited(problem: Problem, labels: [Int], done: Int) {
+  require 0 <= done <= problem.node_count
+
+  spec limit = problem.limit_of_nodes(done)
+  claim -limit <= problem.cost_of_nodes(labels, done) <= limit <= max_total
+
+  limits_fit(problem, done, 0)
+  if done > 0 {
+    cost_is_limited(problem, done - 1, label_at(labels, done - 1))
+    node_costs_are_limited(problem, labels, done - 1)
+  }
+}
+
+pub proof fn cost_is_limited(problem: Problem, node: Int, label: Int) {
+  claim -problem.node_limit(node) <= problem.cost(node, label) <= problem.node_limit(node)
+
+  prove if problem.has_label(label) {
+    costs_of(problem.costs, node)[label] == problem.cost(node, label)
+  }
+}
+
+proof fn edge_costs_are_limited(problem: Problem, labels: [Int], done: Int) {
+  require 0 <= done <= problem.edges.size
+  claim 0 <= problem.cost_of_edges(labels, done) <= problem.limit_of_edges(done) <= max_total
+
+  limits_fit(problem, 0, done)
+  if done > 0 {
+    edge = problem.edges[done - 1]
+    penalty_is_limited(problem, edge, label_at(labels, edge.from), label_at(labels, edge.to))
+    edge_costs_are_limited(problem, labels, done - 1)
+  }
+}
+
+pub proof fn total_is_limited(problem: Problem, labels: [Int]) {
+  claim -max_total <= problem.exact_total(labels) <= max_total
+
+  limits_fit(problem, problem.node_count, problem.edges.size)
+  node_costs_are_limited(problem, labels, problem.node_count)
+  edge_costs_are_limited(problem, labels, problem.edges.size)
+}
