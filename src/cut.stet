@@ -419,11 +419,7 @@ fn Forest.measure_depth(edit self, start: u32) -> u32? {
 
 // Whether a set has every node that has excess to send, and no arc with room leaves it.
 pub spec fn is_closed(network: Network, set: [Bool]) -> Bool {
-  set.size == network.excess.size
-    and (every node, excess in network.excess { excess <= 0 or set[node] })
-    and every arc, wire in network.wires {
-      network.room(arc) == 0 or not set[wire.tail] or set[wire.head]
-    }
+  network.has_no_way_out(set) and every node, excess in network.excess { excess <= 0 or set[node] }
 }
 
 // Whether this is the least closed set, and none of it can absorb anything, so no more could flow.

@@ -8,11 +8,11 @@
 // than that end's share allowed for, and the difference is the room on the arc that leaves it. So a
 // set of nodes saves its gains less the room that leaves it, and the best set is a minimum cut.
 
-part proofs/bound
+part proofs/bound, proofs/gains, proofs/tight
 
 import ./cut
-import ./network { Network }
-import ./problem { Edge, Problem, ProblemError, label_at }
+import ./network as networks { Network, max_amount, total_size }
+import ./problem as problems { Edge, Problem, ProblemError, label_at, max_total }
 
 // What an edge costs, by which of its ends take their offers.
 data Outcomes { neither: Int, only_from: Int, only_to: Int, both: Int }
@@ -34,36 +34,75 @@ pub fn expand(problem: Problem, labels: [Int], label: Int) -> List<Int> fails Pr
 }
 
 internal fn network_for(problem: Problem) -> Network {
+  claim never panics
+  claim is_network_for(problem, result)
+
   Network.new(problem.node_count, problem.edges.map(edge => (edge.from, edge.to)))
 }
 
 internal fn best_move(problem: Problem, labels: [Int], label: Int, edit network: Network) -> Moved {
   proved require problem.allows(labels), problem.has_label(label)
+  proved require is_network_for(problem, network)
+  claim never panics
+  claim terminates
+  claim is_network_for(problem, network)
   claim is_best_move(problem, labels, label, result.labels)
   claim result.total == problem.exact_total(result.labels)
 
   offers = List.filled_by(labels.size, node => problem.pins[node] else label)
+  proof offers_leave_room(problem, labels, label, offers)
   load(problem, labels, offers, edit network)
+  spec loaded = network
   switches = cut.source_side(edit network)
   moved =
     List.filled_by(labels.size, node => if switches[node] { offers[node] } else { labels[node] })
 
-  // Nothing is proved about the search for the cut, so its flow has to vouch for it.
+  // The flow vouches for the cut. This check is proved to pass, but the claims above need only the
+  // check, so they stay safe while the search for the cut is being changed.
+  proof flow_keeps_gains(problem, labels, offers, loaded, network)
+  proof cut_meets_bound(problem, labels, offers, network, switches, moved)
   total = problem.total(moved)
   if total != lower_bound(problem, labels, offers, network) { panic("the cut isn't a minimum") }
   prove every other: List<Int> {
     if is_move(problem, labels, label, other) { is_mix(labels, offers, other) }
   }
 
+  prove every other: List<Int> {
+    if is_mix(labels, offers, other) and problem.exact_total(other) <= total {
+      switches_no_more(labels, moved, other)
+    }
+  } by {
+    ties_switch_more(problem, labels, offers, network, switches, moved, other)
+  }
+
   Moved { labels: moved, total }
 }
 
 fn load(problem: Problem, labels: [Int], offers: [Int], edit network: Network) {
+  proved require can_offer(problem, labels, offers), is_network_for(problem, network)
+  claim never panics
+  claim is_loaded(problem, labels, offers, network) and network.imbalance() <= max_amount
+
   for node, label in labels {
+    invariant is_network_for(problem, network)
+    invariant every done in 0..node {
+      network.excess[done] == own_gain(problem, labels, offers, done)
+    }
+
+    proof own_gain_is_limited(problem, labels, offers, node)
     network.set_excess(node, problem.node_cost(node, label) - problem.node_cost(node, offers[node]))
   }
 
+  spec rooms = problem.edges.map(edge => exact_room(problem, labels, offers, edge) / 2)
   for index, edge in problem.edges {
+    invariant is_network_for(problem, network)
+    invariant network.excess == gains_of(problem, labels, offers, rooms, index)
+    invariant every done in 0..index {
+      network.forward_rooms()[done] == rooms[done]
+        and network.capacities()[done] == exact_room(problem, labels, offers, problem.edges[done])
+    }
+
+    proof gains_are_limited(problem, labels, offers, rooms, index)
     outcomes = outcomes_of(problem, edge, labels, offers)
 
     // Any split of the room is right. An even one leaves the least flow to find between like nodes.
@@ -72,6 +111,9 @@ fn load(problem: Problem, labels: [Int], offers: [Int], edit network: Network) {
     network.add_excess(u32(edge.from), outcomes.from_share(forward))
     network.add_excess(u32(edge.to), outcomes.to_share(forward))
   }
+
+  prove network.forward_rooms() == rooms
+  proof gains_are_limited(problem, labels, offers, rooms, problem.edges.size)
 }
 
 // Returns a total that no choice among the offers can beat. Flow only moves gain from one end of an
@@ -79,8 +121,17 @@ fn load(problem: Problem, labels: [Int], offers: [Int], edit network: Network) {
 // trusts nothing in the network, and the bound is tight if its flow is a maximum.
 fn lower_bound(problem: Problem, labels: [Int], offers: [Int], network: Network) -> Int {
   proved require problem.is_labeling(labels), problem.is_labeling(offers)
+  proved require is_loaded(problem, labels, offers, network)
+  claim never panics
+  claim result == problem.exact_total(labels) - network.excess.sum(gain => max(gain, 0))
   claim every other: List<Int> {
     if is_mix(labels, offers, other) { result <= problem.exact_total(other) }
+  }
+
+  prove every node in 0..labels.size {
+    -max_amount <= own_gain(problem, labels, offers, node) <= max_amount
+  } by {
+    own_gain_is_limited(problem, labels, offers, node)
   }
 
   var gains = List.filled_by(labels.size, node => {
@@ -94,10 +145,12 @@ fn lower_bound(problem: Problem, labels: [Int], offers: [Int], network: Network)
   for index, edge in problem.edges {
     // On the nodes and the edges so far, no set of nodes saves more than its gains.
     invariant gains.size == labels.size and covers(problem, labels, offers, gains, index)
+    invariant gains == gains_of(problem, labels, offers, network.forward_rooms(), index)
 
     outcomes = outcomes_of(problem, edge, labels, offers)
     forward = network.forward_room(index)
     if not 0 <= forward <= outcomes.room() { panic("an edge carries more than it has room for") }
+    proof gains_are_limited(problem, labels, offers, network.forward_rooms(), index)
     spec before = gains
     gains[edge.from] += outcomes.from_share(forward)
     gains[edge.to] += outcomes.to_share(forward)
@@ -105,10 +158,15 @@ fn lower_bound(problem: Problem, labels: [Int], offers: [Int], network: Network)
   }
 
   proof gains_bound_the_total(problem, labels, offers, gains)
+  proof gains_are_limited(problem, labels, offers, network.forward_rooms(), problem.edges.size)
+  proof positive_gains_are_limited(gains)
+  proof problems.total_is_limited(problem, labels)
   problem.total(labels) - gains.sum(gain => max(gain, 0))
 }
 
 fn outcomes_of(problem: Problem, edge: Edge, labels: [Int], offers: [Int]) -> Outcomes {
+  proved require problem.edges.has(edge), problem.is_labeling(labels), problem.is_labeling(offers)
+
   Outcomes {
     neither: problem.edge_cost(edge, labels[edge.from], labels[edge.to]),
     only_from: problem.edge_cost(edge, offers[edge.from], labels[edge.to]),
@@ -133,12 +191,29 @@ pub spec fn is_move(problem: Problem, before: [Int], label: Int, after: [Int]) -
     and every node, given in after { given == label or given == label_at(before, node) }
 }
 
+// Whether no move to the label is cheaper, and each that's as cheap switches these nodes too.
 pub spec fn is_best_move(problem: Problem, before: [Int], label: Int, after: [Int]) -> Bool {
   is_move(problem, before, label, after) and every other: List<Int> {
     if is_move(problem, before, label, other) {
       problem.exact_total(after) <= problem.exact_total(other)
+        and (problem.exact_total(after) < problem.exact_total(other)
+          or switches_no_more(before, after, other))
     }
   }
+}
+
+spec fn switches_no_more(before: [Int], after: [Int], other: [Int]) -> Bool {
+  every node, given in after {
+    given == label_at(before, node) or given == label_at(other, node)
+  }
+}
+
+pub spec fn is_network_for(problem: Problem, network: Network) -> Bool {
+  network.is_for(problem.node_count, ends_of(problem))
+}
+
+spec fn ends_of(problem: Problem) -> [(Size, Size)] {
+  problem.edges.map(edge => (edge.from, edge.to))
 }
 
 // Whether each node in `mix` has its own label or its offer.

@@ -38,8 +38,7 @@ pub fn Network.new(node_count: Size, ends: [(Size, Size)]) -> Network {
   require node_count <= max_count, ends.size <= max_count
   proved require are_nodes(ends, node_count)
   claim never panics
-  claim result.excess.size == node_count and result.edge_count() == ends.size
-  claim every edge, pair in ends { result.joins(edge, pair.0, pair.1) }
+  claim result.is_for(node_count, ends)
 
   first_arcs = find_first_arcs(node_count, ends)
   var arcs = List.filled(2 * ends.size, Arc { head: 0, twin: 0, room: 0 })
@@ -228,7 +227,13 @@ pub spec fn are_nodes(ends: [(Size, Size)], node_count: Int) -> Bool {
 
 pub spec fn Network.edge_count(self) -> Int { @forward_arcs.size }
 
-pub spec fn Network.joins(self, edge: Int, from: Int, to: Int) -> Bool {
+pub spec fn Network.is_for(self, node_count: Int, ends: [(Size, Size)]) -> Bool {
+  @excess.size == node_count
+    and @edge_count() == ends.size
+    and every edge, pair in ends { @joins(edge, pair.0, pair.1) }
+}
+
+spec fn Network.joins(self, edge: Int, from: Int, to: Int) -> Bool {
   @forward_arcs.get(edge) is some(arc)
     and @wires.get(arc) is some(wire)
     and wire.tail == from
@@ -371,4 +376,9 @@ pub spec fn Network.is_flow_from(self, other: Network) -> Bool {
   @has_shape_of(other) and every node in 0..@excess.size {
     @excess[node] - @held(node) == other.excess[node] - other.held(node)
   }
+}
+
+pub spec fn Network.has_no_way_out(self, set: [Bool]) -> Bool {
+  set.size == @excess.size
+    and every arc, wire in @wires { @room(arc) == 0 or not set[wire.tail] or set[wire.head] }
 }
