@@ -29,6 +29,8 @@ pub const max_total = problems.max_total
 // Starts from the preferred labels, and makes moves until none would lower the total. With two
 // labels the result is the true optimum. With more, a cheaper labeling may exist.
 pub fn solve(problem: Problem) -> Solution {
+  claim never panics
+  claim terminates
   claim search.is_solution(problem, problem.preferred_labels(), result)
 
   // Nobody loses a pin, and no total is lower than this one if there are only two labels.
@@ -47,6 +49,8 @@ pub fn solve(problem: Problem) -> Solution {
 
 // The same, from labels of your own, such as an earlier solution's. They have to keep the pins.
 pub fn solve_from(problem: Problem, start: [Int]) -> Solution fails ProblemError {
+  claim never panics
+  claim terminates
   claim succeeds == problem.allows(start)
   claim if succeeds { search.is_solution(problem, start, result) }
   claim if succeeds {
@@ -59,6 +63,8 @@ pub fn solve_from(problem: Problem, start: [Int]) -> Solution fails ProblemError
 // Makes one move. It returns the cheapest labeling that comes from switching unpinned nodes to
 // `label`, and changes nothing unless the total falls. The labels have to keep the pins.
 pub fn expand(problem: Problem, labels: [Int], label: Int) -> List<Int> fails ProblemError {
+  claim never panics
+  claim terminates
   claim succeeds == (problem.allows(labels) and problem.has_label(label))
   claim if succeeds { expansion.is_best_move(problem, labels, label, result) }
   claim if succeeds { problem.exact_total(result) <= problem.exact_total(labels) }

@@ -57,10 +57,11 @@ internal fn best_move(problem: Problem, labels: [Int], label: Int, edit network:
   moved =
     List.filled_by(labels.size, node => if switches[node] { offers[node] } else { labels[node] })
 
-  // The flow vouches for the cut. This check is proved to pass, but the claims above need only the
-  // check, so they stay safe while the search for the cut is being changed.
   proof flow_keeps_gains(problem, labels, offers, loaded, network)
   proof cut_meets_bound(problem, labels, offers, network, switches, moved)
+
+  // The flow vouches for the cut. This is proved to pass, but it also lets any test catch a wrong
+  // cut, while that code is being tuned and its proofs haven't been mended yet.
   total = problem.total(moved)
   if total != lower_bound(problem, labels, offers, network) { panic("the cut isn't a minimum") }
   prove every other: List<Int> {

@@ -35,6 +35,7 @@ PenaltyError is Shown {
 // Checks a table, which needn't be symmetric. It takes time in proportion to the cube of the number
 // of labels.
 pub fn Penalties.of(take rows: List<List<Int>>) -> Penalties fails PenaltyError {
+  claim never panics
   claim succeeds == (is_well_formed(old rows) and keeps_triangles(old rows))
   claim if succeeds { result.rows == old rows }
   claim if is_well_formed(old rows) and fails { fails :broken_triangle(_) }
@@ -64,6 +65,7 @@ pub fn Penalties.uniform(label_count: LabelCount) -> Penalties {
 // are levels, such as depths. A low cap keeps real jumps from being smoothed away.
 pub fn Penalties.linear(label_count: LabelCount, cap: Int = Int.max_value()) -> Penalties {
   require cap >= 0
+  claim never panics
   claim result.rows.size == label_count
   claim every from, row in result.rows {
     every to, penalty in row { penalty == min(max(from - to, to - from), cap) }

@@ -83,6 +83,7 @@ ProblemError is Shown {
 
 // Starts a problem that has no nodes. The penalties say how many labels it has, and become table 0.
 pub fn Problem.new(take penalties: Penalties) -> Problem {
+  claim never panics
   claim result.node_count == 0 and result.edges.is_empty() and result.tables == [old penalties]
 
   costs = List.filled(penalties.label_count(), List<Int>())
@@ -94,6 +95,7 @@ pub fn Problem.label_count(self) -> Size { @costs.size }
 // Adds a node that has these costs, one for each label, and returns its number. A cost may be
 // negative.
 pub fn Problem.add_node(edit self, costs: [Int]) -> Size fails ProblemError {
+  claim never panics
   claim succeeds
     == (costs.size == @label_count()
       and old @node_count < max_count
@@ -135,6 +137,7 @@ pub fn Problem.add_node(edit self, costs: [Int]) -> Size fails ProblemError {
 // the label of `to`.
 pub fn Problem.add_edge(edit self, from: Int, to: Int, weight: Int = 1, table: Int = 0)
     fails ProblemError {
+  claim never panics
   claim succeeds
     == (@has_node(from)
       and @has_node(to)
@@ -160,6 +163,7 @@ pub fn Problem.add_edge(edit self, from: Int, to: Int, weight: Int = 1, table: I
 
 // Adds another table of penalties, and returns the number to give `add_edge` as its `table`.
 pub fn Problem.add_table(edit self, take penalties: Penalties) -> Size fails ProblemError {
+  claim never panics
   claim succeeds == ((old penalties).rows.size == @label_count())
   claim if fails { identical(self, old self) }
   claim if succeeds {
@@ -177,6 +181,7 @@ pub fn Problem.add_table(edit self, take penalties: Penalties) -> Size fails Pro
 
 // Holds a node to a label, whatever that costs. To pin it to another, unpin it first.
 pub fn Problem.pin(edit self, node: Int, label: Int) fails ProblemError {
+  claim never panics
   claim succeeds
     == (@has_node(node) and @has_label(label) and ((old @pins)[node] else label) == label)
   claim if fails { identical(self, old self) }
@@ -191,6 +196,7 @@ pub fn Problem.pin(edit self, node: Int, label: Int) fails ProblemError {
 }
 
 pub fn Problem.unpin(edit self, node: Int) fails ProblemError {
+  claim never panics
   claim succeeds == @has_node(node)
   claim if fails { identical(self, old self) }
   claim if succeeds {
@@ -236,14 +242,8 @@ internal fn Problem.itemize(self, labels: [Int]) -> Breakdown {
 
   by_node = List.filled_by(@node_count, node => @node_cost(node, labels[node]))
   by_edge = @edges.map(edge => @edge_cost(edge, labels[edge.from], labels[edge.to]))
-  prove every done in 0..=@node_count { -max_total <= by_node[..done].sum() <= max_total } by {
-    node_costs_are_limited(self, labels, done)
-  }
-
-  prove every done in 0..=@edges.size { 0 <= by_edge[..done].sum() <= max_total } by {
-    edge_costs_are_limited(self, labels, done)
-  }
-
+  proof node_sums_fit(self, labels, by_node)
+  proof edge_sums_fit(self, labels, by_edge)
   node_total = by_node.sum()
   edge_total = by_edge.sum()
   Breakdown { total: node_total + edge_total, node_total, edge_total, by_node, by_edge }

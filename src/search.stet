@@ -3,7 +3,7 @@
 part proofs/two_labels
 
 import ./expansion { is_move }
-import ./problem { Breakdown, Problem, ProblemError, label_at }
+import ./problem as problems { Breakdown, Problem, ProblemError, label_at }
 
 // A label that was offered, the number of nodes that switched to it, and the total after that.
 pub data Move { label: Int, switched: Int, total: Int }
@@ -31,6 +31,8 @@ pub fn solve(problem: Problem) -> Solution {
 
 fn search(problem: Problem, take start: List<Int>) -> Solution {
   proved require problem.allows(start)
+  claim never panics
+  claim terminates
   claim is_solution(problem, old start, result)
   claim result.cost.total <= result.start_total == problem.exact_total(old start)
 
@@ -51,7 +53,14 @@ fn search(problem: Problem, take start: List<Int>) -> Solution {
       }
     }
 
+    invariant expansion.is_network_for(problem, network)
+
+    // A move either lowers the total or settles one more label.
+    decreases (problem.exact_total(labels) + problems.max_total, problem.label_count() - settled)
+
     moved = expansion.best_move(problem, labels, label, edit network)
+    proof problems.total_is_limited(problem, moved.labels)
+    prove is_move(problem, labels, label, labels)
     switched = count_differences(labels, moved.labels)
 
     // A second move to the same label never helps, so even a move that did help settles its own.

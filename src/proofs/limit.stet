@@ -82,3 +82,40 @@ pub proof fn total_is_limited(problem: Problem, labels: [Int]) {
   node_costs_are_limited(problem, labels, problem.node_count)
   edge_costs_are_limited(problem, labels, problem.edges.size)
 }
+
+proof fn node_sums_fit(problem: Problem, labels: [Int], by_node: [Int]) {
+  require by_node.size == problem.node_count
+  require every node, cost in by_node { cost == problem.cost(node, label_at(labels, node)) }
+  claim -max_total <= by_node.sum() <= max_total
+  claim every done in 0..=by_node.size { -max_total <= by_node[..done].sum() <= max_total }
+
+  prove every done in 0..=by_node.size {
+    by_node[..done].sum() == problem.cost_of_nodes(labels, done)
+  }
+
+  prove every done in 0..=by_node.size { -max_total <= by_node[..done].sum() <= max_total } by {
+    node_costs_are_limited(problem, labels, done)
+  }
+
+  node_costs_are_limited(problem, labels, by_node.size)
+}
+
+proof fn edge_sums_fit(problem: Problem, labels: [Int], by_edge: [Int]) {
+  require by_edge.size == problem.edges.size
+  require every index, cost in by_edge {
+    cost == problem.penalty_under(problem.edges[index], labels)
+  }
+
+  claim 0 <= by_edge.sum() <= max_total
+  claim every done in 0..=by_edge.size { 0 <= by_edge[..done].sum() <= max_total }
+
+  prove every done in 0..=by_edge.size {
+    by_edge[..done].sum() == problem.cost_of_edges(labels, done)
+  }
+
+  prove every done in 0..=by_edge.size { 0 <= by_edge[..done].sum() <= max_total } by {
+    edge_costs_are_limited(problem, labels, done)
+  }
+
+  edge_costs_are_limited(problem, labels, by_edge.size)
+}
