@@ -53,6 +53,8 @@ pub fn source_side(edit network: Network, patience: Int = 8) -> List<Bool> {
   while forest.active.pop_front() is some(node) {
     invariant network.is_flow_from(old network) and forest.can_grow(network)
     invariant forest.overlooks_only(network, 0, 0)
+
+    // A turn fills a path, or else it uses up an active node and only activates free ones.
     decreases (forest.work_left(network), forest.turns_left())
 
     forest.nodes[node].is_active = false
@@ -76,8 +78,6 @@ fn Forest.new(excess: [Int], steps_left: Int) -> Forest {
   var forest = Forest { steps_left }
   forest.nodes.reserve(excess.size)
   for node, amount in excess {
-    invariant forest.is_new(excess[..node])
-
     side: Side = if amount > 0 { :source } else if amount < 0 { :sink } else { :free }
     forest.nodes.push(Node { side, is_active: side != :free })
     if side != :free { forest.active.push_back(u32(node)) }
@@ -230,7 +230,8 @@ fn Forest.send_to_root(edit self, edit network: Network, start: u32, amount: Int
     invariant @is_sound(network) and lists_orphans(@orphans.items(), @nodes, none)
     invariant changes_one_side(old @nodes, old network, @nodes, network, side)
     invariant amount <= path_room(@nodes, network, node)
-    invariant network.has_shape_of(old network) and network.excess == old network.excess
+
+    // The amount has got from `start` as far as `node`.
     invariant every at in 0..network.excess.size {
       network.held(at)
         == (old network).held(at)
@@ -340,7 +341,6 @@ fn Forest.release(edit self, network: Network, orphan: u32) {
   for arc in network.first_arc(orphan)..network.end_arc(orphan) {
     invariant @is_adopting(network, orphan) and @nodes[orphan].is_orphan()
     invariant is_shaken(old @nodes, @nodes)
-    invariant stale_count(@nodes, @paths_filled) == stale_count(old @nodes, @paths_filled)
     invariant every done in 0..arc {
       if network.wires[done].tail == orphan { is_let_go(@nodes, network, done) }
     }
@@ -398,10 +398,8 @@ fn Forest.measure_depth(edit self, start: u32) -> u32? {
 
   var node = start, depth = @nodes[top].depth + steps
   while node != top {
-    invariant node < before.size and before[node].side != :free and @nodes.size == before.size
     invariant top_of(before, @paths_filled, node) == top and depth == true_depth(before, node)
     invariant is_stamped_below(before, @nodes, @paths_filled, node)
-    invariant @nodes[top].stamp == @paths_filled
     invariant node == start or @nodes[start].stamp == @paths_filled
     decreases depth
 

@@ -46,8 +46,8 @@ pub fn Network.new(node_count: Size, ends: [(Size, Size)]) -> Network {
   spec var wires = arcs.map(_ => Wire { tail: 0, head: 0, twin: 0, edge: 0 })
   proof first_arcs_rise(ends, first_arcs)
   for edge, (from, to) in ends {
+    // Each node has used one place for each of its arcs among the edges so far.
     invariant arcs.size == 2 * ends.size and follows_wires(arcs, wires)
-    invariant every arc in arcs { arc.room == 0 }
     invariant forward_arcs.size == edge and next_arcs.size == node_count + 1
     invariant every node in 0..node_count {
       next_arcs[node] == first_arcs[node] + degree(ends[..edge], node)
@@ -87,7 +87,6 @@ fn find_first_arcs(node_count: Size, ends: [(Size, Size)]) -> List<u32> {
 
   var first_arcs = List.filled(node_count + 1, u32(0))
   for edge, (from, to) in ends {
-    invariant first_arcs.size == node_count + 1 and first_arcs[0] == 0
     invariant every node, count in first_arcs {
       count == degree(ends[..edge], node - 1) and count <= 2 * edge
     }
@@ -97,12 +96,10 @@ fn find_first_arcs(node_count: Size, ends: [(Size, Size)]) -> List<u32> {
   }
 
   for node in 0..node_count {
-    invariant first_arcs.size == node_count + 1
     invariant every other, count in first_arcs {
       count == if other <= node { arcs_before(ends, other) } else { degree(ends, other - 1) }
     }
 
-    proof one_more_node(ends, node)
     first_arcs[node + 1] += first_arcs[node]
   }
 
@@ -164,15 +161,10 @@ pub fn Network.pool_excess(edit self, centers: [u32]) {
 
   var is_seen = List.filled(@excess.size, false)
   for center in centers {
-    invariant is_seen.size == @excess.size
     invariant @is_flow_from(old self) and @imbalance() <= (old self).imbalance()
 
     if is_seen[center] { continue }
-    for down in reverse @spanning_arcs(center, edit is_seen) {
-      invariant @is_flow_from(old self) and @imbalance() <= (old self).imbalance()
-
-      @pass_up(down)
-    }
+    for down in reverse @spanning_arcs(center, edit is_seen) { @pass_up(down) }
   }
 }
 
@@ -200,13 +192,9 @@ fn Network.spanning_arcs(self, root: u32, edit is_seen: [Bool]) -> List<u32> {
   var found = List<u32>(), node = root, done = 0
   is_seen[root] = true
   loop {
-    invariant node < @excess.size and 0 <= done <= found.size
     decreases is_seen.count(seen => not seen) + found.size - done
 
-    spec reachable = is_seen.count(seen => not seen) + found.size
     for arc in @first_arc(node)..@end_arc(node) {
-      invariant is_seen.count(seen => not seen) + found.size == reachable and done <= found.size
-
       Arc { head, twin, room } = @arcs[arc]
       if is_seen[head] or (room == 0 and @arcs[twin].room == 0) { continue }
       is_seen[head] = true

@@ -75,7 +75,6 @@ pub fn Penalties.linear(label_count: LabelCount, cap: Int = Int.max_value()) -> 
     List.filled_by(label_count, to => min((from - to).abs(), cap))
   })
 
-  prove rows[0][label_count - 1] == min(label_count - 1, cap)
   Penalties { rows, largest: min(label_count - 1, cap) }
 }
 
@@ -109,13 +108,7 @@ fn largest_entry(rows: [List<Int>]) -> Int {
 
   var largest = 0
   for row in rows {
-    invariant any earlier in rows { earlier.has(largest) }
-
-    for penalty in row {
-      invariant any earlier in rows { earlier.has(largest) }
-
-      largest = max(largest, penalty)
-    }
+    for penalty in row { largest = max(largest, penalty) }
   }
 
   largest

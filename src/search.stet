@@ -53,14 +53,11 @@ fn search(problem: Problem, take start: List<Int>) -> Solution {
       }
     }
 
-    invariant expansion.is_network_for(problem, network)
-
     // A move either lowers the total or settles one more label.
     decreases (problem.exact_total(labels) + problems.max_total, problem.label_count() - settled)
 
     moved = expansion.best_move(problem, labels, label, edit network)
     proof problems.total_is_limited(problem, moved.labels)
-    prove is_move(problem, labels, label, labels)
     switched = count_differences(labels, moved.labels)
 
     // A second move to the same label never helps, so even a move that did help settles its own.

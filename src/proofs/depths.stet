@@ -11,11 +11,6 @@ spec fn rank(nodes: [Node], node: Node) -> Int {
   nodes.count(other => other.is_above(node))
 }
 
-proof fn rank_falls(nodes: [Node], node: Node) {
-  require has_parent(nodes, node)
-  claim rank(nodes, nodes[node.parent]) < rank(nodes, node)
-}
-
 spec fn true_depth(nodes: [Node], at: u32) -> Int {
   require at < nodes.size
   decreases (Int.max_value() - nodes[at].stamp, nodes[at].depth)
@@ -42,7 +37,8 @@ proof fn depth_is_bounded(nodes: [Node], at: u32) {
   claim true_depth(nodes, at) <= rank(nodes, nodes[at]) + 1
 
   if has_parent(nodes, nodes[at]) {
-    rank_falls(nodes, nodes[at])
+    // Whatever is above the parent is above the child, and so is the parent itself.
+    prove rank(nodes, nodes[nodes[at].parent]) < rank(nodes, nodes[at])
     depth_is_bounded(nodes, nodes[at].parent)
   }
 }

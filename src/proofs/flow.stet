@@ -15,7 +15,6 @@ proof fn sending_moves_flow(before: Network, after: Network, arc: Int, amount: I
     after.held(node) == before.held(node) - outflow(wire, node, amount)
   }
 
-  unfold are_numbered(before.wires, before.forward_arcs)
   change = if before.forward_arcs[wire.edge] == arc { -amount } else { amount }
   rooms = before.forward_rooms()
   prove after.forward_rooms() == rooms.with_item_at(wire.edge, rooms[wire.edge] + change)
@@ -49,12 +48,6 @@ pub spec fn held_among(ends: [(Size, Size)], rooms: [Int], node: Int, done: Int)
 pub proof fn held_by_edges(network: Network, ends: [(Size, Size)], node: Int) {
   require network.is_for(network.excess.size, ends)
   claim network.held(node) == held_among(ends, network.forward_rooms(), node, ends.size)
-
-  rooms = network.forward_rooms()
-  prove every done in 0..=ends.size {
-    held_among(ends, rooms, node, done) == range_list(0, done)
-      .sum(edge => held_on(network.wires, network.forward_arcs, rooms, node, edge))
-  }
 }
 
 // The room on whichever of an edge's arcs leaves the set.
@@ -75,22 +68,5 @@ pub proof fn ways_out_are_edges(network: Network, ends: [(Size, Size)], set: [Bo
   spec capacities = network.capacities()
   claim network.has_no_way_out(set) == every edge, pair in ends {
     room_leaving(set, pair.0, pair.1, rooms[edge], capacities[edge]) == 0
-  }
-
-  unfold are_numbered(network.wires, network.forward_arcs)
-  prove every edge, pair in ends {
-    arc = network.forward_arcs[edge]
-    network.wires[arc].tail == pair.0
-      and network.wires[arc].head == pair.1
-      and rooms[edge] == network.room(arc)
-      and capacities[edge] == rooms[edge] + network.room(network.wires[arc].twin)
-  }
-
-  prove every arc, wire in network.wires {
-    pair = ends[wire.edge]
-    if set[wire.tail] and not set[wire.head] {
-      network.room(arc)
-        == room_leaving(set, pair.0, pair.1, rooms[wire.edge], capacities[wire.edge])
-    }
   }
 }

@@ -81,9 +81,6 @@ proof fn own_gain_is_limited(problem: Problem, labels: [Int], offers: [Int], nod
   spec limit = 2 * problem.node_limit(node)
   claim -limit <= own_gain(problem, labels, offers, node) <= limit <= max_amount
 
-  problems.cost_is_limited(problem, node, label_at(labels, node))
-  problems.cost_is_limited(problem, node, label_at(offers, node))
-  problems.limits_fit(problem, node, 0)
   problems.limits_fit(problem, node + 1, 0)
 }
 
@@ -104,15 +101,11 @@ proof fn gains_are_limited(
     prove every node in 0..problem.node_count {
       gain = own_gain(problem, labels, offers, node)
       max(gain, -gain) <= 2 * problem.node_limit(node)
-    } by {
-      own_gain_is_limited(problem, labels, offers, node)
     }
   } else {
+    // Each end's share lies between two differences of the edge's prices, so it's within its limit.
     edge = problem.edges[done - 1]
-    price_is_limited(problem, edge, labels, labels)
     price_is_limited(problem, edge, labels, offers)
-    price_is_limited(problem, edge, offers, labels)
-    price_is_limited(problem, edge, offers, offers)
     gains_are_limited(problem, labels, offers, rooms, done - 1)
   }
 }
@@ -142,7 +135,6 @@ proof fn flow_keeps_gains(
   claim is_loaded(problem, labels, offers, network)
 
   networks.edges_hold_their_flow(network)
-  prove is_network_for(problem, network)
   gains = gains_of(problem, labels, offers, network.forward_rooms(), problem.edges.size)
   prove every node, excess in network.excess { excess == gains[node] } by {
     networks.held_by_edges(loaded, ends_of(problem), node)

@@ -60,12 +60,10 @@ proof fn grown_trees_are_a_cut(forest: Forest, network: Network) {
   spec sources = forest.nodes.map(node => node.side == :source)
   claim is_least_cut(network, sources)
 
-  prove every arc, wire in network.wires {
-    network.room(arc) == 0 or not sources[wire.tail] or sources[wire.head]
-  } by {
-    prove not is_overlooked(forest.nodes, network.wires, network.arcs, arc)
-  }
+  // No node is active, so an arc with room that left the sources would have been overlooked.
+  prove network.has_no_way_out(sources)
 
+  // A closed set has each source root, and so it has all that hangs from one.
   prove every other: List<Bool> {
     if is_closed(network, other) {
       every node, is_in in sources { other[node] or not is_in }

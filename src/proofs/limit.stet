@@ -49,18 +49,7 @@ proof fn node_costs_are_limited(problem: Problem, labels: [Int], done: Int) {
   claim -limit <= problem.cost_of_nodes(labels, done) <= limit <= max_total
 
   limits_fit(problem, done, 0)
-  if done > 0 {
-    cost_is_limited(problem, done - 1, label_at(labels, done - 1))
-    node_costs_are_limited(problem, labels, done - 1)
-  }
-}
-
-pub proof fn cost_is_limited(problem: Problem, node: Int, label: Int) {
-  claim -problem.node_limit(node) <= problem.cost(node, label) <= problem.node_limit(node)
-
-  prove if problem.has_label(label) {
-    costs_of(problem.costs, node)[label] == problem.cost(node, label)
-  }
+  if done > 0 { node_costs_are_limited(problem, labels, done - 1) }
 }
 
 proof fn edge_costs_are_limited(problem: Problem, labels: [Int], done: Int) {
@@ -89,15 +78,9 @@ proof fn node_sums_fit(problem: Problem, labels: [Int], by_node: [Int]) {
   claim -max_total <= by_node.sum() <= max_total
   claim every done in 0..=by_node.size { -max_total <= by_node[..done].sum() <= max_total }
 
-  prove every done in 0..=by_node.size {
-    by_node[..done].sum() == problem.cost_of_nodes(labels, done)
-  }
-
   prove every done in 0..=by_node.size { -max_total <= by_node[..done].sum() <= max_total } by {
     node_costs_are_limited(problem, labels, done)
   }
-
-  node_costs_are_limited(problem, labels, by_node.size)
 }
 
 proof fn edge_sums_fit(problem: Problem, labels: [Int], by_edge: [Int]) {
@@ -116,6 +99,4 @@ proof fn edge_sums_fit(problem: Problem, labels: [Int], by_edge: [Int]) {
   prove every done in 0..=by_edge.size { 0 <= by_edge[..done].sum() <= max_total } by {
     edge_costs_are_limited(problem, labels, done)
   }
-
-  edge_costs_are_limited(problem, labels, by_edge.size)
 }

@@ -147,10 +147,6 @@ proof fn best_gains(gains: [Int], set: [Bool]) {
   claim (gains_in(gains, set) == gains.sum(gain => max(gain, 0))) == every node, gain in gains {
     if set[node] { gain >= 0 } else { gain <= 0 }
   }
-
-  sums_tie(gains.size, node => gain_in(gains, set, node), node => max(gains.get(node) else 0, 0))
-  prove range_list(0, gains.size).sum(node => max(gains.get(node) else 0, 0))
-    == gains.sum(gain => max(gain, 0))
 }
 
 proof fn cut_meets_bound(
@@ -190,5 +186,4 @@ proof fn ties_switch_more(
   cut_meets_bound(problem, labels, offers, network, switches, moved)
   saving_in_network(problem, labels, offers, network, set, other)
   best_gains(network.excess, set)
-  prove cut.is_closed(network, set)
 }

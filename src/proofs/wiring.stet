@@ -45,7 +45,6 @@ proof fn edge_has_places(ends: [(Size, Size)], first_arcs: [u32], edge: Int) {
       and first_arcs[node] + degree(ends[..edge + 1], node) <= first_arcs[node + 1] <= 2 * ends.size
   } by {
     one_more_node(ends, node)
-    prove degree(ends[..edge + 1], node) <= degree(ends, node)
   }
 }
 
@@ -147,23 +146,9 @@ proof fn placing_an_edge(
   spec placed = with_edge(wires, forward_arcs.size, from, to, forward, backward)
   claim are_placed(ends, placed, first, after, forward_arcs + [forward])
 
-  unfold are_placed(ends, wires, first, before, forward_arcs)
-
   // Neither place was in use.
   prove every node in 0..first.size - 1 {
     not first[node] <= forward < before[node] and not first[node] <= backward < before[node]
-  } by {
-    unfold is_rising(first, wires.size)
-  }
-
-  prove every edge, arc in forward_arcs + [forward] {
-    edge_is_placed(placed, first, after, edge, ends[edge].0, ends[edge].1, arc)
-  }
-
-  prove every node in 0..first.size - 1 {
-    every arc in Int(first[node])..Int(after[node]) {
-      place_is_filled(placed, forward_arcs + [forward], node, arc)
-    }
   }
 }
 
@@ -190,8 +175,6 @@ proof fn all_are_placed(
   claim are_grouped(wires, first)
   claim are_numbered(wires, forward_arcs)
 
-  unfold are_placed(ends, wires, first, next, forward_arcs)
-  first_arcs_rise(ends, first)
   prove every node in 0..first.size - 1 { next[node] == first[node + 1] } by {
     one_more_node(ends, node)
   }
