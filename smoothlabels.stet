@@ -32,6 +32,7 @@ pub fn solve(problem: Problem) -> Solution {
   claim never panics
   claim terminates
   claim search.is_solution(problem, problem.preferred_labels(), result)
+  claim result.cost.total <= result.start_total == problem.exact_total(problem.preferred_labels())
 
   // Nobody loses a pin, and no total is lower than this one if there are only two labels.
   claim every node, pin in problem.pins {

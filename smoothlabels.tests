@@ -38,3 +38,10 @@ test "a refusal says what's wrong" {
   expect "{ProblemError.pinned(7, 2)}" == "node 7 is pinned to label 2"
   expect "{PenaltyError.negative(1, 0)}" == "the penalty from label 1 to 0 is negative"
 }
+
+// The claims name these constants, so they'd stay true if one were changed.
+test "the limits are the ones that the README gives" {
+  expect max_total == 1_000_000_000_000_000_000
+  expect "{ProblemError.too_many_nodes_or_edges}"
+    == "a problem can have 2,000,000,000 nodes, and as many edges"
+}

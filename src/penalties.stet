@@ -51,6 +51,7 @@ pub fn Penalties.of(take rows: List<List<Int>>) -> Penalties fails PenaltyError 
 
 // Every disagreement costs 1. This is the Potts model, for labels that have no order.
 pub fn Penalties.uniform(label_count: LabelCount) -> Penalties {
+  claim never panics
   claim result.rows.size == label_count
   claim every from, row in result.rows {
     every to, penalty in row {

@@ -67,3 +67,16 @@ test "the largest penalty is found in any row and any column" {
   if from != to { rows[from][to] = 2 }
   expect Penalties.of(rows).largest == if from == to { 1 } else { 2 }
 }
+
+test "of several broken triangles, the first by from, via and to is named" (entries: [Small; 25]) {
+  rows =
+    List.filled_by(5, a => List.filled_by(5, b => if a == b { 0 } else { Int(entries[5 * a + b]) }))
+  in_order = List.filled_by(125, n => Triangle { from: n / 25, via: n / 5 % 5, to: n % 5 })
+  broken = in_order.filter(t => rows[t.from][t.to] > rows[t.from][t.via] + rows[t.via][t.to])
+  _ = Penalties.of(rows) catch e {
+    expect e == :broken_triangle(broken[0])
+    return
+  }
+
+  expect broken.is_empty()
+}

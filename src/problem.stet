@@ -101,6 +101,7 @@ pub fn Problem.add_node(edit self, costs: [Int]) -> Size fails ProblemError {
       and old @node_count < max_count
       and (old self).worst_case() + largest_size(costs) <= max_total)
   claim if fails { identical(self, old self) }
+  claim @tables == old @tables and @label_count() == (old self).label_count()
   claim if succeeds {
     result == old @node_count and @edges == old @edges and @pins == old @pins + [none]
   }

@@ -95,6 +95,15 @@ test "a larger solution keeps its pins, and its breakdown adds up" (seed: u64) {
   expect cost.by_node.sum() == cost.node_total and cost.by_edge.sum() == cost.edge_total
 }
 
+test "a solution doesn't depend on the order of the edges" (seed: u64) {
+  var rng = random.new(seed)
+  var plain = model.random_model(edit rng, 40, 4)
+  first = solve(plain.problem())
+  rng.shuffle(edit plain.links)
+  second = solve(plain.problem())
+  expect second.labels == first.labels and second.moves == first.moves
+}
+
 // Boykov, Veksler and Zabih showed this, for costs that aren't negative.
 test "with uniform penalties, the result is within twice the optimum" (seed: u64) {
   var rng = random.new(seed)
