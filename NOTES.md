@@ -8,13 +8,14 @@
   edge's `from` end, and the triangle inequality has to hold in each direction.
 
 ## Rules that must always hold
-1. My total never rises from one move to the next.
-2. A node that I pinned keeps its label.
+1. My total never rises from one move to the next, and each total is the cost of real labels.
+2. A node that I pinned keeps its label, until I unpin that node.
 3. Each move switches the best set of nodes, and the search stops only when no move would help.
 4. With two labels, no labeling that keeps my pins is cheaper than the one that I get.
 5. Penalties that break the triangle inequality are refused, with three labels that really break
    it, and penalties that keep it aren't accused.
 6. The breakdown is the exact cost of the labels that I get, and its parts add up to its total.
+7. A problem that was accepted gets an answer, with no panic, no overflow and no endless search.
 
 ## Other rules that a user would notice
 - A move switches a node only if every best set has it, so a tie changes nothing, and the labels

@@ -60,20 +60,30 @@ bench/main.stet as you would the demo, and give it the picture's side, such as `
 the algorithm of Boykov and Kolmogorov, which is quick in practice but has no polynomial bound.
 
 ## What you can rely on
-**Proved,** for every call that returns:
-- Pinned nodes keep their labels.
-- A breakdown is the exact cost of its labels, and its parts add up to its total.
-- `Penalties.of` accepts a well-formed table exactly when it keeps the triangle inequality, and the
-  three labels that it names really do break it.
+**Proved,** for every problem, as long as memory and time don't run out:
+- **You get an answer.** `solve`, `solve_from` and `expand` always end, with no panic and no overflow.
+  `solve` never fails, and the other two fail only on labels that don't fit the problem or its pins.
+- **Pinned nodes keep their labels.** Only `unpin` lets a pin go, and only the one that you name.
+- **The total never rises.** `start_total` is the cost of your start, or of the preferred labels. The
+  `moves` lead from there to your result, and each has its step's real total and `switched` count.
+- **Each move switches a best set of nodes,** and only the nodes that every best set has. When the
+  search ends, no set of nodes could lower the total by switching to one label.
+- **With two labels,** no labeling that keeps the pins is cheaper.
+- **A breakdown is the exact cost of its labels,** and its parts add up to its total.
+- **A well-formed table is accepted exactly when it keeps the triangle inequality,** and the three
+  labels that a refusal names really do break it. The ready-made tables hold what's described above.
+- **A problem holds just what you put in it,** and a refused call changes nothing. A valid node or edge
+  is refused exactly when it would pass a limit, counting each table's true largest penalty. Building
+  a problem and pricing a labeling never panic.
 
-**Checked on every move.** The code that finds a cut isn't proved, so each cut is checked against its
-flow, and a wrong one would panic. It's proved that when those checks pass:
-- Each move switches a best set of nodes, so the total never rises from one move to the next.
-- When the search ends, no set of nodes could lower the total by switching to one label.
-- With two labels, no labeling that keeps the pins is cheaper.
+Each cut is also checked against its flow as the search runs, and that check is proved to pass.
 
-**Only tested:** that those checks always pass, that the search ends, that nothing overflows within
-the limit, how ties are broken, the moves' `switched` counts, the entries of the ready-made tables,
-and the calls that build a problem, including what they refuse. The tests compare with brute force on
-small problems, with the graph library's cuts, and with dynamic programming on a million nodes. The
-limit of two billion is neither proved nor tested.
+**Only tested:**
+- Speed. The proof that a search ends gives no useful bound on its time or memory.
+- The order in which labels take their turns, and that the search makes no more moves than it needs
+  to see that none helps.
+- Which error a malformed call gets, which of several broken triangles is named, and the messages.
+
+The tests compare whole searches with brute force on a few nodes, with the graph library's cuts on
+hundreds of nodes and up to nine labels, and with dynamic programming on a million nodes and two or
+five labels. Nothing near two billion nodes has been run.
