@@ -218,6 +218,9 @@ pub fn Problem.preferred_labels(self) -> List<Int> {
 }
 
 fn Problem.cheapest_label(self, node: Int) -> Int {
+  proved require @has_node(node)
+  claim @has_label(result) and @is_cheapest(node, result)
+
   var best = 0
   for label in 1..@label_count() {
     if @node_cost(node, label) < @node_cost(node, best) { best = label }
