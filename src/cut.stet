@@ -269,6 +269,8 @@ fn Forest.send_to_root(edit self, edit network: Network, start: u32, amount: Int
   }
 }
 
+// One path can make many orphans, and each may walk a long way to look for a root. So if the steps
+// run out, the rest are just freed.
 fn Forest.adopt_orphans(edit self, network: Network) {
   proved require network.arcs.size > 0, @is_adopting(network, none)
   claim never panics
@@ -281,7 +283,7 @@ fn Forest.adopt_orphans(edit self, network: Network) {
     // An orphan is freed or made fresh, and then it can't become an orphan again.
     decreases stale_count(@nodes, @paths_filled)
 
-    @adopt(network, orphan)
+    if @should_restart() { @release(network, orphan) } else { @adopt(network, orphan) }
   }
 }
 

@@ -55,6 +55,21 @@ test "the trees start again before an estimate of depth can overflow" {
   expect forest.should_restart()
 }
 
+// Node 2 loses its parent, and could hang from node 1 instead.
+test "an orphan doesn't look for a parent once the steps have run out" {
+  var network = Network.new(4, [(0, 2), (1, 2), (2, 3)])
+  for node, amount in [9, 9, 0, -9] { network.set_excess(node, amount) }
+  for edge, room in [1, 5, 5] { network.set_room(edge, room, 0) }
+
+  var forest = Forest.new(network.excess, 100)
+  forest.grow(edit network, 0)
+  forest.fill_path(edit network, network.end_arc(2) - 1)
+  has_steps = each(true, false)
+  if not has_steps { forest.steps_left = -1 }
+  forest.adopt_orphans(network)
+  expect forest.nodes[2].side == if has_steps { :source } else { :free }
+}
+
 // These have repeated edges, loops, one-way edges and many ties.
 test "the cut of a random network is the graph library's" (seed: u64) {
   var rng = random.new(seed)
