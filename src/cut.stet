@@ -7,6 +7,7 @@
 part proofs/depths, proofs/forest, proofs/growth, proofs/paths
 
 import ./network { Arc, Network, Wire, max_amount, max_count }
+import ./waves
 
 type Side = source | sink | free
 
@@ -40,7 +41,8 @@ type Forest {
 // maximum flow in the network.
 //
 // Heavy edges can make the paths long and thin. So once the trees have taken `patience` steps for
-// each node and arc, the excess is pooled where they were growing, and they start again.
+// each node and arc, the excess is pooled where they were growing, and moved on in waves. Then they
+// start again.
 pub fn source_side(edit network: Network, patience: Int = 8) -> List<Bool> {
   require patience >= 1
   proved require patience <= 1_000_000_000, network.imbalance() <= max_amount
@@ -62,6 +64,7 @@ pub fn source_side(edit network: Network, patience: Int = 8) -> List<Bool> {
     if forest.should_restart() {
       forest.active.push_front(node)
       network.pool_excess(forest.active.map(center => center))
+      waves.run(edit network)
       forest = Forest.new(network.excess, allowance)
     }
   }

@@ -164,21 +164,22 @@ pub fn Network.pool_excess(edit self, centers: [u32]) {
     invariant @is_flow_from(old self) and @imbalance() <= (old self).imbalance()
 
     if is_seen[center] { continue }
-    for down in reverse @spanning_arcs(center, edit is_seen) { @pass_up(down) }
+    for down in reverse @spanning_arcs(center, edit is_seen) { @pass_excess(@arcs[down].twin) }
   }
 }
 
-// Passes as much as fits of the excess at an arc's head back to its tail.
-fn Network.pass_up(edit self, down: u32) {
-  proved require down < @arcs.size, @imbalance() <= max_amount
+// Passes as much as fits of the excess at an arc's tail to its head, whichever its sign.
+pub fn Network.pass_excess(edit self, arc: u32) {
+  proved require arc < @arcs.size, @imbalance() <= max_amount
   claim never panics
   claim @is_flow_from(old self) and @imbalance() <= (old self).imbalance()
 
-  Arc { head: child, twin: up, room } = @arcs[down]
-  amount = @excess[child].clamp(-room, @arcs[up].room)
-  @send(up, amount)
-  @excess[child] -= amount
-  @excess[@arcs[up].head] += amount
+  Arc { head, twin, room } = @arcs[arc]
+  tail = @arcs[twin].head
+  amount = @excess[tail].clamp(-@arcs[twin].room, room)
+  @send(arc, amount)
+  @excess[tail] -= amount
+  @excess[head] += amount
 }
 
 // The arcs of a breadth-first tree, from parent to child, and each before those below it. The list

@@ -1,0 +1,131 @@
+// Moves excess in bulk, by the push-relabel method of Goldberg and Tarjan.
+//
+// A search for paths pays for a path's whole length, however little it carries. In a wave, small
+// amounts that go the same way merge and share the cost, and they can use every arc. The waves
+// needn't reach a maximum flow, since the search in cut.stet finishes whatever is left.
+
+import ./network { Network, max_amount }
+
+const most_waves = 16
+
+// The height of a node that has no way to pass anything on.
+const stranded = u32.max_value()
+
+// A node's load is its excess, if that has the wave's `sign`. Loads move toward the nodes whose
+// excess has the other sign, and a node's height estimates how many arcs away the nearest is.
+type Wave { sign: Int, heights: List<u32>, queue: Deque<u32>, is_queued: List<Bool> }
+
+// Carries excess forward and shortfalls back, by turns, since a wave is quick to gather what's
+// scattered but slow to spread it out. It takes time in proportion to the network's size.
+pub fn run(edit network: Network) {
+  proved require network.imbalance() <= max_amount
+  claim never panics
+  claim terminates
+  claim network.is_flow_from(old network) and network.imbalance() <= (old network).imbalance()
+
+  for count in 0..most_waves {
+    invariant network.is_flow_from(old network)
+    invariant network.imbalance() <= (old network).imbalance()
+
+    var wave = Wave.new(network, sign: if count % 2 == 0 { 1 } else { -1 })
+    if not wave.queue.any(node => wave.has_load(network, node)) { return }
+    wave.roll(edit network)
+  }
+}
+
+// Finds the true heights, by a breadth-first search. The highest nodes are queued first, so that
+// each passes on what it has been given along with its own load.
+fn Wave.new(network: Network, sign: Int) -> Wave {
+  proved require -1 <= sign <= 1
+  claim never panics
+  claim terminates
+  claim result.fits(network)
+
+  var heights = List.filled(network.excess.size, stranded), found = List<u32>()
+  for node, amount in network.excess {
+    if amount.sign() != -sign { continue }
+    heights[node] = 0
+    found.push(u32(node))
+  }
+
+  // No node is found twice, so there's a turn for each.
+  var queue = Deque<u32>()
+  for turn in 0..heights.size {
+    node = found.get(turn) else break
+    queue.push_front(node)
+    for arc in network.first_arc(node)..network.end_arc(node) {
+      neighbor = network.arcs[arc].head
+      if heights[neighbor] != stranded or room_for(network, -sign, u32(arc)) == 0 { continue }
+      heights[neighbor] = heights[node].saturating_add(1)
+      found.push(neighbor)
+    }
+  }
+
+  is_queued = heights.map(height => height != stranded)
+  Wave { sign, heights, queue, is_queued }
+}
+
+// The heights go stale as arcs fill, so a wave stops after a step for each node and arc.
+fn Wave.roll(edit self, edit network: Network) {
+  proved require @fits(network), network.imbalance() <= max_amount
+  claim never panics
+  claim terminates
+  claim network.is_flow_from(old network) and network.imbalance() <= (old network).imbalance()
+
+  var steps_left = network.excess.size + network.arcs.size
+  while steps_left > 0 and @queue.pop_front() is some(node) {
+    invariant @fits(network) and network.is_flow_from(old network)
+    invariant network.imbalance() <= (old network).imbalance()
+    decreases steps_left
+
+    @is_queued[node] = false
+    steps_left -= 1
+    if not @has_load(network, node) { continue }
+    steps_left -= network.end_arc(node) - network.first_arc(node)
+    @unload(edit network, node)
+  }
+}
+
+// Passes a node's load to its lower neighbors. If some is left, the node rises above the lowest
+// neighbor that has room, and has the next turn too.
+fn Wave.unload(edit self, edit network: Network, node: u32) {
+  proved require @fits(network), node < @heights.size, network.imbalance() <= max_amount
+  claim never panics
+  claim @fits(network)
+  claim network.is_flow_from(old network) and network.imbalance() <= (old network).imbalance()
+
+  var lowest = stranded
+  for arc in network.first_arc(node)..network.end_arc(node) {
+    invariant @fits(network) and network.is_flow_from(old network)
+    invariant network.imbalance() <= (old network).imbalance()
+
+    if room_for(network, @sign, u32(arc)) == 0 { continue }
+    neighbor = network.arcs[arc].head
+    if @heights[neighbor] >= @heights[node] {
+      lowest = min(lowest, @heights[neighbor])
+      continue
+    }
+
+    network.pass_excess(u32(arc))
+    if not replace(edit @is_queued[neighbor], true) { @queue.push_back(neighbor) }
+    if network.excess[node] == 0 { return }
+  }
+
+  @heights[node] = lowest.saturating_add(1)
+  if @heights[node] == stranded { return }
+  @is_queued[node] = true
+  @queue.push_front(node)
+}
+
+fn Wave.has_load(self, network: Network, node: u32) -> Bool { network.excess[node].sign() == @sign }
+
+// How much excess of this sign could pass along an arc. A shortfall moves against the flow.
+fn room_for(network: Network, sign: Int, arc: u32) -> Int {
+  network.arcs[if sign > 0 { arc } else { network.arcs[arc].twin }].room
+}
+
+spec fn Wave.fits(self, network: Network) -> Bool {
+  @heights.size == network.excess.size
+    and @is_queued.size == network.excess.size
+    and every node in @queue.items() { node < network.excess.size }
+}
