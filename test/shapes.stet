@@ -1,0 +1,109 @@
+// Solves mixes of some plain shapes, costs and weights, and gives each a time limit. The sizes are
+// such that time in proportion to the square of the size would go over it.
+
+import random
+import smoothlabels { Penalties, Problem }
+import tasks
+
+// The slowest takes under 2 s, and most take under 0.1 s.
+const time_limit = 15s
+
+type Shape = ring | doubled_chain | ladder | strip | band | grid | tree | wheel
+
+type Costs = noise | quarters | halves | ends | one_against_all | sparse
+
+pub type Weights = medium | equal | heavy | mixed
+
+// A one-way table charges for just one of the two ways to disagree. Those problems are slower, as
+// README.md says, so they're smaller.
+table Table | node_count: Int {
+  symmetric | 200_000
+  one_way   | 100_000
+}
+
+data Case { shape: Shape, costs: Costs, weights: Weights, table: Table, seed: Int }
+
+data Stopped { case: Case, why: Text }
+
+pub fn check_all(weights: Weights) {
+  var rng = random.new(Int(weights))
+  for shape in Shape.all {
+    for costs in Costs.all {
+      for table in Table.all {
+        check(Case { shape, costs, weights, table, seed: rng.below(1_000) })
+      }
+    }
+  }
+}
+
+// The search checks each of its cuts, so it only has to end.
+fn check(case: Case) {
+  problem = problem_for(case)
+  limits = tasks.Limits { cpu: :total(time_limit) }
+  _ = tasks.isolated(limits, () => smoothlabels.solve(problem).cost.total) catch report {
+    fail Stopped { case, why: "{report}" }
+  }
+}
+
+fn problem_for(case: Case) -> Problem {
+  var rng = random.new(case.seed)
+  count = case.table.node_count
+  var problem = Problem.new(case.table.penalties(edit rng))
+  for node in 0..count {
+    gain = case.costs.gain(edit rng, node, count)
+    _ = problem.add_node([max(gain, 0), max(-gain, 0)])
+    for from in case.shape.neighbors(edit rng, node, count) {
+      if from >= 0 {
+        problem.add_edge(from, node, case.weights.draw(edit rng, count))
+      }
+    }
+  }
+
+  problem
+}
+
+fn Table.penalties(self, edit rng: random.Rng) -> Penalties {
+  if self == :symmetric { return Penalties.uniform(2) }
+  penalty = rng.below(2)
+  Penalties.of([[0, penalty], [1 - penalty, 0]])
+}
+
+// The earlier nodes that a node is joined to. The caller leaves out any that are negative.
+fn Shape.neighbors(self, edit rng: random.Rng, node: Int, count: Int) -> List<Int> {
+  match self {
+    :ring => if node == count - 1 { [node - 1, 0] } else { [node - 1] }
+    :doubled_chain => [node - 1, node - 1]
+    :ladder => grid_neighbors(node, width: 2)
+    :strip => grid_neighbors(node, width: 10)
+    :band => [node - 1, node - 2, node - 3]
+    :grid => grid_neighbors(node, width: count.isqrt())
+    :tree => [node - rng.between(1, 5)]
+    :wheel => [node - 1, 0]
+  }
+}
+
+fn grid_neighbors(node: Int, width: Int) -> List<Int> {
+  if node % width == 0 { [node - width] } else { [node - width, node - 1] }
+}
+
+// How much less label 1 costs than label 0.
+fn Costs.gain(self, edit rng: random.Rng, node: Int, count: Int) -> Int {
+  noise = rng.below(100) - rng.below(100)
+  match self {
+    :noise => noise
+    :quarters => noise + if node * 4 / count % 2 == 0 { 30 } else { -30 }
+    :halves => if node < count / 2 { 1 } else { -1 }
+    :ends => 1_000 * count * (Int(node == 0) - Int(node == count - 1))
+    :one_against_all => if node == 0 { 2 * count } else { -1 }
+    :sparse => if rng.chance(0.001) { 1_000 * noise } else { 0 }
+  }
+}
+
+fn Weights.draw(self, edit rng: random.Rng, count: Int) -> Int {
+  match self {
+    :medium => rng.between(1, 5_000)
+    :equal => count
+    :heavy => rng.between(50_000_000, 100_000_000)
+    :mixed => 1 << rng.below(30)
+  }
+}
