@@ -6,6 +6,10 @@
   pairs. Edges share one table, unless they're given another.
 - **Must a table be symmetric?** The method doesn't need it, so no. The row is the label at the
   edge's `from` end, and the triangle inequality has to hold in each direction.
+- **Which refusal does a table with two faults get?** One that has a negative entry, or charges for
+  agreement, is refused for that, and no three labels are named, even if it breaks a triangle too.
+- **How fast must the worst case be?** The spec doesn't say. With heavy edges and a table that
+  charges for only one way of disagreeing, the time grows faster than the size (see README.md).
 
 ## Rules that must always hold
 1. My total never rises from one move to the next, and each total is the cost of real labels.
@@ -23,8 +27,8 @@
 - A node whose cheapest labels tie starts with the lowest. Labels take their turns from 0 upward.
 - `moves` includes the moves that switched nothing.
 - Pinning a node to a second label is refused until it's unpinned.
-- Repeated edges add up, and an edge from a node to itself is allowed and costs nothing.
+- Repeated edges add up, and an edge from a node to itself is allowed and costs nothing. It still
+  counts toward the limit of 10^18.
 - A problem with no nodes, or with one label, is allowed. A negative weight isn't.
 - A refused call leaves the problem as it was.
 - If several triangles are broken, the one named is the first by `from`, then `via`, then `to`.
-- A label count below 1 or a negative cap for a ready-made table is the caller's bug, and panics.

@@ -56,8 +56,13 @@ can have two billion nodes, and as many edges.
 ## Speed
 A noisy picture of a million pixels takes about 1 s with two labels, and 10 s with eight, on one core.
 A random graph of that size, with four labels, takes about a minute. To time your machine, build
-bench/main.stet as you would the demo, and give it the picture's side, such as `1000`. The cuts use
-the algorithm of Boykov and Kolmogorov, which is quick in practice but has no polynomial bound.
+bench/main.stet as you would the demo, and give it the picture's side, such as `1000`.
+
+The cuts use the algorithm of Boykov and Kolmogorov, with waves of push-relabel when its paths get
+long. That's quick in practice, but has no polynomial bound. Heavy edges are the hard case. With two
+labels and a symmetric table, the slowest shapes tried take about 10 s for a million nodes. With a
+table that charges for only one way of disagreeing, heavy edges on a strip or a grid take up to 1 s
+for 100,000 nodes, and 5 to 35 s for 400,000.
 
 ## What you can rely on
 **Proved,** for every problem, as long as memory and time don't run out:
@@ -74,12 +79,14 @@ the algorithm of Boykov and Kolmogorov, which is quick in practice but has no po
   labels that a refusal names really do break it. The ready-made tables hold what's described above.
 - **A problem holds just what you put in it,** and a refused call changes nothing. A valid node or edge
   is refused exactly when it would pass a limit, counting each table's true largest penalty. Building
-  a problem and pricing a labeling never panic.
+  a problem and pricing a labeling never panic, except that `Penalties.uniform` and `linear` do if
+  they're given a label count below 1 or a negative cap.
 
 Each cut is also checked against its flow as the search runs, and that check is proved to pass.
 
 **Only tested:**
-- Speed. The proof that a search ends gives no useful bound on its time or memory.
+- Speed. The proof that a search ends gives no useful bound on its time or memory. Several hundred
+  large problems with two labels are held to a time limit, in test/ and slow/speed.stet.
 - The order in which labels take their turns, and that the search makes no more moves than it needs
   to see that none helps.
 - Which error a malformed call gets, which of several broken triangles is named, and the messages.
