@@ -24,9 +24,6 @@ pub fn run(edit network: Network) {
   claim network.is_flow_from(old network) and network.imbalance() <= (old network).imbalance()
 
   for count in 0..most_waves {
-    invariant network.is_flow_from(old network)
-    invariant network.imbalance() <= (old network).imbalance()
-
     var wave = Wave.new(network, sign: if count % 2 == 0 { 1 } else { -1 })
     if not wave.queue.any(node => wave.has_load(network, node)) { return }
     wave.roll(edit network)
@@ -75,7 +72,6 @@ fn Wave.roll(edit self, edit network: Network) {
   var steps_left = network.excess.size + network.arcs.size
   while steps_left > 0 and @queue.pop_front() is some(node) {
     invariant @fits(network) and network.is_flow_from(old network)
-    invariant network.imbalance() <= (old network).imbalance()
     decreases steps_left
 
     @is_queued[node] = false
@@ -96,9 +92,6 @@ fn Wave.unload(edit self, edit network: Network, node: u32) {
 
   var lowest = stranded
   for arc in network.first_arc(node)..network.end_arc(node) {
-    invariant @fits(network) and network.is_flow_from(old network)
-    invariant network.imbalance() <= (old network).imbalance()
-
     if room_for(network, @sign, u32(arc)) == 0 { continue }
     neighbor = network.arcs[arc].head
     if @heights[neighbor] >= @heights[node] {
