@@ -1,29 +1,38 @@
 # Notes
 
 ## Open questions about the spec
-- **What is an edge's penalty?** The spec gives each edge "a penalty", but the triangle inequality
-  is about pairs of labels. So a penalty is the edge's weight times an entry in a table of label
-  pairs. Edges share one table, unless they're given another.
-- **Must a table be symmetric?** The method doesn't need it, so no. The row is the label at the
-  edge's `from` end, and the triangle inequality has to hold in each direction.
-- **Which refusal does a table with two faults get?** One that has a negative entry, or charges for
-  agreement, is refused for that, and no three labels are named, even if it breaks a triangle too.
-- **How fast must the worst case be?** The spec doesn't say. With heavy edges and a table that
-  charges for only one way of disagreeing, the time grows faster than the size (see README.md).
+None.
 
 ## Rules that must always hold
-1. My total never rises from one move to the next, and each total is the cost of real labels.
+1. My total never rises from one move to the next, and each total is the cost of real labels, with
+   their fees.
 2. A node that I pinned keeps its label, until I unpin that node.
-3. Each move switches the best set of nodes, and the search stops only when no move would help.
-4. With two labels, no labeling that keeps my pins is cheaper than the one that I get.
+3. Each move switches the best set of nodes, with the fees counted, and the search stops only when
+   no move would help.
+4. With two labels, no labeling that keeps my pins is cheaper than the one that I get, fees and all.
 5. Penalties that break the triangle inequality are refused, with three labels that really break
    it, and penalties that keep it aren't accused.
 6. The breakdown is the exact cost of the labels that I get, and its parts add up to its total.
 7. A problem that was accepted gets an answer, with no panic, no overflow and no endless search.
+8. I pay each fee exactly once if any node has any of its labels, and never otherwise.
 
 ## Other rules that a user would notice
+- An edge costs its weight times its table's entry. Edges share one table, unless they're given
+  another.
+- A table needn't be symmetric. The row is the label at the edge's `from` end, and the triangle
+  inequality has to hold in each direction.
+- A malformed table is refused for that, before any triangle is looked at.
+- The ready-made tables panic at a label count below 1 or a negative cap.
+- Heavy edges with a one-way table may be as slow as README.md describes.
+- A problem can have any number of fees. They may overlap or repeat, and each is charged on its own.
+  A label that's listed twice in one fee counts once, and an amount of 0 is allowed.
+- A pinned node makes its label's fees due, like any other. A problem with no nodes pays nothing.
+- A fee is refused if it has no labels, an unknown label or a negative amount, or would pass the
+  limit of 10^18, checked in that order. Its whole amount counts toward that limit, paid or not.
+- A move brings in an unused label only when the gain is more than the fees that this adds.
+- The preferred labels ignore fees, as they ignore edges.
 - A move switches a node only if every best set has it, so a tie changes nothing, and the labels
-  don't depend on the order of the edges.
+  don't depend on the order of the edges or of the fees.
 - A node whose cheapest labels tie starts with the lowest. Labels take their turns from 0 upward.
 - `moves` includes the moves that switched nothing.
 - Pinning a node to a second label is refused until it's unpinned.
