@@ -6,7 +6,8 @@
 
 part proofs/depths, proofs/forest, proofs/growth, proofs/paths
 
-import ./network { Arc, Network, Wire, max_amount, max_count }
+import ./network { Arc, Network, Wire, max_amount }
+import ./stored { Stored }
 import ./waves
 
 type Side = source | sink | free
@@ -17,21 +18,21 @@ type Role = root | child | orphan
 // A child's `link` is the arc that carries flow between it and its `parent`, so it points away from
 // the root on the source side, and toward the root on the sink side. `depth` was right when `stamp`
 // paths had been filled, and is only an estimate after that.
-type Node {
+type Node<Id: Stored> {
   side: Side,
   role: Role = :root,
   is_active: Bool,
-  parent: u32 = 0,
-  link: u32 = 0,
-  depth: u32 = 1,
+  parent: Id = Id.store(0),
+  link: Id = Id.store(0),
+  depth: Id = Id.store(1),
   stamp: Int = 0,
 }
 
 // The trees grow from the `active` nodes.
-type Forest {
-  nodes: List<Node> = [],
-  active: Deque<u32> = Deque(),
-  orphans: Deque<u32> = Deque(),
+type Forest<Id: Stored> {
+  nodes: List<Node<Id>> = [],
+  active: Deque<Size> = Deque(),
+  orphans: Deque<Size> = Deque(),
   paths_filled: Int = 0,
   steps_left: Int,
 }
@@ -43,15 +44,15 @@ type Forest {
 // Heavy edges can make the paths long and thin. So once the trees have taken `patience` steps for
 // each node and arc, the excess is pooled where they were growing, and moved on in waves. Then they
 // start again.
-pub fn source_side(edit network: Network, patience: Int = 8) -> List<Bool> {
+pub fn source_side<Id: Stored>(edit network: Network<Id>, patience: Int = 8) -> List<Bool> {
   require patience >= 1
-  proved require patience <= 1_000_000_000, network.imbalance() <= max_amount
+  proved require patience <= 1_000, network.imbalance() <= max_amount
   claim never panics
   claim terminates
   claim network.is_flow_from(old network) and is_least_cut(network, result)
 
   allowance = patience * (network.excess.size + network.arcs.size)
-  var forest = Forest.new(network.excess, allowance)
+  var forest = Forest<Id>.new(network.excess, allowance)
   while forest.active.pop_front() is some(node) {
     invariant network.is_flow_from(old network) and forest.can_grow(network)
     invariant forest.overlooks_only(network, 0, 0)
@@ -65,7 +66,7 @@ pub fn source_side(edit network: Network, patience: Int = 8) -> List<Bool> {
       forest.active.push_front(node)
       network.pool_excess(forest.active.map(center => center))
       waves.run(edit network)
-      forest = Forest.new(network.excess, allowance)
+      forest = Forest<Id>.new(network.excess, allowance)
     }
   }
 
@@ -73,31 +74,31 @@ pub fn source_side(edit network: Network, patience: Int = 8) -> List<Bool> {
   forest.nodes.map(node => node.side == :source)
 }
 
-fn Forest.new(excess: [Int], steps_left: Int) -> Forest {
-  proved require excess.size <= max_count
+fn Forest.new(excess: [Int], steps_left: Int) -> Forest<Id> {
+  proved require excess.size < Id.most
   claim never panics
   claim result.is_new(excess)
 
-  var forest = Forest { steps_left }
+  var forest = Forest<Id> { steps_left }
   forest.nodes.reserve(excess.size)
   for node, amount in excess {
     side: Side = if amount > 0 { :source } else if amount < 0 { :sink } else { :free }
     forest.nodes.push(Node { side, is_active: side != :free })
-    if side != :free { forest.active.push_back(u32(node)) }
+    if side != :free { forest.active.push_back(node) }
   }
 
   forest
 }
 
 // Once the steps have run out, it doesn't matter by how many.
-fn Forest.spend(edit self, steps: u32) { @steps_left = @steps_left.saturating_sub(steps) }
+fn Forest.spend(edit self, steps: Size) { @steps_left = @steps_left.saturating_sub(steps) }
 
 // Every start has to fill a path or finish, or else the search could go round forever.
 fn Forest.should_restart(self) -> Bool { @steps_left < 0 and @paths_filled > 0 }
 
 // Takes in the node's free neighbors, and sends all the flow that it can to or from the others. It
 // may stop early if the steps run out.
-fn Forest.grow(edit self, edit network: Network, node: u32) {
+fn Forest.grow(edit self, edit network: Network<Id>, node: Size) {
   proved require node < @nodes.size, @can_grow(network)
   proved require @overlooks_only(network, network.first_arc(node), network.end_arc(node))
   claim never panics
@@ -115,8 +116,8 @@ fn Forest.grow(edit self, edit network: Network, node: u32) {
     invariant @overlooks_only(network, arc, (old network).end_arc(node))
 
     @spend(1)
-    neighbor = network.arcs[arc].head
-    link = if side == :source { u32(arc) } else { network.arcs[arc].twin }
+    neighbor = network.arcs[arc].head.int()
+    link = if side == :source { arc } else { network.arcs[arc].twin.int() }
     while network.arcs[link].room > 0 {
       invariant network.is_flow_from(old network) and @can_grow(network)
       invariant @nodes[node].side == side and @is_no_further_back(network, old self, old network)
@@ -130,7 +131,7 @@ fn Forest.grow(edit self, edit network: Network, node: u32) {
 
       if @nodes[neighbor].side == :free {
         // An estimate can drift above any true depth. Starting again keeps it from overflowing.
-        if @nodes[node].depth == u32.max_value() {
+        if @nodes[node].depth.int() == Id.most {
           @steps_left = -1
           return
         }
@@ -149,23 +150,32 @@ fn Forest.grow(edit self, edit network: Network, node: u32) {
 
 // Whether the parent is nearer to a root, by an estimate that's at least as fresh. No descendant of
 // the node can pass this test, so taking the shortcut never makes a cycle.
-fn Forest.is_shortcut(self, node: u32, parent: u32) -> Bool {
-  @nodes[node].stamp <= @nodes[parent].stamp and @nodes[node].depth > @nodes[parent].depth
+fn Forest.is_shortcut(self, node: Size, parent: Size) -> Bool {
+  @nodes[node].stamp <= @nodes[parent].stamp
+    and @nodes[node].depth.int() > @nodes[parent].depth.int()
 }
 
-fn Forest.attach(edit self, node: u32, parent: u32, link: u32) {
+fn Forest.attach(edit self, node: Size, parent: Size, link: Size) {
   Node { side, depth, stamp, .. } = @nodes[parent]
-  @nodes[node] = Node { ..@nodes[node], side, role: :child, parent, link, depth: depth + 1, stamp }
+  @nodes[node] = Node {
+    ..@nodes[node],
+    side,
+    role: :child,
+    parent: Id.store(parent),
+    link: Id.store(link),
+    depth: Id.store(depth.int() + 1),
+    stamp,
+  }
 }
 
-fn Forest.activate(edit self, node: u32) {
+fn Forest.activate(edit self, node: Size) {
   if @nodes[node].is_active { return }
   @nodes[node].is_active = true
   @active.push_back(node)
 }
 
 // Sends as much as fits from one root to another, by way of an arc that joins their trees.
-fn Forest.fill_path(edit self, edit network: Network, bridge: u32) {
+fn Forest.fill_path(edit self, edit network: Network<Id>, bridge: Size) {
   proved require @is_whole(network), @work_left(network) <= max_amount
   proved require bridge < network.arcs.size, network.arcs[bridge].room > 0
   proved require @nodes[network.wires[bridge].tail].side == :source
@@ -181,8 +191,8 @@ fn Forest.fill_path(edit self, edit network: Network, bridge: u32) {
     }
   }
 
-  head = network.arcs[bridge].head
-  tail = network.arcs[network.arcs[bridge].twin].head
+  head = network.arcs[bridge].head.int()
+  tail = network.arcs[network.arcs[bridge].twin.int()].head.int()
   amount =
     min(network.arcs[bridge].room, min(@room_to_root(network, tail), @room_to_root(network, head)))
   network.send(bridge, amount)
@@ -193,7 +203,7 @@ fn Forest.fill_path(edit self, edit network: Network, bridge: u32) {
   @paths_filled += 1
 }
 
-fn Forest.room_to_root(self, network: Network, start: u32) -> Int {
+fn Forest.room_to_root(self, network: Network<Id>, start: Size) -> Int {
   proved require network.imbalance() <= max_amount
   proved require @is_whole(network), start < @nodes.size, @nodes[start].side != :free
   claim never panics
@@ -206,15 +216,15 @@ fn Forest.room_to_root(self, network: Network, start: u32) -> Int {
     invariant min(room, path_room(@nodes, network, node)) <= path_room(@nodes, network, start)
     decreases true_depth(@nodes, node)
 
-    room = min(room, network.arcs[@nodes[node].link].room)
-    node = @nodes[node].parent
+    room = min(room, network.arcs[@nodes[node].link.int()].room)
+    node = @nodes[node].parent.int()
   }
 
   min(room, network.excess[node].abs())
 }
 
 // Orphans go to the front, so that those nearest to the root are adopted first.
-fn Forest.send_to_root(edit self, edit network: Network, start: u32, amount: Int) {
+fn Forest.send_to_root(edit self, edit network: Network<Id>, start: Size, amount: Int) {
   spec side = (old @nodes)[start].side
   spec owed = if side == :source { amount } else { -amount }
 
@@ -246,7 +256,7 @@ fn Forest.send_to_root(edit self, edit network: Network, start: u32, amount: Int
 
     spec nodes_before = @nodes
     spec network_before = network
-    link = @nodes[node].link
+    link = @nodes[node].link.int()
     network.send(link, amount)
     @spend(1)
     if network.arcs[link].room == 0 {
@@ -259,10 +269,10 @@ fn Forest.send_to_root(edit self, edit network: Network, start: u32, amount: Int
       network_before,
       @nodes,
       network,
-      @nodes[node].parent,
+      @nodes[node].parent.int(),
       amount,
     )
-    node = @nodes[node].parent
+    node = @nodes[node].parent.int()
   }
 
   network.add_excess(node, if @nodes[node].side == :source { -amount } else { amount })
@@ -274,7 +284,7 @@ fn Forest.send_to_root(edit self, edit network: Network, start: u32, amount: Int
 
 // One path can make many orphans, and each may walk a long way to look for a root. So if the steps
 // run out, the rest are just freed.
-fn Forest.adopt_orphans(edit self, network: Network) {
+fn Forest.adopt_orphans(edit self, network: Network<Id>) {
   proved require network.arcs.size > 0, @is_adopting(network, none)
   claim never panics
   claim terminates
@@ -293,7 +303,7 @@ fn Forest.adopt_orphans(edit self, network: Network) {
 // Gives an orphan a parent that's near a root, or frees it if no neighbor can reach one. The scan
 // begins at the parent that it lost, and stops at one that's as good. Otherwise a node with very
 // many neighbors would scan them all for each path that goes through it.
-fn Forest.adopt(edit self, network: Network, orphan: u32) {
+fn Forest.adopt(edit self, network: Network<Id>, orphan: Size) {
   proved require network.arcs.size > 0
   proved require @is_adopting(network, orphan), orphan < @nodes.size, @nodes[orphan].is_orphan()
   claim never panics
@@ -303,17 +313,17 @@ fn Forest.adopt(edit self, network: Network, orphan: u32) {
   claim stale_count(@nodes, @paths_filled) < stale_count(old @nodes, @paths_filled)
 
   (first, end) = (network.first_arc(orphan), network.end_arc(orphan))
-  var arc = @link_to_parent(network, orphan, @nodes[orphan].link), best_depth = u32.max_value()
+  var arc = @link_to_parent(network, orphan, @nodes[orphan].link.int()), best_depth = Id.most
   for _ in first..end {
     invariant @is_adopting(network, orphan) and @nodes[orphan].is_orphan()
     invariant is_repair(old @nodes, @nodes, network)
     invariant stale_count(@nodes, @paths_filled) <= stale_count(old @nodes, @paths_filled)
     invariant arc < network.arcs.size
-    invariant best_depth == u32.max_value() or @has_candidate(network, orphan)
+    invariant best_depth == Id.most or @has_candidate(network, orphan)
 
     arc = if first <= arc + 1 < end { arc + 1 } else { first }
     @spend(1)
-    neighbor = network.arcs[arc].head
+    neighbor = network.arcs[arc].head.int()
     if @nodes[neighbor].side != @nodes[orphan].side { continue }
     link = @link_to_parent(network, orphan, arc)
     if network.arcs[link].room == 0 { continue }
@@ -321,21 +331,21 @@ fn Forest.adopt(edit self, network: Network, orphan: u32) {
     if depth >= best_depth { continue }
 
     best_depth = depth
-    @nodes[orphan].parent = neighbor
-    @nodes[orphan].link = link
-    if depth < @nodes[orphan].depth { break }
+    @nodes[orphan].parent = Id.store(neighbor)
+    @nodes[orphan].link = Id.store(link)
+    if depth < @nodes[orphan].depth.int() { break }
   }
 
-  if best_depth == u32.max_value() {
+  if best_depth == Id.most {
     @release(network, orphan)
   } else {
-    @attach(orphan, @nodes[orphan].parent, @nodes[orphan].link)
+    @attach(orphan, @nodes[orphan].parent.int(), @nodes[orphan].link.int())
   }
 }
 
 // Frees an orphan. Its children become orphans, and the neighbors that could take it in again
 // become active.
-fn Forest.release(edit self, network: Network, orphan: u32) {
+fn Forest.release(edit self, network: Network<Id>, orphan: Size) {
   proved require @is_adopting(network, orphan), orphan < @nodes.size, @nodes[orphan].is_orphan()
   claim never panics
   claim terminates
@@ -350,10 +360,10 @@ fn Forest.release(edit self, network: Network, orphan: u32) {
       if network.wires[done].tail == orphan { is_let_go(@nodes, network, done) }
     }
 
-    neighbor = network.arcs[arc].head
+    neighbor = network.arcs[arc].head.int()
     if @nodes[neighbor].side != @nodes[orphan].side { continue }
-    if network.arcs[@link_to_parent(network, orphan, u32(arc))].room > 0 { @activate(neighbor) }
-    if @nodes[neighbor].role == :child and @nodes[neighbor].parent == orphan {
+    if network.arcs[@link_to_parent(network, orphan, arc)].room > 0 { @activate(neighbor) }
+    if @nodes[neighbor].role == :child and @nodes[neighbor].parent.int() == orphan {
       @nodes[neighbor].role = :orphan
       @orphans.push_back(neighbor)
     }
@@ -364,16 +374,16 @@ fn Forest.release(edit self, network: Network, orphan: u32) {
 
 // The link that a node would have if its parent were at the head of this arc of its own. Given the
 // link, it returns the arc.
-fn Forest.link_to_parent(self, network: Network, node: u32, arc: u32) -> u32 {
-  if @nodes[node].side == :source { network.arcs[arc].twin } else { arc }
+fn Forest.link_to_parent(self, network: Network<Id>, node: Size, arc: Size) -> Size {
+  if @nodes[node].side == :source { network.arcs[arc].twin.int() } else { arc }
 }
 
 // Returns a node's true depth, or none if it hangs from an orphan. It stamps the nodes on the way,
 // so that the next walk can stop at them.
-fn Forest.measure_depth(edit self, start: u32) -> u32? {
+fn Forest.measure_depth(edit self, start: Size) -> Size? {
   spec before = old @nodes
 
-  proved require start < @nodes.size <= max_count, @nodes[start].side != :free
+  proved require start < @nodes.size < Id.most, @nodes[start].side != :free
   proved require are_ordered(@nodes, @paths_filled), fresh_are_exact(@nodes, @paths_filled)
   claim never panics
   claim terminates
@@ -381,18 +391,18 @@ fn Forest.measure_depth(edit self, start: u32) -> u32? {
   claim are_ordered(@nodes, @paths_filled) and fresh_are_exact(@nodes, @paths_filled)
   claim stale_count(@nodes, @paths_filled) <= stale_count(before, @paths_filled)
   claim if result is some(depth) {
-    @nodes[start].stamp == @paths_filled and @nodes[start].depth == depth
+    @nodes[start].stamp == @paths_filled and @nodes[start].depth.int() == depth
   }
 
   proof depth_is_bounded(before, start)
-  var top = start, steps: u32 = 0
+  var top = start, steps: Size = 0
   while @nodes[top].role == :child and @nodes[top].stamp != @paths_filled {
     invariant top < before.size and before[top].side != :free
     invariant top_of(before, @paths_filled, top) == top_of(before, @paths_filled, start)
     invariant true_depth(before, top) + steps == true_depth(before, start)
     decreases true_depth(before, top)
 
-    top = @nodes[top].parent
+    top = @nodes[top].parent.int()
     steps += 1
   }
 
@@ -401,7 +411,7 @@ fn Forest.measure_depth(edit self, start: u32) -> u32? {
   proof fresh_depth_is_true(before, @paths_filled, top)
   @nodes[top].stamp = @paths_filled
 
-  var node = start, depth = @nodes[top].depth + steps
+  var node = start, depth = @nodes[top].depth.int() + steps
   while node != top {
     invariant top_of(before, @paths_filled, node) == top and depth == true_depth(before, node)
     invariant is_stamped_below(before, @nodes, @paths_filled, node)
@@ -409,24 +419,24 @@ fn Forest.measure_depth(edit self, start: u32) -> u32? {
     decreases depth
 
     @nodes[node].stamp = @paths_filled
-    @nodes[node].depth = depth
-    node = @nodes[node].parent
+    @nodes[node].depth = Id.store(depth)
+    node = @nodes[node].parent.int()
     depth -= 1
   }
 
   proof stamping_keeps_order(before, @nodes, @paths_filled, top)
-  @nodes[start].depth
+  @nodes[start].depth.int()
 }
 
 // The claims are written in terms of these definitions, which are never compiled.
 
 // Whether a set has every node that has excess to send, and no arc with room leaves it.
-pub spec fn is_closed(network: Network, set: [Bool]) -> Bool {
+pub spec fn is_closed<Id: Stored>(network: Network<Id>, set: [Bool]) -> Bool {
   network.has_no_way_out(set) and every node, excess in network.excess { excess <= 0 or set[node] }
 }
 
 // Whether this is the least closed set, and none of it can absorb anything, so no more could flow.
-pub spec fn is_least_cut(network: Network, set: [Bool]) -> Bool {
+pub spec fn is_least_cut<Id: Stored>(network: Network<Id>, set: [Bool]) -> Bool {
   is_closed(network, set)
     and (every node, excess in network.excess { excess >= 0 or not set[node] })
     and every other: List<Bool> {

@@ -1,11 +1,18 @@
 import graph
 import random
+import ./stored { Narrow, Wide }
 
 data Pipe { from: Size, to: Size, forward: Int, backward: Int }
 
 // With the least patience, even a small network is often pooled partway through.
 fn cut_of(excess: [Int], pipes: [Pipe], patience: Int = 1) -> List<Bool> {
-  var network = Network.new(excess.size, pipes.map(pipe => (pipe.from, pipe.to)))
+  narrow = cut_with<Narrow>(excess, pipes, patience)
+  expect cut_with<Wide>(excess, pipes, patience) == narrow
+  narrow
+}
+
+fn cut_with<Id: Stored>(excess: [Int], pipes: [Pipe], patience: Int) -> List<Bool> {
+  var network = Network<Id>.new(excess.size, pipes.map(pipe => (pipe.from, pipe.to)))
   for node, amount in excess { network.set_excess(node, amount) }
   for edge, pipe in pipes { network.set_room(edge, pipe.forward, pipe.backward) }
   source_side(edit network, patience)
@@ -44,24 +51,24 @@ test "a tie goes to the smaller set" {
 }
 
 test "the trees start again before an estimate of depth can overflow" {
-  var network = Network.new(2, [(0, 1)])
+  var network = Network<Narrow>.new(2, [(0, 1)])
   network.set_excess(0, 5)
   network.set_room(0, 5, 0)
 
-  var forest = Forest.new(network.excess, 100)
+  var forest = Forest<Narrow>.new(network.excess, 100)
   forest.paths_filled = 1
-  forest.nodes[0].depth = u32.max_value()
+  forest.nodes[0].depth = Narrow.store(Narrow.most)
   forest.grow(edit network, 0)
   expect forest.should_restart()
 }
 
 // Node 2 loses its parent, and could hang from node 1 instead.
 test "an orphan doesn't look for a parent once the steps have run out" {
-  var network = Network.new(4, [(0, 2), (1, 2), (2, 3)])
+  var network = Network<Narrow>.new(4, [(0, 2), (1, 2), (2, 3)])
   for node, amount in [9, 9, 0, -9] { network.set_excess(node, amount) }
   for edge, room in [1, 5, 5] { network.set_room(edge, room, 0) }
 
-  var forest = Forest.new(network.excess, 100)
+  var forest = Forest<Narrow>.new(network.excess, 100)
   forest.grow(edit network, 0)
   forest.fill_path(edit network, network.end_arc(2) - 1)
   has_steps = each(true, false)

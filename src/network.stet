@@ -2,9 +2,7 @@
 
 part proofs/flow, proofs/wiring
 
-// The most nodes, and the most edges. It lets 32 bits number the two arcs of every edge, which
-// makes a search much kinder to the cache.
-pub const max_count = 2_000_000_000
+import ./stored { Narrow, Stored }
 
 // The most room on an edge's two arcs together, and the most that a network's excesses may add up
 // to, ignoring signs. A move needs twice its problem's `max_total`.
@@ -12,37 +10,38 @@ pub const max_amount = 2_000_000_000_000_000_000
 
 // One direction of an edge. `room` is how much more can flow to `head`, and `twin` is the arc that
 // goes the other way.
-pub data Arc { head: u32, twin: u32, room: Int }
+pub data Arc<Id: Stored> { head: Id, twin: Id, room: Int }
 
 // What the proofs know of an arc, apart from its room. It goes from `tail` to `head`.
 pub data Wire { tail: Size, head: Size, twin: Size, edge: Size }
 
 // A node's arcs lie together, from its place in `first_arcs` up to the next node's. Its `excess` is
-// what it has yet to send, and is negative if it can still absorb some.
-pub type Network {
-  pub readonly arcs: List<Arc>,
+// what it has yet to send, and is negative if it can still absorb some. An `Id` holds the number of
+// a node or an arc.
+pub type Network<Id: Stored = Narrow> {
+  pub readonly arcs: List<Arc<Id>>,
   pub readonly excess: List<Int>,
-  first_arcs: List<u32>,
-  forward_arcs: List<u32>,
+  first_arcs: List<Size>,
+  forward_arcs: List<Size>,
   pub readonly wires: ProofOnly<List<Wire>>,
 }
-  claim @excess.size <= max_count and @first_arcs.size == @excess.size + 1
-  claim @arcs.size <= 2 * max_count and follows_wires(@arcs, @wires)
+  claim @excess.size < Id.most and @first_arcs.size == @excess.size + 1
+  claim @arcs.size <= Id.most and follows_wires(@arcs, @wires)
   claim are_paired(@wires, @excess.size)
   claim are_grouped(@wires, @first_arcs)
   claim are_numbered(@wires, @forward_arcs)
   claim rooms_fit(@arcs, @wires)
 
 // Makes a network with an edge for each pair of nodes. It has no room and no excess.
-pub fn Network.new(node_count: Size, ends: [(Size, Size)]) -> Network {
-  require node_count <= max_count, ends.size <= max_count
+pub fn Network.new(node_count: Size, ends: [(Size, Size)]) -> Network<Id> {
+  require node_count < Id.most, 2 * ends.size <= Id.most
   proved require are_nodes(ends, node_count)
   claim never panics
   claim result.is_for(node_count, ends)
 
   first_arcs = find_first_arcs(node_count, ends)
-  var arcs = List.filled(2 * ends.size, Arc { head: 0, twin: 0, room: 0 })
-  var next_arcs = copy first_arcs, forward_arcs = List<u32>()
+  var arcs = List.filled(2 * ends.size, Arc { head: Id.store(0), twin: Id.store(0), room: 0 })
+  var next_arcs = copy first_arcs, forward_arcs = List<Size>()
   spec var wires = arcs.map(_ => Wire { tail: 0, head: 0, twin: 0, edge: 0 })
   proof first_arcs_rise(ends, first_arcs)
   for edge, (from, to) in ends {
@@ -61,8 +60,8 @@ pub fn Network.new(node_count: Size, ends: [(Size, Size)]) -> Network {
     next_arcs[from] += 1
     backward = next_arcs[to]
     next_arcs[to] += 1
-    arcs[forward] = Arc { head: u32(to), twin: backward, room: 0 }
-    arcs[backward] = Arc { head: u32(from), twin: forward, room: 0 }
+    arcs[forward] = Arc { head: Id.store(to), twin: Id.store(backward), room: 0 }
+    arcs[backward] = Arc { head: Id.store(from), twin: Id.store(forward), room: 0 }
     proof placing_an_edge(
       ends, wires, first_arcs, next_before, next_arcs, forward_arcs, forward, backward,
     )
@@ -80,12 +79,12 @@ pub fn Network.new(node_count: Size, ends: [(Size, Size)]) -> Network {
   }
 }
 
-fn find_first_arcs(node_count: Size, ends: [(Size, Size)]) -> List<u32> {
-  proved require node_count <= max_count, ends.size <= max_count, are_nodes(ends, node_count)
+fn find_first_arcs(node_count: Size, ends: [(Size, Size)]) -> List<Size> {
+  proved require are_nodes(ends, node_count)
   claim never panics
   claim result.size == node_count + 1 and are_first_arcs(ends, result)
 
-  var first_arcs = List.filled(node_count + 1, u32(0))
+  var first_arcs = List<Size>.filled(node_count + 1, 0)
   for edge, (from, to) in ends {
     invariant every node, count in first_arcs {
       count == degree(ends[..edge], node - 1) and count <= 2 * edge
@@ -117,21 +116,21 @@ pub fn Network.set_room(edit self, edge: Int, forward: Int, backward: Int) {
 
   arc = @forward_arcs[edge]
   @arcs[arc].room = forward
-  @arcs[@arcs[arc].twin].room = backward
+  @arcs[@arcs[arc].twin.int()].room = backward
 }
 
 pub fn Network.forward_room(self, edge: Int) -> Int { @arcs[@forward_arcs[edge]].room }
 
-pub fn Network.first_arc(self, node: u32) -> u32 { @first_arcs[node] }
+pub fn Network.first_arc(self, node: Size) -> Size { @first_arcs[node] }
 
-pub fn Network.end_arc(self, node: u32) -> u32 {
+pub fn Network.end_arc(self, node: Size) -> Size {
   claim are_arcs_of(@wires, node, @first_arc(node), result)
 
   @first_arcs[node + 1]
 }
 
 // Sends flow along one arc of a path. The nodes at the path's ends need `add_excess` too.
-pub fn Network.send(edit self, arc: u32, amount: Int) {
+pub fn Network.send(edit self, arc: Size, amount: Int) {
   spec wire = (old @wires)[arc]
   spec before = old @arcs
 
@@ -144,16 +143,16 @@ pub fn Network.send(edit self, arc: u32, amount: Int) {
   }
 
   @arcs[arc].room -= amount
-  @arcs[@arcs[arc].twin].room += amount
+  @arcs[@arcs[arc].twin.int()].room += amount
   proof sending_moves_flow(old self, self, arc, amount)
 }
 
-pub fn Network.add_excess(edit self, node: u32, amount: Int) { @excess[node] += amount }
+pub fn Network.add_excess(edit self, node: Size, amount: Int) { @excess[node] += amount }
 
 // Passes each node's excess toward the first of the centers that it's connected to, as far as
 // there's room. This lets small amounts cancel or travel together, when each would otherwise need a
 // long path of its own. On a chain or a tree it finds a maximum flow by itself, in one pass.
-pub fn Network.pool_excess(edit self, centers: [u32]) {
+pub fn Network.pool_excess(edit self, centers: [Size]) {
   proved require @imbalance() <= max_amount, every center in centers { center < @excess.size }
   claim never panics
   claim terminates
@@ -164,18 +163,20 @@ pub fn Network.pool_excess(edit self, centers: [u32]) {
     invariant @is_flow_from(old self) and @imbalance() <= (old self).imbalance()
 
     if is_seen[center] { continue }
-    for down in reverse @spanning_arcs(center, edit is_seen) { @pass_excess(@arcs[down].twin) }
+    for down in reverse @spanning_arcs(center, edit is_seen) {
+      @pass_excess(@arcs[down].twin.int())
+    }
   }
 }
 
 // Passes as much as fits of the excess at an arc's tail to its head, whichever its sign.
-pub fn Network.pass_excess(edit self, arc: u32) {
+pub fn Network.pass_excess(edit self, arc: Size) {
   proved require arc < @arcs.size, @imbalance() <= max_amount
   claim never panics
   claim @is_flow_from(old self) and @imbalance() <= (old self).imbalance()
 
-  Arc { head, twin, room } = @arcs[arc]
-  tail = @arcs[twin].head
+  (head, twin, room) = (@arcs[arc].head.int(), @arcs[arc].twin.int(), @arcs[arc].room)
+  tail = @arcs[twin].head.int()
   amount = @excess[tail].clamp(-@arcs[twin].room, room)
   @send(arc, amount)
   @excess[tail] -= amount
@@ -184,26 +185,26 @@ pub fn Network.pass_excess(edit self, arc: u32) {
 
 // The arcs of a breadth-first tree, from parent to child, and each before those below it. The list
 // is also the search's queue.
-fn Network.spanning_arcs(self, root: u32, edit is_seen: [Bool]) -> List<u32> {
+fn Network.spanning_arcs(self, root: Size, edit is_seen: [Bool]) -> List<Size> {
   proved require root < @excess.size, is_seen.size == @excess.size
   claim never panics
   claim terminates
   claim every arc in result { arc < @arcs.size }
 
-  var found = List<u32>(), node = root, done = 0
+  var found = List<Size>(), node = root, done = 0
   is_seen[root] = true
   loop {
     decreases is_seen.count(seen => not seen) + found.size - done
 
     for arc in @first_arc(node)..@end_arc(node) {
-      Arc { head, twin, room } = @arcs[arc]
+      (head, twin, room) = (@arcs[arc].head.int(), @arcs[arc].twin.int(), @arcs[arc].room)
       if is_seen[head] or (room == 0 and @arcs[twin].room == 0) { continue }
       is_seen[head] = true
-      found.push(u32(arc))
+      found.push(arc)
     }
 
     if done == found.size { return found }
-    node = @arcs[found[done]].head
+    node = @arcs[found[done]].head.int()
     done += 1
   }
 }
@@ -229,9 +230,10 @@ spec fn Network.joins(self, edge: Int, from: Int, to: Int) -> Bool {
     and wire.head == to
 }
 
-spec fn follows_wires(arcs: [Arc], wires: [Wire]) -> Bool {
-  arcs.size == wires.size
-    and every at, arc in arcs { arc.head == wires[at].head and arc.twin == wires[at].twin }
+spec fn follows_wires<Id: Stored>(arcs: [Arc<Id>], wires: [Wire]) -> Bool {
+  arcs.size == wires.size and every at, arc in arcs {
+    arc.head.int() == wires[at].head and arc.twin.int() == wires[at].twin
+  }
 }
 
 // Each arc has a twin, which joins the same nodes the other way.
@@ -248,7 +250,7 @@ spec fn are_paired(wires: [Wire], node_count: Int) -> Bool {
 }
 
 // A node's arcs are just those from its first arc up to the next node's.
-spec fn are_grouped(wires: [Wire], first_arcs: [u32]) -> Bool {
+spec fn are_grouped(wires: [Wire], first_arcs: [Size]) -> Bool {
   opaque
 
   every node in 0..first_arcs.size - 1 {
@@ -262,7 +264,7 @@ pub spec fn are_arcs_of(wires: [Wire], node: Int, first: Int, end: Int) -> Bool 
 }
 
 // An edge's arcs are just its forward arc and that one's twin.
-spec fn are_numbered(wires: [Wire], forward_arcs: [u32]) -> Bool {
+spec fn are_numbered(wires: [Wire], forward_arcs: [Size]) -> Bool {
   opaque
 
   (every edge, arc in forward_arcs { arc < wires.size and wires[arc].edge == edge })
@@ -274,7 +276,7 @@ spec fn are_numbered(wires: [Wire], forward_arcs: [u32]) -> Bool {
     }
 }
 
-spec fn rooms_fit(arcs: [Arc], wires: [Wire]) -> Bool {
+spec fn rooms_fit<Id: Stored>(arcs: [Arc<Id>], wires: [Wire]) -> Bool {
   arcs.size == wires.size and every at, arc in arcs {
     0 <= arc.room <= max_amount
       and wires[at].twin < arcs.size
@@ -282,7 +284,13 @@ spec fn rooms_fit(arcs: [Arc], wires: [Wire]) -> Bool {
   }
 }
 
-pub spec fn is_sent(before: [Arc], after: [Arc], arc: Int, twin: Int, amount: Int) -> Bool {
+pub spec fn is_sent<Id: Stored>(
+  before: [Arc<Id>],
+  after: [Arc<Id>],
+  arc: Int,
+  twin: Int,
+  amount: Int,
+) -> Bool {
   after.size == before.size and every at in 0..after.size {
     after[at].room
       == before[at].room + if at == arc { -amount } else if at == twin { amount } else { 0 }
@@ -296,7 +304,7 @@ pub spec fn Network.room(self, arc: Int) -> Int {
 // For each edge, the room on its forward arc.
 pub spec fn Network.forward_rooms(self) -> [Int] { forward_rooms_of(@arcs, @forward_arcs) }
 
-spec fn forward_rooms_of(arcs: [Arc], forward_arcs: [u32]) -> [Int] {
+spec fn forward_rooms_of<Id: Stored>(arcs: [Arc<Id>], forward_arcs: [Size]) -> [Int] {
   opaque
 
   claim result.size == forward_arcs.size
@@ -307,13 +315,13 @@ spec fn forward_rooms_of(arcs: [Arc], forward_arcs: [u32]) -> [Int] {
 // For each edge, the room on its two arcs together.
 pub spec fn Network.capacities(self) -> [Int] { capacities_of(@arcs, @forward_arcs) }
 
-spec fn capacities_of(arcs: [Arc], forward_arcs: [u32]) -> [Int] {
+spec fn capacities_of<Id: Stored>(arcs: [Arc<Id>], forward_arcs: [Size]) -> [Int] {
   opaque
 
   claim result.size == forward_arcs.size
 
   forward_arcs.map(at => if arcs.get(at) is some(arc) {
-    arc.room + (arcs.get(arc.twin)?.room else 0)
+    arc.room + (arcs.get(arc.twin.int())?.room else 0)
   } else {
     0
   })
@@ -325,13 +333,13 @@ pub spec fn Network.held(self, node: Int) -> Int {
   held_by(@wires, @forward_arcs, @forward_rooms(), node)
 }
 
-spec fn held_by(wires: [Wire], forward_arcs: [u32], rooms: [Int], node: Int) -> Int {
+spec fn held_by(wires: [Wire], forward_arcs: [Size], rooms: [Int], node: Int) -> Int {
   opaque
 
   range_list(0, rooms.size).sum(edge => held_on(wires, forward_arcs, rooms, node, edge))
 }
 
-spec fn held_on(wires: [Wire], forward_arcs: [u32], rooms: [Int], node: Int, edge: Int) -> Int {
+spec fn held_on(wires: [Wire], forward_arcs: [Size], rooms: [Int], node: Int, edge: Int) -> Int {
   if forward_arcs.get(edge) is some(arc) and wires.get(arc) is some(wire) {
     outflow(wire, node, rooms.get(edge) else 0)
   } else {
@@ -353,7 +361,7 @@ pub spec fn total_size(amounts: [Int]) -> Int {
   amounts.sum(amount => max(amount, -amount))
 }
 
-pub spec fn Network.has_shape_of(self, other: Network) -> Bool {
+pub spec fn Network.has_shape_of(self, other: Network<Id>) -> Bool {
   @wires == other.wires
     and @first_arcs == other.first_arcs
     and @forward_arcs == other.forward_arcs
@@ -361,7 +369,7 @@ pub spec fn Network.has_shape_of(self, other: Network) -> Bool {
 }
 
 // Whether sending flow could have made this network from the other, with no excess made or lost.
-pub spec fn Network.is_flow_from(self, other: Network) -> Bool {
+pub spec fn Network.is_flow_from(self, other: Network<Id>) -> Bool {
   @has_shape_of(other) and every node in 0..@excess.size {
     @excess[node] - @held(node) == other.excess[node] - other.held(node)
   }

@@ -2,12 +2,14 @@
 
 part proofs/limit
 
-import ./network { max_count }
 import ./penalties { Penalties }
 
 // A problem is refused if its largest costs and penalties could add up to more than this. It leaves
 // room for the differences and flows that a cut works out, so that none of them overflows an Int.
 pub const max_total = 1_000_000_000_000_000_000
+
+// The most nodes, and the most edges. It lets 32 bits number the two arcs of every edge.
+pub const max_count = 2_000_000_000
 
 pub data Edge { from: Size, to: Size, weight: Int, table: Size }
 

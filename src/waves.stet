@@ -5,19 +5,20 @@
 // needn't reach a maximum flow, since the search in cut.stet finishes whatever is left.
 
 import ./network { Network, max_amount }
+import ./stored { Stored }
 
 const most_waves = 16
 
 // The height of a node that has no way to pass anything on.
-const stranded = u32.max_value()
+const stranded = Int.max_value()
 
 // A node's load is its excess, if that has the wave's `sign`. Loads move toward the nodes whose
 // excess has the other sign, and a node's height estimates how many arcs away the nearest is.
-type Wave { sign: Int, heights: List<u32>, queue: Deque<u32>, is_queued: List<Bool> }
+type Wave { sign: Int, heights: List<Int>, queue: Deque<Size>, is_queued: List<Bool> }
 
 // Carries excess forward and shortfalls back, by turns, since a wave is quick to gather what's
 // scattered but slow to spread it out. It takes time in proportion to the network's size.
-pub fn run(edit network: Network) {
+pub fn run<Id: Stored>(edit network: Network<Id>) {
   proved require network.imbalance() <= max_amount
   claim never panics
   claim terminates
@@ -32,27 +33,27 @@ pub fn run(edit network: Network) {
 
 // Finds the true heights, by a breadth-first search. The highest nodes are queued first, so that
 // each passes on what it has been given along with its own load.
-fn Wave.new(network: Network, sign: Int) -> Wave {
+fn Wave.new<Id: Stored>(network: Network<Id>, sign: Int) -> Wave {
   proved require -1 <= sign <= 1
   claim never panics
   claim terminates
   claim result.fits(network)
 
-  var heights = List.filled(network.excess.size, stranded), found = List<u32>()
+  var heights = List.filled(network.excess.size, stranded), found = List<Size>()
   for node, amount in network.excess {
     if amount.sign() != -sign { continue }
     heights[node] = 0
-    found.push(u32(node))
+    found.push(node)
   }
 
   // No node is found twice, so there's a turn for each.
-  var queue = Deque<u32>()
+  var queue = Deque<Size>()
   for turn in 0..heights.size {
     node = found.get(turn) else break
     queue.push_front(node)
     for arc in network.first_arc(node)..network.end_arc(node) {
-      neighbor = network.arcs[arc].head
-      if heights[neighbor] != stranded or room_for(network, -sign, u32(arc)) == 0 { continue }
+      neighbor = network.arcs[arc].head.int()
+      if heights[neighbor] != stranded or room_for(network, -sign, arc) == 0 { continue }
       heights[neighbor] = heights[node].saturating_add(1)
       found.push(neighbor)
     }
@@ -63,7 +64,7 @@ fn Wave.new(network: Network, sign: Int) -> Wave {
 }
 
 // The heights go stale as arcs fill, so a wave stops after a step for each node and arc.
-fn Wave.roll(edit self, edit network: Network) {
+fn Wave.roll<Id: Stored>(edit self, edit network: Network<Id>) {
   proved require @fits(network), network.imbalance() <= max_amount
   claim never panics
   claim terminates
@@ -84,7 +85,7 @@ fn Wave.roll(edit self, edit network: Network) {
 
 // Passes a node's load to its lower neighbors. If some is left, the node rises above the lowest
 // neighbor that has room, and has the next turn too.
-fn Wave.unload(edit self, edit network: Network, node: u32) {
+fn Wave.unload<Id: Stored>(edit self, edit network: Network<Id>, node: Size) {
   proved require @fits(network), node < @heights.size, network.imbalance() <= max_amount
   claim never panics
   claim @fits(network)
@@ -92,14 +93,14 @@ fn Wave.unload(edit self, edit network: Network, node: u32) {
 
   var lowest = stranded
   for arc in network.first_arc(node)..network.end_arc(node) {
-    if room_for(network, @sign, u32(arc)) == 0 { continue }
-    neighbor = network.arcs[arc].head
+    if room_for(network, @sign, arc) == 0 { continue }
+    neighbor = network.arcs[arc].head.int()
     if @heights[neighbor] >= @heights[node] {
       lowest = min(lowest, @heights[neighbor])
       continue
     }
 
-    network.pass_excess(u32(arc))
+    network.pass_excess(arc)
     if not replace(edit @is_queued[neighbor], true) { @queue.push_back(neighbor) }
     if network.excess[node] == 0 { return }
   }
@@ -110,14 +111,16 @@ fn Wave.unload(edit self, edit network: Network, node: u32) {
   @queue.push_front(node)
 }
 
-fn Wave.has_load(self, network: Network, node: u32) -> Bool { network.excess[node].sign() == @sign }
-
-// How much excess of this sign could pass along an arc. A shortfall moves against the flow.
-fn room_for(network: Network, sign: Int, arc: u32) -> Int {
-  network.arcs[if sign > 0 { arc } else { network.arcs[arc].twin }].room
+fn Wave.has_load<Id: Stored>(self, network: Network<Id>, node: Size) -> Bool {
+  network.excess[node].sign() == @sign
 }
 
-spec fn Wave.fits(self, network: Network) -> Bool {
+// How much excess of this sign could pass along an arc. A shortfall moves against the flow.
+fn room_for<Id: Stored>(network: Network<Id>, sign: Int, arc: Size) -> Int {
+  network.arcs[if sign > 0 { arc } else { network.arcs[arc].twin.int() }].room
+}
+
+spec fn Wave.fits<Id: Stored>(self, network: Network<Id>) -> Bool {
   @heights.size == network.excess.size
     and @is_queued.size == network.excess.size
     and every node in @queue.items() { node < network.excess.size }

@@ -2,7 +2,12 @@
 
 part of network
 
-proof fn sending_moves_flow(before: Network, after: Network, arc: Int, amount: Int) {
+proof fn sending_moves_flow<Id: Stored>(
+  before: Network<Id>,
+  after: Network<Id>,
+  arc: Int,
+  amount: Int,
+) {
   require 0 <= arc < before.arcs.size
   require after.wires == before.wires, after.forward_arcs == before.forward_arcs
 
@@ -30,7 +35,7 @@ proof fn sending_moves_flow(before: Network, after: Network, arc: Int, amount: I
   }
 }
 
-pub proof fn edges_hold_their_flow(network: Network) {
+pub proof fn edges_hold_their_flow<Id: Stored>(network: Network<Id>) {
   claim every edge, room in network.forward_rooms() { 0 <= room <= network.capacities()[edge] }
 }
 
@@ -45,7 +50,7 @@ pub spec fn held_among(ends: [(Size, Size)], rooms: [Int], node: Int, done: Int)
     - (if node == to { rooms[done - 1] } else { 0 })
 }
 
-pub proof fn held_by_edges(network: Network, ends: [(Size, Size)], node: Int) {
+pub proof fn held_by_edges<Id: Stored>(network: Network<Id>, ends: [(Size, Size)], node: Int) {
   require network.is_for(network.excess.size, ends)
   claim network.held(node) == held_among(ends, network.forward_rooms(), node, ends.size)
 }
@@ -61,7 +66,11 @@ pub spec fn room_leaving(set: [Bool], from: Int, to: Int, forward: Int, capacity
   }
 }
 
-pub proof fn ways_out_are_edges(network: Network, ends: [(Size, Size)], set: [Bool]) {
+pub proof fn ways_out_are_edges<Id: Stored>(
+  network: Network<Id>,
+  ends: [(Size, Size)],
+  set: [Bool],
+) {
   require network.is_for(set.size, ends)
 
   spec rooms = network.forward_rooms()

@@ -9,55 +9,58 @@ spec fn Node.is_orphan(self) -> Bool { @side != :free and @role == :orphan }
 
 spec fn Node.is_stale(self, now: Int) -> Bool { @side != :free and @stamp != now }
 
-spec fn stale_count(nodes: [Node], now: Int) -> Int { nodes.count(node => node.is_stale(now)) }
+spec fn stale_count<Id: Stored>(nodes: [Node<Id>], now: Int) -> Int {
+  nodes.count(node => node.is_stale(now))
+}
 
-spec fn Node.is_above(self, other: Node) -> Bool {
-  @stamp > other.stamp or (@stamp == other.stamp and @depth < other.depth)
+spec fn Node.is_above(self, other: Node<Id>) -> Bool {
+  @stamp > other.stamp or (@stamp == other.stamp and @depth.int() < other.depth.int())
 }
 
 // A parent is above its child, so the trees have no cycles.
-spec fn are_ordered(nodes: [Node], now: Int) -> Bool {
+spec fn are_ordered<Id: Stored>(nodes: [Node<Id>], now: Int) -> Bool {
   every node in nodes {
     node.stamp <= now
-      and node.depth >= 1
-      and (node.role != :root or node.depth == 1)
+      and node.depth.int() >= 1
+      and (node.role != :root or node.depth.int() == 1)
       and (not node.is_child() or has_parent(nodes, node))
   }
 }
 
-spec fn has_parent(nodes: [Node], node: Node) -> Bool {
+spec fn has_parent<Id: Stored>(nodes: [Node<Id>], node: Node<Id>) -> Bool {
   node.is_child()
-    and node.parent < nodes.size
-    and nodes[node.parent].side == node.side
-    and nodes[node.parent].is_above(node)
+    and node.parent.int() < nodes.size
+    and nodes[node.parent.int()].side == node.side
+    and nodes[node.parent.int()].is_above(node)
 }
 
 // While orphans are being adopted, a fresh node hangs from a root, and knows how far it is.
-spec fn fresh_are_exact(nodes: [Node], now: Int) -> Bool {
+spec fn fresh_are_exact<Id: Stored>(nodes: [Node<Id>], now: Int) -> Bool {
   every node in nodes {
     if node.side != :free and node.stamp == now and node.role != :root {
       node.role == :child
-        and node.parent < nodes.size
-        and node.depth == nodes[node.parent].depth + 1
+        and node.parent.int() < nodes.size
+        and node.depth.int() == nodes[node.parent.int()].depth.int() + 1
     }
   }
 }
 
 // A child's link joins it to its parent, the way that flow goes on its side, and has room.
-spec fn are_linked(nodes: [Node], wires: [Wire], arcs: [Arc]) -> Bool {
+spec fn are_linked<Id: Stored>(nodes: [Node<Id>], wires: [Wire], arcs: [Arc<Id>]) -> Bool {
   every at, node in nodes {
-    (node.link == 0 or node.link < wires.size)
-      and (not node.is_child() or is_link(wires, arcs, node.side, at, node.parent, node.link))
+    (node.link.int() == 0 or node.link.int() < wires.size)
+      and (not node.is_child()
+        or is_link(wires, arcs, node.side, at, node.parent.int(), node.link.int()))
   }
 }
 
-spec fn is_link(
+spec fn is_link<Id: Stored>(
   wires: [Wire],
-  arcs: [Arc],
+  arcs: [Arc<Id>],
   side: Side,
   child: Int,
   parent: Int,
-  link: u32,
+  link: Size,
 ) -> Bool {
   link < wires.size
     and link < arcs.size
@@ -70,27 +73,27 @@ spec fn is_link(
 }
 
 // Only a root has any excess, and its sign is that of the root's side.
-spec fn roots_hold(nodes: [Node], excess: [Int]) -> Bool {
+spec fn roots_hold<Id: Stored>(nodes: [Node<Id>], excess: [Int]) -> Bool {
   nodes.size == excess.size and every at, node in nodes {
     (excess[at] > 0) == (node.role == :root and node.side == :source)
       and (excess[at] < 0) == (node.role == :root and node.side == :sink)
   }
 }
 
-spec fn lists_active(active: [u32], nodes: [Node]) -> Bool {
+spec fn lists_active<Id: Stored>(active: [Size], nodes: [Node<Id>]) -> Bool {
   (every at in active { at < nodes.size }) and every at, node in nodes {
     not node.is_active or any listed in active { listed == at }
   }
 }
 
 // The queue has each orphan once, apart from one that's being adopted, and has nothing else.
-spec fn lists_orphans(orphans: [u32], nodes: [Node], current: u32?) -> Bool {
-  every at: u32 {
+spec fn lists_orphans<Id: Stored>(orphans: [Size], nodes: [Node<Id>], current: Size?) -> Bool {
+  every at: Size {
     orphans.count_of(at) == Int(at < nodes.size and nodes[at].is_orphan() and current != at)
   }
 }
 
-spec fn Forest.is_sound(self, network: Network) -> Bool {
+spec fn Forest.is_sound(self, network: Network<Id>) -> Bool {
   @paths_filled >= 0
     and roots_hold(@nodes, network.excess)
     and are_ordered(@nodes, @paths_filled)
@@ -99,7 +102,12 @@ spec fn Forest.is_sound(self, network: Network) -> Bool {
 }
 
 // Whether a tree could grow or send flow by this arc, though the node that has it isn't active.
-spec fn is_overlooked(nodes: [Node], wires: [Wire], arcs: [Arc], arc: Int) -> Bool {
+spec fn is_overlooked<Id: Stored>(
+  nodes: [Node<Id>],
+  wires: [Wire],
+  arcs: [Arc<Id>],
+  arc: Int,
+) -> Bool {
   if not 0 <= arc < min(wires.size, arcs.size) { return false }
   Wire { tail, head, twin, .. } = wires[arc]
   tail < nodes.size
@@ -112,7 +120,7 @@ spec fn is_overlooked(nodes: [Node], wires: [Wire], arcs: [Arc], arc: Int) -> Bo
 }
 
 // A repair may free nodes, but it moves none to another tree, and overlooks no more arcs.
-spec fn is_repair(before: [Node], after: [Node], network: Network) -> Bool {
+spec fn is_repair<Id: Stored>(before: [Node<Id>], after: [Node<Id>], network: Network<Id>) -> Bool {
   after.size == before.size
     and (every at, node in after { node.side == before[at].side or node.side == :free })
     and every arc in 0..network.arcs.size {
@@ -123,28 +131,28 @@ spec fn is_repair(before: [Node], after: [Node], network: Network) -> Bool {
 }
 
 // What holds from when a path has been filled until its last orphan has been dealt with.
-spec fn Forest.is_adopting(self, network: Network, current: u32?) -> Bool {
+spec fn Forest.is_adopting(self, network: Network<Id>, current: Size?) -> Bool {
   @is_sound(network)
     and fresh_are_exact(@nodes, @paths_filled)
     and lists_orphans(@orphans.items(), @nodes, current)
 }
 
-spec fn Forest.is_whole(self, network: Network) -> Bool {
+spec fn Forest.is_whole(self, network: Network<Id>) -> Bool {
   @is_sound(network) and @orphans.size == 0 and every node in @nodes { not node.is_orphan() }
 }
 
 // Whether an orphan's `parent` and `link` name a fresh node that could take it in.
-spec fn Forest.has_candidate(self, network: Network, orphan: u32) -> Bool {
+spec fn Forest.has_candidate(self, network: Network<Id>, orphan: Size) -> Bool {
   @nodes.get(orphan) is some(node)
-    and @nodes.get(node.parent) is some(parent)
+    and @nodes.get(node.parent.int()) is some(parent)
     and parent.side == node.side
     and parent.stamp == @paths_filled
-    and parent.depth < u32.max_value()
-    and is_link(network.wires, network.arcs, node.side, orphan, node.parent, node.link)
+    and parent.depth.int() < Id.most
+    and is_link(network.wires, network.arcs, node.side, orphan, node.parent.int(), node.link.int())
 }
 
 // All that has changed is that some nodes have become orphans, or active.
-spec fn is_shaken(before: [Node], after: [Node]) -> Bool {
+spec fn is_shaken<Id: Stored>(before: [Node<Id>], after: [Node<Id>]) -> Bool {
   after.size == before.size and every at, node in after {
     node == Node { ..before[at], role: node.role, is_active: node.is_active }
       and (node.role == before[at].role or node.role == :orphan)
@@ -153,14 +161,14 @@ spec fn is_shaken(before: [Node], after: [Node]) -> Bool {
 }
 
 // Whether the node at an arc's head is ready for the one at its tail to be freed.
-spec fn is_let_go(nodes: [Node], network: Network, arc: Int) -> Bool {
+spec fn is_let_go<Id: Stored>(nodes: [Node<Id>], network: Network<Id>, arc: Int) -> Bool {
   Wire { tail, head, twin, .. } = network.wires.get(arc) else return false
   if tail >= nodes.size or head >= nodes.size { return false }
   nodes[head].side != nodes[tail].side
     or ((nodes[head].is_active
         or network.room(if nodes[tail].side == :source { twin } else { arc }) == 0)
-      and not (nodes[head].is_child() and nodes[head].parent == tail))
+      and not (nodes[head].is_child() and nodes[head].parent.int() == tail))
 }
 
 // This falls when a path is filled, which takes excess from both of its ends, and at each restart.
-spec fn Forest.work_left(self, network: Network) -> Int { network.imbalance() + @paths_filled }
+spec fn Forest.work_left(self, network: Network<Id>) -> Int { network.imbalance() + @paths_filled }

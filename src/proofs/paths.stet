@@ -3,12 +3,12 @@
 part of cut
 
 // The most that can flow between a node and its root.
-spec fn path_room(nodes: [Node], network: Network, at: u32) -> Int {
+spec fn path_room<Id: Stored>(nodes: [Node<Id>], network: Network<Id>, at: Size) -> Int {
   require at < nodes.size
   decreases true_depth(nodes, at)
 
   if has_parent(nodes, nodes[at]) {
-    min(network.room(nodes[at].link), path_room(nodes, network, nodes[at].parent))
+    min(network.room(nodes[at].link.int()), path_room(nodes, network, nodes[at].parent.int()))
   } else {
     excess = network.excess.get(at) else 0
     max(excess, -excess)
@@ -16,12 +16,12 @@ spec fn path_room(nodes: [Node], network: Network, at: u32) -> Int {
 }
 
 // A path loses no room if nothing is taken from its first node, or from those above it on its side.
-proof fn path_is_untouched(
-  before: [Node],
-  was: Network,
-  after: [Node],
-  network: Network,
-  start: u32,
+proof fn path_is_untouched<Id: Stored>(
+  before: [Node<Id>],
+  was: Network<Id>,
+  after: [Node<Id>],
+  network: Network<Id>,
+  start: Size,
   amount: Int,
 ) {
   require start < before.size, after.size == before.size
@@ -31,7 +31,8 @@ proof fn path_is_untouched(
       after[at] == node
         and network.excess[at] == was.excess[at]
         and (not node.is_child()
-          or (has_parent(before, node) and network.room(node.link) >= was.room(node.link)))
+          or (has_parent(before, node)
+            and network.room(node.link.int()) >= was.room(node.link.int())))
     }
   }
 
@@ -40,16 +41,16 @@ proof fn path_is_untouched(
   claim amount <= path_room(after, network, start)
 
   if has_parent(before, before[start]) {
-    path_is_untouched(before, was, after, network, before[start].parent, amount)
+    path_is_untouched(before, was, after, network, before[start].parent.int(), amount)
   }
 }
 
 // Whether the only nodes and excesses that differ are on this side, as are both ends of such arcs.
-spec fn changes_one_side(
-  before: [Node],
-  was: Network,
-  after: [Node],
-  network: Network,
+spec fn changes_one_side<Id: Stored>(
+  before: [Node<Id>],
+  was: Network<Id>,
+  after: [Node<Id>],
+  network: Network<Id>,
   side: Side,
 ) -> Bool {
   is_shaken(before, after)
@@ -65,7 +66,12 @@ spec fn changes_one_side(
 }
 
 // Whether one network would be a flow from the other, if this node had `owed` more excess.
-spec fn is_flow_but_for(was: Network, network: Network, node: Int, owed: Int) -> Bool {
+spec fn is_flow_but_for<Id: Stored>(
+  was: Network<Id>,
+  network: Network<Id>,
+  node: Int,
+  owed: Int,
+) -> Bool {
   network.has_shape_of(was) and every at in 0..network.excess.size {
     network.excess[at] - network.held(at) + (if at == node { owed } else { 0 })
       == was.excess[at] - was.held(at)

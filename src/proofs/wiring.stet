@@ -10,7 +10,7 @@ spec fn arcs_before(ends: [(Size, Size)], node: Int) -> Int {
   ends.sum(pair => Int(pair.0 < node) + Int(pair.1 < node))
 }
 
-spec fn are_first_arcs(ends: [(Size, Size)], first_arcs: [u32]) -> Bool {
+spec fn are_first_arcs(ends: [(Size, Size)], first_arcs: [Size]) -> Bool {
   opaque
 
   first_arcs.size >= 1
@@ -18,7 +18,7 @@ spec fn are_first_arcs(ends: [(Size, Size)], first_arcs: [u32]) -> Bool {
     and every node, first in first_arcs { first == arcs_before(ends, node) }
 }
 
-spec fn is_rising(first_arcs: [u32], arc_count: Int) -> Bool {
+spec fn is_rising(first_arcs: [Size], arc_count: Int) -> Bool {
   opaque
 
   every high in 0..first_arcs.size {
@@ -31,13 +31,13 @@ proof fn one_more_node(ends: [(Size, Size)], node: Int) {
   claim arcs_before(ends, node + 1) <= 2 * ends.size
 }
 
-proof fn first_arcs_rise(ends: [(Size, Size)], first_arcs: [u32]) {
+proof fn first_arcs_rise(ends: [(Size, Size)], first_arcs: [Size]) {
   require are_first_arcs(ends, first_arcs)
   claim is_rising(first_arcs, 2 * ends.size)
   claim first_arcs[0] == 0 and first_arcs[first_arcs.size - 1] == 2 * ends.size
 }
 
-proof fn edge_has_places(ends: [(Size, Size)], first_arcs: [u32], edge: Int) {
+proof fn edge_has_places(ends: [(Size, Size)], first_arcs: [Size], edge: Int) {
   require are_first_arcs(ends, first_arcs), 0 <= edge < ends.size
   claim every node in 0..first_arcs.size - 1 {
     degree(ends[..edge + 1], node)
@@ -53,8 +53,8 @@ spec fn with_edge(
   edge: Size,
   from: Size,
   to: Size,
-  forward: u32,
-  backward: u32,
+  forward: Size,
+  backward: Size,
 ) -> [Wire] {
   require forward < wires.size, backward < wires.size
 
@@ -68,9 +68,9 @@ spec fn with_edge(
 spec fn are_placed(
   ends: [(Size, Size)],
   wires: [Wire],
-  first: [u32],
-  next: [u32],
-  forward_arcs: [u32],
+  first: [Size],
+  next: [Size],
+  forward_arcs: [Size],
 ) -> Bool {
   opaque
 
@@ -81,20 +81,18 @@ spec fn are_placed(
       edge_is_placed(wires, first, next, edge, ends[edge].0, ends[edge].1, arc)
     })
     and every node in 0..first.size - 1 {
-      every arc in Int(first[node])..Int(next[node]) {
-        place_is_filled(wires, forward_arcs, node, arc)
-      }
+      every arc in first[node]..next[node] { place_is_filled(wires, forward_arcs, node, arc) }
     }
 }
 
 spec fn edge_is_placed(
   wires: [Wire],
-  first: [u32],
-  next: [u32],
+  first: [Size],
+  next: [Size],
   edge: Int,
   from: Size,
   to: Size,
-  arc: u32,
+  arc: Size,
 ) -> Bool {
   if arc >= wires.size or wires[arc].twin >= wires.size { return false }
   (forward, backward) = (wires[arc], wires[wires[arc].twin])
@@ -113,7 +111,7 @@ spec fn edge_is_placed(
     and backward.twin == arc
 }
 
-spec fn place_is_filled(wires: [Wire], forward_arcs: [u32], node: Int, arc: Int) -> Bool {
+spec fn place_is_filled(wires: [Wire], forward_arcs: [Size], node: Int, arc: Int) -> Bool {
   0 <= arc < wires.size
     and wires[arc].tail == node
     and wires[arc].edge < forward_arcs.size
@@ -125,14 +123,14 @@ spec fn place_is_filled(wires: [Wire], forward_arcs: [u32], node: Int, arc: Int)
 proof fn placing_an_edge(
   ends: [(Size, Size)],
   wires: [Wire],
-  first: [u32],
-  before: [u32],
-  after: [u32],
-  forward_arcs: [u32],
-  forward: u32,
-  backward: u32,
+  first: [Size],
+  before: [Size],
+  after: [Size],
+  forward_arcs: [Size],
+  forward: Size,
+  backward: Size,
 ) {
-  require forward_arcs.size < ends.size <= max_count, are_nodes(ends, first.size - 1)
+  require forward_arcs.size < ends.size, are_nodes(ends, first.size - 1)
   require before.size == first.size, after.size == first.size, is_rising(first, wires.size)
   require are_placed(ends, wires, first, before, forward_arcs)
 
@@ -153,7 +151,7 @@ proof fn placing_an_edge(
 }
 
 // The node whose places include this one, of those below `count`.
-spec fn owner(first: [u32], arc: Int, count: Int) -> Int {
+spec fn owner(first: [Size], arc: Int, count: Int) -> Int {
   require 0 <= count < first.size, first[0] <= arc < first[count]
   claim 0 <= result < count and first[result] <= arc < first[result + 1]
 
@@ -163,9 +161,9 @@ spec fn owner(first: [u32], arc: Int, count: Int) -> Int {
 proof fn all_are_placed(
   ends: [(Size, Size)],
   wires: [Wire],
-  first: [u32],
-  next: [u32],
-  forward_arcs: [u32],
+  first: [Size],
+  next: [Size],
+  forward_arcs: [Size],
 ) {
   require are_first_arcs(ends, first), next.size == first.size, first.size >= 1
   require wires.size == 2 * ends.size, forward_arcs.size == ends.size
