@@ -18,12 +18,13 @@ pub type Triangle = penalties.Triangle
 pub type Problem = problems.Problem
 pub type ProblemError = problems.ProblemError
 pub type Edge = problems.Edge
+pub type Fee = problems.Fee
 pub type Breakdown = problems.Breakdown
 
 pub type Solution = search.Solution
 pub type Move = search.Move
 
-// The most that a problem's largest costs and penalties may add up to.
+// The most that a problem's largest costs and penalties, and all of its fees, may add up to.
 pub const max_total = problems.max_total
 
 // Starts from the preferred labels, and makes moves until none would lower the total. With two

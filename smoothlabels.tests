@@ -36,6 +36,11 @@ test "a refusal says what's wrong" {
   expect "{ProblemError.wrong_label_count(3, 2)}" == "the problem has 3 labels, but this is for 2"
   expect "{ProblemError.wrong_node_count(1, 4)}" == "the problem has 1 node, but this is for 4"
   expect "{ProblemError.pinned(7, 2)}" == "node 7 is pinned to label 2"
+  expect "{ProblemError.fee_without_labels}"
+    == "a fee needs at least one label, and this has no labels"
+  expect "{ProblemError.negative_fee(-1)}" == "a fee's amount can't be negative, and this is -1"
+  expect "{ProblemError.total_too_large}"
+    == "the costs, penalties and fees could add up to more than 10^18 (max_total)"
   expect "{PenaltyError.negative(1, 0)}" == "the penalty from label 1 to 0 is negative"
 }
 

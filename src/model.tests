@@ -3,7 +3,7 @@
 import graph
 import random
 import ./penalties { Penalties }
-import ./problem { Problem }
+import ./problem { Fee, Problem }
 
 pub data Link { from: Int, to: Int, weight: Int, table: Int }
 
@@ -12,6 +12,7 @@ pub data Model {
   links: List<Link>,
   tables: List<List<List<Int>>>,
   pins: List<Int?>,
+  fees: List<Fee> = [],
 }
 
 // The numbers are small so that ties are common. Edges may repeat, loop or weigh nothing.
@@ -68,6 +69,7 @@ pub fn random_table(edit rng: random.Rng, size: Size) -> List<List<Int>> {
 pub fn Model.problem(self) -> Problem {
   var problem = Problem.new(Penalties.of(@tables[0]))
   for rows in @tables[1..] { _ = problem.add_table(Penalties.of(rows)) }
+  for fee in @fees { _ = problem.add_fee(fee.labels, fee.amount) }
   for row in @costs { _ = problem.add_node(row) }
   for link in @links {
     problem.add_edge(link.from, link.to, link.weight, link.table)
@@ -100,9 +102,10 @@ pub fn Model.total(self, labels: [Int]) -> Int {
   total
 }
 
-// What the largest costs and penalties add up to, ignoring signs.
+// What the largest costs and penalties, and all the fees, add up to, ignoring signs.
 pub fn Model.worst_case(self) -> i128 {
   var total: i128 = 0
+  for fee in @fees { total += fee.amount }
   for row in @costs { total += row.map(cost => cost.abs()).max() else 0 }
   for link in @links {
     total += i128(link.weight) * (@tables[link.table].flat_map(row => row).max() else 0)

@@ -1,11 +1,11 @@
-// A labeling problem: its nodes and edges, and what a labeling of them costs.
+// A labeling problem: its nodes, edges and fees, and what a labeling of them costs.
 
 part proofs/limit
 
 import ./penalties { Penalties }
 
-// A problem is refused if its largest costs and penalties could add up to more than this. It leaves
-// room for the differences and flows that a cut works out, so that none of them overflows an Int.
+// A problem is refused if its largest costs, penalties and fees could add up to more than this. It
+// leaves room for the differences and flows that a cut works out, so that none overflows an Int.
 pub const max_total = 1_000_000_000_000_000_000
 
 // The most nodes, and the most edges. It lets 32 bits number the two arcs of every edge.
@@ -13,16 +13,20 @@ pub const max_count = 2_000_000_000
 
 pub data Edge { from: Size, to: Size, weight: Int, table: Size }
 
-// Nodes, edges, labels and tables are each numbered from 0, in the order that they were added.
+// A labeling pays the amount once if any node has any of these labels.
+pub data Fee { labels: List<Int>, amount: Int }
+
+// Nodes, edges, labels, tables and fees are each numbered from 0, in the order they were added.
 pub type Problem {
   pub readonly node_count: Size = 0,
   pub readonly edges: List<Edge> = [],
   pub readonly tables: List<Penalties>,
+  pub readonly fees: List<Fee> = [],
   // For each node, the label that it has to have, if any.
   pub readonly pins: List<Int?> = [],
   // This is `costs[label][node]`, since a move reads one label's cost for every node.
   costs: List<List<Int>>,
-  // How much of `max_total` the nodes and edges haven't used.
+  // How much of `max_total` the nodes, edges and fees haven't used.
   headroom: Int = max_total,
 }
   claim @costs.size >= 1 and @pins.size == @node_count
@@ -37,9 +41,10 @@ pub type Problem {
   claim every pin in @pins {
     if pin is some(label) { 0 <= label < @costs.size }
   }
+  claim every fee in @fees { is_valid_fee(fee.labels, fee.amount, @costs.size) }
   claim @node_count <= max_count and @edges.size <= max_count
   claim 0 <= @headroom <= max_total
-    and @headroom == max_total - worst_case_of(@node_count, @costs, @edges, @tables)
+    and @headroom == max_total - worst_case_of(@node_count, @costs, @edges, @tables, @fees)
   // Only `unpin` lets a pin go. This also covers the methods that are added later.
   claim every method except [unpin] { keeps_pins(old @pins, @pins) }
 
@@ -63,6 +68,8 @@ pub type ProblemError =
   | total_too_large
   | too_many_nodes_or_edges
   | pinned(node: Int, label: Int)
+  | fee_without_labels
+  | negative_fee(amount: Int)
 
 ProblemError is Shown {
   fn text(self) -> Text {
@@ -75,10 +82,13 @@ ProblemError is Shown {
       :wrong_node_count(expected, given) =>
         "the problem has {expected.with_noun("node", "nodes")}, but this is for {given}"
       :negative_weight(weight) => "an edge's weight can't be negative, and this is {weight}"
-      :total_too_large => "the costs and penalties could add up to more than 10^18 (max_total)"
+      :total_too_large =>
+        "the costs, penalties and fees could add up to more than 10^18 (max_total)"
       :too_many_nodes_or_edges =>
         "a problem can have {max_count.with_commas()} nodes, and as many edges"
       :pinned(node, label) => "node {node} is pinned to label {label}"
+      :fee_without_labels => "a fee needs at least one label, and this has no labels"
+      :negative_fee(amount) => "a fee's amount can't be negative, and this is {amount}"
     }
   }
 }
@@ -103,7 +113,7 @@ pub fn Problem.add_node(edit self, costs: [Int]) -> Size fails ProblemError {
       and old @node_count < max_count
       and (old self).worst_case() + largest_size(costs) <= max_total)
   claim if fails { identical(self, old self) }
-  claim @tables == old @tables and @label_count() == (old self).label_count()
+  claim @tables == old @tables and @fees == old @fees and @label_count() == (old self).label_count()
   claim if succeeds {
     result == old @node_count and @edges == old @edges and @pins == old @pins + [none]
   }
@@ -182,6 +192,29 @@ pub fn Problem.add_table(edit self, take penalties: Penalties) -> Size fails Pro
   @tables.size - 1
 }
 
+// Adds a fee, which is paid once if any node has any of these labels, and returns its number.
+pub fn Problem.add_fee(edit self, labels: [Int], amount: Int) -> Size fails ProblemError {
+  claim never panics
+  claim succeeds
+    == (is_valid_fee(labels, amount, @label_count())
+      and (old self).worst_case() + amount <= max_total)
+  claim if fails { identical(self, old self) }
+  claim if succeeds {
+    result == old @fees.size and @fees == old @fees + [Fee { labels, amount }]
+  }
+
+  claim identical(self, Problem { ..old self, fees: @fees, headroom: @headroom })
+
+  if labels.is_empty() { fail :fee_without_labels }
+  for label in labels { @check_label(label) }
+  if amount < 0 { fail :negative_fee(amount) }
+  if amount > @headroom { fail :total_too_large }
+
+  @headroom -= amount
+  @fees.push(Fee { labels, amount })
+  @fees.size - 1
+}
+
 // Holds a node to a label, whatever that costs. To pin it to another, unpin it first.
 pub fn Problem.pin(edit self, node: Int, label: Int) fails ProblemError {
   claim never panics
@@ -210,8 +243,8 @@ pub fn Problem.unpin(edit self, node: Int) fails ProblemError {
   @pins[node] = none
 }
 
-// The labeling that ignores the edges. Each node has its pin, or else its cheapest label, and a tie
-// goes to the lowest.
+// The labeling that ignores the edges and the fees. Each node has its pin, or else its cheapest
+// label, and a tie goes to the lowest.
 pub fn Problem.preferred_labels(self) -> List<Int> {
   claim @allows(result)
   claim every node, pin in @pins { pin is not none or @is_cheapest(node, result[node]) }
@@ -319,6 +352,10 @@ spec fn keeps_pins(before: [Int?], after: [Int?]) -> Bool {
   before.size <= after.size and every node, pin in before { pin is none or after[node] == pin }
 }
 
+pub spec fn is_valid_fee(labels: [Int], amount: Int, label_count: Int) -> Bool {
+  labels.size >= 1 and amount >= 0 and every label in labels { 0 <= label < label_count }
+}
+
 pub spec fn Problem.has_node(self, node: Int) -> Bool { 0 <= node < @node_count }
 
 pub spec fn Problem.has_label(self, label: Int) -> Bool { 0 <= label < @costs.size }
@@ -352,17 +389,22 @@ pub spec fn Problem.penalty(self, edge: Edge, from_label: Int, to_label: Int) ->
   }
 }
 
-// What each node's largest cost and each edge's largest penalty add up to, ignoring signs.
-pub spec fn Problem.worst_case(self) -> Int { worst_case_of(@node_count, @costs, @edges, @tables) }
+// What each node's largest cost, each edge's largest penalty and each fee add up to, ignoring
+// signs.
+pub spec fn Problem.worst_case(self) -> Int {
+  worst_case_of(@node_count, @costs, @edges, @tables, @fees)
+}
 
 spec fn worst_case_of(
   node_count: Int,
   costs: [List<Int>],
   edges: [Edge],
   tables: [Penalties],
+  fees: [Fee],
 ) -> Int {
   range_list(0, node_count).sum(node => largest_size(costs_of(costs, node)))
     + edges.sum(edge => edge.limit(tables))
+    + fees.sum(fee => fee.amount)
 }
 
 pub spec fn Problem.node_limit(self, node: Int) -> Int { largest_size(costs_of(@costs, node)) }

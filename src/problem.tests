@@ -112,12 +112,35 @@ test "an edge counts the largest penalty in its own table toward the limit" {
   expect problem.add_edge(node, node) fails :total_too_large
 }
 
+test "a fee is refused for its first fault, and takes no number" {
+  var problem = Problem.new(Penalties.uniform(2))
+  expect problem.add_fee([], -1) fails :fee_without_labels
+  expect problem.add_fee([0, 2], -1) fails :no_such_label(2)
+  expect problem.add_fee([-1], Int.max_value()) fails :no_such_label(-1)
+  expect problem.add_fee([0], -1) fails :negative_fee(-1)
+  expect problem.add_fee([0], Int.min_value()) fails :negative_fee(_)
+  expect problem.add_fee([0], Int.max_value()) fails :total_too_large
+  expect problem == Problem.new(Penalties.uniform(2))
+  expect problem.add_fee([0], 0) == 0
+  expect problem.add_fee([0], 0) == 1
+}
+
+test "a fee's whole amount counts toward the limit" {
+  var problem = Problem.new(Penalties.uniform(2))
+  _ = problem.add_node([1, 0])
+  expect problem.add_fee([1], max_total) fails :total_too_large
+  expect problem.add_fee([1], max_total - 1) == 0
+  expect problem.add_node([1, 0]) fails :total_too_large
+  expect problem.add_edge(0, 0) fails :total_too_large
+  expect problem.add_fee([0], 1) fails :total_too_large
+}
+
 // Makes one random call on the problem. It changes the model to match before it knows whether the
-// call will be refused. A few of these costs or weights are enough to reach the limit.
+// call will be refused. A few of these costs, weights or fees are enough to reach the limit.
 fn call_both(edit rng: random.Rng, edit problem: Problem, edit plain: Model) {
   (node, label) = (rng.below(plain.costs.size), rng.below(3))
   unit = max_total / 100
-  match rng.below(5) {
+  match rng.below(6) {
     0 => {
       costs = List.filled_by(3, _ => unit * rng.between(-9, 9))
       plain.costs.push(costs)
@@ -138,6 +161,11 @@ fn call_both(edit rng: random.Rng, edit problem: Problem, edit plain: Model) {
     3 => {
       plain.pins[node] = label
       problem.pin(node, label)
+    }
+    4 => {
+      fee = Fee { labels: [label, rng.below(3)], amount: unit * rng.below(9) }
+      plain.fees.push(fee)
+      _ = problem.add_fee(fee.labels, fee.amount)
     }
     else => {
       plain.pins[node] = none
