@@ -63,7 +63,11 @@ internal fn best_move(problem: Problem, labels: [Int], label: Int, edit network:
   // The flow vouches for the cut. This is proved to pass, but it also lets any test catch a wrong
   // cut, while that code is being tuned and its proofs haven't been mended yet.
   total = problem.total(moved)
-  if total != lower_bound(problem, labels, offers, network) { panic("the cut isn't a minimum") }
+  added_fees = problem.charges(moved).sum() - problem.charges(labels).sum()
+  if total - added_fees != lower_bound(problem, labels, offers, network) {
+    panic("the cut isn't a minimum")
+  }
+
   prove every other: List<Int> {
     if is_move(problem, labels, label, other) { is_mix(labels, offers, other) }
   }

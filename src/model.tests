@@ -99,6 +99,10 @@ pub fn Model.total(self, labels: [Int]) -> Int {
     total += link.weight * @tables[link.table][labels[link.from]][labels[link.to]]
   }
 
+  for fee in @fees {
+    if labels.any(label => fee.labels.has(label)) { total += fee.amount }
+  }
+
   total
 }
 

@@ -48,14 +48,16 @@ pub type Problem {
   // Only `unpin` lets a pin go. This also covers the methods that are added later.
   claim every method except [unpin] { keeps_pins(old @pins, @pins) }
 
-// What a labeling costs. `by_node` adds up to `node_total`, `by_edge` adds up to `edge_total`, and
-// those two add up to `total`.
+// What a labeling costs. `by_node` adds up to `node_total`, `by_edge` to `edge_total` and `by_fee`
+// to `fee_total`, and those three add up to `total`. A fee that isn't paid has 0 in `by_fee`.
 pub data Breakdown {
   total: Int,
   node_total: Int,
   edge_total: Int,
+  fee_total: Int = 0,
   by_node: List<Int>,
   by_edge: List<Int>,
+  by_fee: List<Int> = [],
 }
 
 pub type ProblemError =
@@ -281,11 +283,14 @@ internal fn Problem.itemize(self, labels: [Int]) -> Breakdown {
 
   by_node = List.filled_by(@node_count, node => @node_cost(node, labels[node]))
   by_edge = @edges.map(edge => @edge_cost(edge, labels[edge.from], labels[edge.to]))
+  by_fee = @charges(labels)
   proof node_sums_fit(self, labels, by_node)
   proof edge_sums_fit(self, labels, by_edge)
   node_total = by_node.sum()
   edge_total = by_edge.sum()
-  Breakdown { total: node_total + edge_total, node_total, edge_total, by_node, by_edge }
+  fee_total = by_fee.sum()
+  total = node_total + edge_total + fee_total
+  Breakdown { total, node_total, edge_total, fee_total, by_node, by_edge, by_fee }
 }
 
 internal fn Problem.total(self, labels: [Int]) -> Int {
@@ -309,7 +314,21 @@ internal fn Problem.total(self, labels: [Int]) -> Int {
     total += @edge_cost(edge, labels[edge.from], labels[edge.to])
   }
 
-  total
+  total + @charges(labels).sum()
+}
+
+// What each fee charges for this labeling.
+internal fn Problem.charges(self, labels: [Int]) -> List<Int> {
+  proved require @is_labeling(labels)
+  claim never panics
+  claim result.size == @fees.size
+    and every index, fee in @fees { result[index] == fee.charge(labels) }
+
+  if @fees.is_empty() { return [] }
+
+  var is_used = List.filled(@label_count(), false)
+  for label in labels { is_used[label] = true }
+  @fees.map(fee => if fee.labels.any(label => is_used[label]) { fee.amount } else { 0 })
 }
 
 internal fn Problem.node_cost(self, node: Int, label: Int) -> Int { @costs[label][node] }
@@ -430,18 +449,31 @@ pub spec fn Problem.penalty_under(self, edge: Edge, labels: [Int]) -> Int {
   @penalty(edge, label_at(labels, edge.from), label_at(labels, edge.to))
 }
 
+// Whether any node has any of the fee's labels.
+pub spec fn Fee.is_due(self, labels: [Int]) -> Bool {
+  any label in labels { @labels.has(label) }
+}
+
+pub spec fn Fee.charge(self, labels: [Int]) -> Int {
+  if @is_due(labels) { @amount } else { 0 }
+}
+
 pub spec fn Problem.exact_total(self, labels: [Int]) -> Int {
   range_list(0, @node_count).sum(node => @cost(node, label_at(labels, node)))
     + @edges.sum(edge => @penalty_under(edge, labels))
+    + @fees.sum(fee => fee.charge(labels))
 }
 
 pub spec fn Problem.is_breakdown(self, labels: [Int], parts: Breakdown) -> Bool {
   parts.by_node.size == @node_count
     and parts.by_edge.size == @edges.size
+    and parts.by_fee.size == @fees.size
     and (every node, cost in parts.by_node { cost == @cost(node, label_at(labels, node)) })
     and (every index, edge in @edges { parts.by_edge[index] == @penalty_under(edge, labels) })
+    and (every index, fee in @fees { parts.by_fee[index] == fee.charge(labels) })
     and parts.node_total == parts.by_node.sum()
     and parts.edge_total == parts.by_edge.sum()
-    and parts.total == parts.node_total + parts.edge_total
+    and parts.fee_total == parts.by_fee.sum()
+    and parts.total == parts.node_total + parts.edge_total + parts.fee_total
     and parts.total == @exact_total(labels)
 }

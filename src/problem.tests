@@ -135,6 +135,41 @@ test "a fee's whole amount counts toward the limit" {
   expect problem.add_fee([0], 1) fails :total_too_large
 }
 
+fn four_fees() -> Problem {
+  var problem = Problem.new(Penalties.uniform(3))
+  expect problem.add_fee([1, 2], 5) == 0
+  expect problem.add_fee([2], 3) == 1
+  expect problem.add_fee([1, 1], 1) == 2
+  expect problem.add_fee([0, 1, 2], 2) == 3
+  problem
+}
+
+test "a breakdown has what each fee charged" {
+  var problem = four_fees()
+  for costs in [[0, 9, 9], [4, 0, 9], [4, 9, 0]] { _ = problem.add_node(costs) }
+  problem.add_edge(0, 1, weight: 2)
+  expect problem.breakdown([0, 1, 1]) == Breakdown {
+    total: 19,
+    node_total: 9,
+    edge_total: 2,
+    fee_total: 8,
+    by_node: [0, 0, 9],
+    by_edge: [2],
+    by_fee: [5, 0, 1, 2],
+  }
+}
+
+test "a problem with no nodes pays no fee" {
+  cost = four_fees().breakdown([])
+  expect cost.by_fee == [0, 0, 0, 0] and cost.total == 0
+}
+
+test "the preferred labels ignore fees" {
+  var problem = two_nodes()
+  _ = problem.add_fee([1], 1_000)
+  expect problem.preferred_labels() == [1, 0]
+}
+
 // Makes one random call on the problem. It changes the model to match before it knows whether the
 // call will be refused. A few of these costs, weights or fees are enough to reach the limit.
 fn call_both(edit rng: random.Rng, edit problem: Problem, edit plain: Model) {
