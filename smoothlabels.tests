@@ -50,3 +50,16 @@ test "the limits are the ones that the README gives" {
   expect "{ProblemError.too_many_nodes_or_edges}"
     == "a problem can have 2,000,000,000 nodes, and as many edges"
 }
+
+// Three nodes with no edges. The last two would each save 3 with label 1, which has a fee.
+fn loners(fee: Int) -> Problem {
+  var problem = Problem.new(Penalties.uniform(2))
+  for costs in [[0, 9], [3, 0], [3, 0]] { _ = problem.add_node(costs) }
+  _ = problem.add_fee([1], fee)
+  problem
+}
+
+test "an unused label comes in only if it gains more than its fee" {
+  expect expand(loners(fee: 5), [0, 0, 0], 1) == [0, 1, 1]
+  expect expand(loners(fee: 6), [0, 0, 0], 1) == [0, 0, 0]
+}

@@ -80,6 +80,13 @@ internal fn best_move(problem: Problem, labels: [Int], label: Int, edit network:
     ties_switch_more(problem, labels, offers, network, switches, moved, other)
   }
 
+  // Every set that switches anything adds the same fees. So the cut leaves those out, and its set
+  // is still the best, unless it's as good to switch nothing.
+  if added_fees > 0 {
+    before = problem.total(labels)
+    if before <= total { return Moved { labels, total: before } }
+  }
+
   Moved { labels: moved, total }
 }
 
