@@ -63,3 +63,76 @@ test "an unused label comes in only if it gains more than its fee" {
   expect expand(loners(fee: 5), [0, 0, 0], 1) == [0, 1, 1]
   expect expand(loners(fee: 6), [0, 0, 0], 1) == [0, 0, 0]
 }
+
+fn moves_of(solution: Solution) -> List<(Int, Int, Int)> {
+  solution.moves.map(move => (move.label, move.switched, move.total))
+}
+
+fn parts_of(solution: Solution) -> (Int, Int, Int) {
+  (solution.cost.node_total, solution.cost.edge_total, solution.cost.fee_total)
+}
+
+fn solve_readings(fee: Int) -> Solution {
+  var problem = readings()
+  problem.pin(0, 0)
+  _ = problem.add_fee([1], fee)
+  solve(problem)
+}
+
+test "a real change is kept if it's worth its fee" {
+  solution = solve_readings(fee: 9)
+  expect solution.start_total == 15 and moves_of(solution) == [(0, 1, 14), (1, 0, 14)]
+  expect solution.labels == [0, 0, 0, 1, 1] and parts_of(solution) == (3, 2, 9)
+}
+
+test "a real change is smoothed away if it isn't worth its fee" {
+  solution = solve_readings(fee: 11)
+  expect solution.start_total == 17 and moves_of(solution) == [(0, 3, 15), (1, 0, 15)]
+  expect solution.labels == [0, 0, 0, 0, 0] and parts_of(solution) == (15, 0, 0)
+}
+
+test "nodes that share no edge leave together to save a fee, but not for a tie" {
+  solution = solve(loners(fee: 7))
+  expect solution.labels == [0, 0, 0] and solution.cost.total == 6
+
+  tie = solve(loners(fee: 6))
+  expect tie.labels == [0, 1, 1] and tie.cost.total == 6
+}
+
+test "a fee can't be saved while a pinned node has its label" {
+  var problem = loners(fee: 7)
+  problem.pin(1, 1)
+  solution = solve(problem)
+  expect solution.labels == [0, 1, 1] and solution.cost.total == 7
+}
+
+// Each of three nodes prefers its own label.
+fn solve_crops(fees: [Fee]) -> Solution {
+  var problem = Problem.new(Penalties.uniform(3))
+  for costs in [[0, 9, 9], [4, 0, 9], [4, 9, 0]] { _ = problem.add_node(costs) }
+  for fee in fees { _ = problem.add_fee(fee.labels, fee.amount) }
+  solve(problem)
+}
+
+test "a shared fee is saved only by emptying all of its labels" {
+  kept = solve_crops([Fee { labels: [1, 2], amount: 5 }])
+  expect kept.labels == [0, 1, 2] and kept.cost.total == 5
+
+  saved = solve_crops([Fee { labels: [1, 2], amount: 9 }])
+  expect saved.labels == [0, 0, 0] and saved.cost.total == 8
+}
+
+test "one move can save several fees" {
+  solution = solve_crops([Fee { labels: [1], amount: 5 }, Fee { labels: [2], amount: 5 }])
+  expect solution.start_total == 10 and moves_of(solution) == [(0, 2, 8), (1, 0, 8), (2, 0, 8)]
+  expect solution.labels == [0, 0, 0]
+}
+
+test "the largest fee that fits can be saved" {
+  var problem = Problem.new(Penalties.uniform(2))
+  _ = problem.add_node([1, 0])
+  _ = problem.add_fee([1], max_total - 1)
+  solution = solve(problem)
+  expect solution.start_total == max_total - 1
+  expect solution.labels == [0] and solution.cost.total == 1
+}

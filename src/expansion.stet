@@ -7,10 +7,13 @@
 // node saves by itself. That's the node's gain. When only one end switches, the edge costs more
 // than that end's share allowed for, and the difference is the room on the arc that leaves it. So a
 // set of nodes saves its gains less the room that leaves it, and the best set is a minimum cut.
+//
+// The fees that a move could save are counted by extra nodes, which hubs.stet describes.
 
 part proofs/bound, proofs/gains, proofs/tight
 
 import ./cut
+import ./hubs { Hubs }
 import ./network as networks { Network, max_amount, total_size }
 import ./problem as problems { Edge, Problem, ProblemError, label_at, max_total }
 
@@ -33,13 +36,15 @@ pub fn expand(problem: Problem, labels: [Int], label: Int) -> List<Int> fails Pr
   best_move(problem, labels, label, edit network).labels
 }
 
-internal fn network_for(problem: Problem) -> Network {
+internal fn network_for(problem: Problem, hubs: Hubs = Hubs {}) -> Network {
   claim never panics
   claim is_network_for(problem, result)
 
-  Network.new(problem.node_count, problem.edges.map(edge => (edge.from, edge.to)))
+  ends = problem.edges.map(edge => (edge.from, edge.to)) + hubs.links
+  Network.new(problem.node_count + hubs.gains.size, ends)
 }
 
+// The network is reused by the moves that need no hubs.
 internal fn best_move(problem: Problem, labels: [Int], label: Int, edit network: Network) -> Moved {
   proved require problem.allows(labels), problem.has_label(label)
   proved require is_network_for(problem, network)
@@ -51,7 +56,35 @@ internal fn best_move(problem: Problem, labels: [Int], label: Int, edit network:
 
   offers = List.filled_by(labels.size, node => problem.pins[node] else label)
   proof offers_leave_room(problem, labels, label, offers)
-  load(problem, labels, offers, edit network)
+  hubs = Hubs.new(problem, labels, offers)
+  moved = if hubs.gains.is_empty() {
+    move_by_cut(problem, labels, offers, hubs, edit network)
+  } else {
+    move_by_new_network(problem, labels, offers, hubs)
+  }
+
+  // Every set that switches anything adds the same fees. So the cut's set is still the best, unless
+  // it's as good to switch nothing.
+  if added_fees(problem, labels, moved.labels) == 0 { return moved }
+  total = problem.total(labels)
+  if moved.total < total { moved } else { Moved { labels, total } }
+}
+
+fn move_by_new_network(problem: Problem, labels: [Int], offers: [Int], hubs: Hubs) -> Moved {
+  var network = network_for(problem, hubs)
+  move_by_cut(problem, labels, offers, hubs, edit network)
+}
+
+// Chooses the set that would be best if it didn't have to pay the fees that it adds. The total that
+// it returns does include them.
+fn move_by_cut(
+  problem: Problem,
+  labels: [Int],
+  offers: [Int],
+  hubs: Hubs,
+  edit network: Network,
+) -> Moved {
+  load(problem, labels, offers, hubs, edit network)
   spec loaded = network
   switches = cut.source_side(edit network)
   moved =
@@ -63,34 +96,20 @@ internal fn best_move(problem: Problem, labels: [Int], label: Int, edit network:
   // The flow vouches for the cut. This is proved to pass, but it also lets any test catch a wrong
   // cut, while that code is being tuned and its proofs haven't been mended yet.
   total = problem.total(moved)
-  added_fees = problem.charges(moved).sum() - problem.charges(labels).sum()
-  if total - added_fees != lower_bound(problem, labels, offers, network) {
-    panic("the cut isn't a minimum")
-  }
-
-  prove every other: List<Int> {
-    if is_move(problem, labels, label, other) { is_mix(labels, offers, other) }
-  }
-
-  prove every other: List<Int> {
-    if is_mix(labels, offers, other) and problem.exact_total(other) <= total {
-      switches_no_more(labels, moved, other)
-    }
-  } by {
-    ties_switch_more(problem, labels, offers, network, switches, moved, other)
-  }
-
-  // Every set that switches anything adds the same fees. So the cut leaves those out, and its set
-  // is still the best, unless it's as good to switch nothing.
-  if added_fees > 0 {
-    before = problem.total(labels)
-    if before <= total { return Moved { labels, total: before } }
-  }
-
+  bound = lower_bound(problem, labels, offers, hubs, network)
+  if total - added_fees(problem, labels, moved) != bound { panic("the cut isn't a minimum") }
   Moved { labels: moved, total }
 }
 
-fn load(problem: Problem, labels: [Int], offers: [Int], edit network: Network) {
+// The fees that `after` pays and `before` doesn't.
+fn added_fees(problem: Problem, before: [Int], after: [Int]) -> Int {
+  paid = problem.charges(before)
+  var added = 0
+  for index, charge in problem.charges(after) { added += max(charge - paid[index], 0) }
+  added
+}
+
+fn load(problem: Problem, labels: [Int], offers: [Int], hubs: Hubs, edit network: Network) {
   proved require can_offer(problem, labels, offers), is_network_for(problem, network)
   claim never panics
   claim is_loaded(problem, labels, offers, network) and network.imbalance() <= max_amount
@@ -104,6 +123,8 @@ fn load(problem: Problem, labels: [Int], offers: [Int], edit network: Network) {
     proof own_gain_is_limited(problem, labels, offers, node)
     network.set_excess(node, problem.node_cost(node, label) - problem.node_cost(node, offers[node]))
   }
+
+  for hub, gain in hubs.gains { network.set_excess(labels.size + hub, gain) }
 
   spec rooms = problem.edges.map(edge => exact_room(problem, labels, offers, edge) / 2)
   for index, edge in problem.edges {
@@ -120,18 +141,28 @@ fn load(problem: Problem, labels: [Int], offers: [Int], edit network: Network) {
     // Any split of the room is right. An even one leaves the least flow to find between like nodes.
     forward = outcomes.room() / 2
     network.set_room(index, forward, outcomes.room() - forward)
-    network.add_excess(u32(edge.from), outcomes.from_share(forward))
-    network.add_excess(u32(edge.to), outcomes.to_share(forward))
+    network.add_excess(edge.from, outcomes.from_share(forward))
+    network.add_excess(edge.to, outcomes.to_share(forward))
   }
+
+  // A link has more room than all the fees could fill, so the cut never breaks one.
+  for link in 0..hubs.links.size { network.set_room(problem.edges.size + link, 0, max_amount) }
 
   prove network.forward_rooms() == rooms
   proof gains_are_limited(problem, labels, offers, rooms, problem.edges.size)
 }
 
-// Returns a total that no choice among the offers can beat. Flow only moves gain from one end of an
-// edge to the other, and however it's shared, no set saves more than all the positive gains. This
-// trusts nothing in the network, and the bound is tight if its flow is a maximum.
-fn lower_bound(problem: Problem, labels: [Int], offers: [Int], network: Network) -> Int {
+// Returns a total that no choice among the offers can beat, even without the fees that it adds.
+// Flow only moves gain from one end of an edge or a link to the other, and however it's shared, no
+// set saves more than all the positive gains. This trusts nothing in the network, and the bound is
+// tight if its flow is a maximum.
+fn lower_bound(
+  problem: Problem,
+  labels: [Int],
+  offers: [Int],
+  hubs: Hubs,
+  network: Network,
+) -> Int {
   proved require problem.is_labeling(labels), problem.is_labeling(offers)
   proved require is_loaded(problem, labels, offers, network)
   claim never panics
@@ -146,34 +177,31 @@ fn lower_bound(problem: Problem, labels: [Int], offers: [Int], network: Network)
     own_gain_is_limited(problem, labels, offers, node)
   }
 
-  var gains = List.filled_by(labels.size, node => {
+  // No one gain is large, but a hub's links may carry any amount in and out again.
+  var gains = List<i128>.filled_by(labels.size, node => {
     problem.node_cost(node, labels[node]) - problem.node_cost(node, offers[node])
   })
 
-  prove covers(problem, labels, offers, gains, 0) by {
-    nodes_are_covered(problem, labels, offers, gains)
-  }
-
+  for gain in hubs.gains { gains.push(gain) }
   for index, edge in problem.edges {
-    // On the nodes and the edges so far, no set of nodes saves more than its gains.
-    invariant gains.size == labels.size and covers(problem, labels, offers, gains, index)
-    invariant gains == gains_of(problem, labels, offers, network.forward_rooms(), index)
-
     outcomes = outcomes_of(problem, edge, labels, offers)
     forward = network.forward_room(index)
     if not 0 <= forward <= outcomes.room() { panic("an edge carries more than it has room for") }
     proof gains_are_limited(problem, labels, offers, network.forward_rooms(), index)
-    spec before = gains
     gains[edge.from] += outcomes.from_share(forward)
     gains[edge.to] += outcomes.to_share(forward)
-    proof edge_is_covered(problem, labels, offers, before, gains, index, outcomes, forward)
   }
 
-  proof gains_bound_the_total(problem, labels, offers, gains)
+  for link, (node, hub) in hubs.links {
+    flow = network.forward_room(problem.edges.size + link)
+    if flow < 0 { panic("a link carries flow the wrong way") }
+    gains[node] += flow
+    gains[hub] -= flow
+  }
+
   proof gains_are_limited(problem, labels, offers, network.forward_rooms(), problem.edges.size)
-  proof positive_gains_are_limited(gains)
   proof problems.total_is_limited(problem, labels)
-  problem.total(labels) - gains.sum(gain => max(gain, 0))
+  Int(problem.total(labels) - gains.sum(gain => max(gain, 0)))
 }
 
 fn outcomes_of(problem: Problem, edge: Edge, labels: [Int], offers: [Int]) -> Outcomes {

@@ -50,10 +50,10 @@ test "only a maximum flow vouches for a move" {
   problem = row()
   (labels, offers) = ([0, 0, 0], [1, 1, 1])
   var network = network_for(problem)
-  load(problem, labels, offers, edit network)
-  expect lower_bound(problem, labels, offers, network) == 0
+  load(problem, labels, offers, Hubs {}, edit network)
+  expect lower_bound(problem, labels, offers, Hubs {}, network) == 0
 
   _ = cut.source_side(edit network)
-  expect lower_bound(problem, labels, offers, network) == 5
+  expect lower_bound(problem, labels, offers, Hubs {}, network) == 5
   expect problem.total([1, 1, 0]) == 5 and problem.total(labels) == 6
 }

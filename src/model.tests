@@ -26,12 +26,23 @@ pub fn random_model(edit rng: random.Rng, node_count: Size, label_count: Size) -
     table: rng.below(2),
   })
 
+  // Some labels have no pins, so that even a large problem has fees that can be saved.
+  pinned_labels = rng.between(1, label_count)
   var pins = List<Int?>()
   for _ in 0..node_count {
-    pins.push(if rng.chance(0.15) { rng.below(label_count) } else { none })
+    pins.push(if rng.chance(0.15) { rng.below(pinned_labels) } else { none })
   }
 
-  Model { costs, links, tables, pins }
+  fees = if rng.chance(0.3) { [] } else { random_fees(edit rng, node_count, label_count) }
+  Model { costs, links, tables, pins, fees }
+}
+
+// Fees may overlap, repeat, list a label twice or be free.
+fn random_fees(edit rng: random.Rng, node_count: Size, label_count: Size) -> List<Fee> {
+  List.filled_by(rng.between(1, 2 * label_count), _ => Fee {
+    labels: List.filled_by(rng.between(1, 3), _ => rng.below(label_count)),
+    amount: rng.below(3 * node_count + 4),
+  })
 }
 
 // A picture, whose patches each favor one label. Its moves switch whole regions.
@@ -129,6 +140,7 @@ pub fn Model.best_move(self, labels: [Int], label: Int) -> List<Int> {
 // Zabih, cut by the graph library. The nodes on the source's side switch, and a pin is a high cost.
 pub fn Model.best_move_by_flow(self, labels: [Int], label: Int) -> List<Int> {
   (source, sink) = (labels.size, labels.size + 1)
+  nodes = List.filled_by(labels.size, node => node)
   var ends = List<(Int, Int)>(), capacities = List<u32>()
   var prices = List.filled_by(labels.size, node => @costs[node][label] - @costs[node][labels[node]])
   for Link { from, to, weight, table } in @links {
@@ -146,7 +158,20 @@ pub fn Model.best_move_by_flow(self, labels: [Int], label: Int) -> List<Int> {
     capacities.push(u32(price.abs()))
   }
 
-  network = graph.Network.from_edges(sink + 1, ends) else panic("every end is a node")
+  // Each fee has a node. It's on the source's side if a new fee is paid, or an old one is saved.
+  for index, fee in @fees {
+    own = sink + 1 + index
+    payers = nodes.filter(node => fee.labels.has(labels[node]))
+    if fee.labels.has(label) and payers.is_empty() {
+      ends.append(nodes.map(node => (node, own)) + [(own, sink)])
+    } else if not fee.labels.has(label) {
+      ends.append(payers.map(node => (own, node)) + [(source, own)])
+    }
+
+    capacities.grow_to(ends.size, u32(fee.amount))
+  }
+
+  network = graph.Network.from_edges(sink + 1 + @fees.size, ends) else panic("every end is a node")
   switches = network.max_flow(source, sink, capacities).is_source_side
   List.filled_by(labels.size, node => if switches[node] { label } else { labels[node] })
 }

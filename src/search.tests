@@ -91,25 +91,28 @@ test "a larger solution keeps its pins, and its breakdown adds up" (seed: u64) {
   plain = model.random_model(edit rng, 80, rng.between(2, 7))
   Solution { labels, cost, .. } = solve(plain.problem())
   for node, pin in plain.pins { expect pin is none or pin == labels[node] }
-  expect cost.total == plain.total(labels) and cost.total == cost.node_total + cost.edge_total
+  expect cost.total == plain.total(labels) and cost.by_fee.sum() == cost.fee_total
+  expect cost.total == cost.node_total + cost.edge_total + cost.fee_total
   expect cost.by_node.sum() == cost.node_total and cost.by_edge.sum() == cost.edge_total
 }
 
-test "a solution doesn't depend on the order of the edges" (seed: u64) {
+test "a solution doesn't depend on the order of the edges or the fees" (seed: u64) {
   var rng = random.new(seed)
   var plain = model.random_model(edit rng, 40, 4)
   first = solve(plain.problem())
   rng.shuffle(edit plain.links)
+  rng.shuffle(edit plain.fees)
   second = solve(plain.problem())
   expect second.labels == first.labels and second.moves == first.moves
 }
 
-// Boykov, Veksler and Zabih showed this, for costs that aren't negative.
+// Boykov, Veksler and Zabih showed this, for costs that aren't negative, and no fees.
 test "with uniform penalties, the result is within twice the optimum" (seed: u64) {
   var rng = random.new(seed)
   var plain = model.random_model(edit rng, rng.between(1, 6), 3)
   plain.tables = List.filled(2, Penalties.uniform(3).rows)
   plain.costs = plain.costs.map(row => row.map(cost => cost.abs()))
+  plain.fees = []
   expect solve(plain.problem()).cost.total <= 2 * plain.optimum()
 }
 
@@ -122,6 +125,7 @@ test "scaling a problem up to max_total changes no label" (seed: u64) {
   scale = max_total / max(Int(plain.worst_case()), 1)
   plain.costs = plain.costs.map(row => row.map(cost => cost * scale))
   for edit link in plain.links { link.weight *= scale }
+  for edit fee in plain.fees { fee.amount *= scale }
 
   large = solve_from(plain.problem(), start)
   expect large.labels == small.labels and large.cost.total == small.cost.total * scale
