@@ -321,6 +321,9 @@ fn Forest.adopt(edit self, network: Network<Id>, orphan: Size) {
     invariant arc < network.arcs.size
     invariant best_depth == Id.most or @has_candidate(network, orphan)
 
+    // A hub has very many neighbors, and each may walk a long way to look for a root.
+    if @should_restart() { break }
+
     arc = if first <= arc + 1 < end { arc + 1 } else { first }
     @spend(1)
     neighbor = network.arcs[arc].head.int()

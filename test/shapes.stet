@@ -8,46 +8,73 @@ import tasks
 // The slowest takes under 2 s, and most take under 0.1 s.
 const time_limit = 15s
 
-type Shape = ring | doubled_chain | ladder | strip | band | grid | tree | wheel
+pub type Shape = ring | doubled_chain | ladder | strip | band | grid | tree | wheel
 
-type Costs = noise | quarters | halves | ends | one_against_all | sparse
+pub type Costs = noise | quarters | halves | ends | one_against_all | sparse
 
 pub type Weights = medium | equal | heavy | mixed
 
 // A one-way table charges for just one of the two ways to disagree. Those problems are slower, as
 // README.md says, so they're smaller.
-table Table | node_count: Int {
-  symmetric | 200_000
-  one_way   | 100_000
+pub table Table | node_count: Int {
+  symmetric     | 200_000
+  one_way       | 100_000
 }
 
-data Case { shape: Shape, costs: Costs, weights: Weights, table: Table, seed: Int }
+// `scale` multiplies the number of nodes.
+pub data Case {
+  shape: Shape,
+  costs: Costs,
+  weights: Weights,
+  table: Table,
+  seed: Int,
+  scale: Int = 1,
+}
 
 data Stopped { case: Case, why: Text }
 
-pub fn check_all(weights: Weights) {
+data WrongTotal { case: Case, total: Int, optimum: Int }
+
+pub fn check_all(weights: Weights, with_fees: Bool = false) {
   var rng = random.new(Int(weights))
   for shape in Shape.all {
     for costs in Costs.all {
       for table in Table.all {
-        check(Case { shape, costs, weights, table, seed: rng.below(1_000) })
+        case = Case { shape, costs, weights, table, seed: rng.below(1_000) }
+        if with_fees { check_with_fees(case) } else { check(case) }
       }
     }
   }
 }
 
 // The search checks each of its cuts, so it only has to end.
-fn check(case: Case) {
-  problem = problem_for(case)
+fn check(case: Case) { _ = solve_in_time(case, problem_for(case)) }
+
+// Solves the problem, and then again with a fee on each label that's only just worth saving, which
+// is the slowest kind. The optimum then has just one label.
+pub fn check_with_fees(case: Case) {
+  var problem = problem_for(case)
+  without_fees = solve_in_time(case, problem)
+  totals_alone =
+    [0, 1].map(label => problem.breakdown(List.filled(problem.node_count, label)).total)
+  fees = [1, 0].map(other => (totals_alone[other] - without_fees) * 101 / 100 + 100)
+  for label, fee in fees { _ = problem.add_fee([label], fee) }
+
+  total = solve_in_time(case, problem)
+  optimum = min(totals_alone[0] + fees[0], totals_alone[1] + fees[1])
+  if total != optimum { fail WrongTotal { case, total, optimum } }
+}
+
+fn solve_in_time(case: Case, problem: Problem) -> Int {
   limits = tasks.Limits { cpu: :total(time_limit) }
-  _ = tasks.isolated(limits, () => smoothlabels.solve(problem).cost.total) catch report {
+  tasks.isolated(limits, () => smoothlabels.solve(problem).cost.total) catch report {
     fail Stopped { case, why: "{report}" }
   }
 }
 
 fn problem_for(case: Case) -> Problem {
   var rng = random.new(case.seed)
-  count = case.table.node_count
+  count = case.scale * case.table.node_count
   var problem = Problem.new(case.table.penalties(edit rng))
   for node in 0..count {
     gain = case.costs.gain(edit rng, node, count)

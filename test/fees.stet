@@ -1,0 +1,15 @@
+// Solves large problems with fees. Each of these once took time in proportion to the square of its
+// size, because a label's hub has an arc for each of its nodes.
+
+import ./shapes { Case }
+
+fn main() {
+  shapes.check_with_fees(Case {
+    shape: :wheel,
+    costs: :noise,
+    weights: :equal,
+    table: :one_way,
+    seed: 1,
+    scale: 4,
+  })
+}
