@@ -14,7 +14,13 @@ const stranded = Int.max_value()
 
 // A node's load is its excess, if that has the wave's `sign`. Loads move toward the nodes whose
 // excess has the other sign, and a node's height estimates how many arcs away the nearest is.
-type Wave { sign: Int, heights: List<Int>, queue: Deque<Size>, is_queued: List<Bool> }
+type Wave {
+  sign: Int,
+  heights: List<Int>,
+  queue: Deque<Size>,
+  is_queued: List<Bool>,
+  next_arcs: List<Size>,
+}
 
 // Carries excess forward and shortfalls back, by turns, since a wave is quick to gather what's
 // scattered but slow to spread it out. It takes time in proportion to the network's size.
@@ -60,7 +66,8 @@ fn Wave.new<Id: Stored>(network: Network<Id>, sign: Int) -> Wave {
   }
 
   is_queued = heights.map(height => height != stranded)
-  Wave { sign, heights, queue, is_queued }
+  next_arcs = List.filled_by(heights.size, node => network.first_arc(node))
+  Wave { sign, heights, queue, is_queued, next_arcs }
 }
 
 // The heights go stale as arcs fill, so a wave stops after a step for each node and arc.
@@ -78,21 +85,26 @@ fn Wave.roll<Id: Stored>(edit self, edit network: Network<Id>) {
     @is_queued[node] = false
     steps_left -= 1
     if not @has_load(network, node) { continue }
-    steps_left -= network.end_arc(node) - network.first_arc(node)
-    @unload(edit network, node)
+    steps_left -= @unload(edit network, node)
   }
 }
 
 // Passes a node's load to its lower neighbors. If some is left, the node rises above the lowest
-// neighbor that has room, and has the next turn too.
-fn Wave.unload<Id: Stored>(edit self, edit network: Network<Id>, node: Size) {
+// neighbor that has room, and has the next turn too. Returns the number of arcs that it tried.
+//
+// The scan begins where the node's last one stopped. Otherwise a hub would use up the wave's steps
+// on its first few loads.
+fn Wave.unload<Id: Stored>(edit self, edit network: Network<Id>, node: Size) -> Size {
   proved require @fits(network), node < @heights.size, network.imbalance() <= max_amount
   claim never panics
   claim @fits(network)
   claim network.is_flow_from(old network) and network.imbalance() <= (old network).imbalance()
 
-  var lowest = stranded
-  for arc in network.first_arc(node)..network.end_arc(node) {
+  (first, end) = (network.first_arc(node), network.end_arc(node))
+  var lowest = stranded, next = @next_arcs[node]
+  for tried in 0..end - first {
+    arc = next
+    next = if arc + 1 < end { arc + 1 } else { first }
     if room_for(network, @sign, arc) == 0 { continue }
     neighbor = network.arcs[arc].head.int()
     if @heights[neighbor] >= @heights[node] {
@@ -102,13 +114,19 @@ fn Wave.unload<Id: Stored>(edit self, edit network: Network<Id>, node: Size) {
 
     network.pass_excess(arc)
     if not replace(edit @is_queued[neighbor], true) { @queue.push_back(neighbor) }
-    if network.excess[node] == 0 { return }
+    if network.excess[node] == 0 {
+      @next_arcs[node] = arc
+      return tried + 1
+    }
   }
 
   @heights[node] = lowest.saturating_add(1)
-  if @heights[node] == stranded { return }
-  @is_queued[node] = true
-  @queue.push_front(node)
+  if @heights[node] != stranded {
+    @is_queued[node] = true
+    @queue.push_front(node)
+  }
+
+  end - first
 }
 
 fn Wave.has_load<Id: Stored>(self, network: Network<Id>, node: Size) -> Bool {
@@ -123,5 +141,9 @@ fn room_for<Id: Stored>(network: Network<Id>, sign: Int, arc: Size) -> Int {
 spec fn Wave.fits<Id: Stored>(self, network: Network<Id>) -> Bool {
   @heights.size == network.excess.size
     and @is_queued.size == network.excess.size
+    and @next_arcs.size == network.excess.size
+    and (every node, arc in @next_arcs {
+      arc == network.first_arc(node) or arc < network.arcs.size
+    })
     and every node in @queue.items() { node < network.excess.size }
 }

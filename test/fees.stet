@@ -12,4 +12,13 @@ fn main() {
     seed: 1,
     scale: 4,
   })
+
+  shapes.check_with_fees(Case {
+    shape: :doubled_chain,
+    costs: :quarters,
+    weights: :equal,
+    table: :symmetric,
+    seed: 1,
+    scale: 3,
+  })
 }
