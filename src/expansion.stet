@@ -16,6 +16,7 @@ import ./cut
 import ./hubs { Hubs }
 import ./network as networks { Network, max_amount, total_size }
 import ./problem as problems { Edge, Problem, ProblemError, label_at, max_total }
+import ./stored { Narrow, Stored, Wide }
 
 // What an edge costs, by which of its ends take their offers.
 data Outcomes { neither: Int, only_from: Int, only_to: Int, both: Int }
@@ -32,16 +33,21 @@ pub fn expand(problem: Problem, labels: [Int], label: Int) -> List<Int> fails Pr
   problem.check_start(labels)
   problem.check_label(label)
 
-  var network = network_for(problem)
+  var network = network_for<Narrow>(problem)
   best_move(problem, labels, label, edit network).labels
 }
 
-internal fn network_for(problem: Problem, hubs: Hubs = Hubs {}) -> Network {
+internal fn network_for<Id: Stored>(problem: Problem, hubs: Hubs = Hubs {}) -> Network<Id> {
   claim never panics
   claim is_network_for(problem, result)
 
   ends = problem.edges.map(edge => (edge.from, edge.to)) + hubs.links
-  Network.new(problem.node_count + hubs.gains.size, ends)
+  Network<Id>.new(problem.node_count + hubs.gains.size, ends)
+}
+
+fn can_number<Id: Stored>(problem: Problem, hubs: Hubs) -> Bool {
+  problem.node_count + hubs.gains.size < Id.most
+    and 2 * (problem.edges.size + hubs.links.size) <= Id.most
 }
 
 // The network is reused by the moves that need no hubs.
@@ -59,8 +65,10 @@ internal fn best_move(problem: Problem, labels: [Int], label: Int, edit network:
   hubs = Hubs.new(problem, labels, offers)
   moved = if hubs.gains.is_empty() {
     move_by_cut(problem, labels, offers, hubs, edit network)
+  } else if can_number<Narrow>(problem, hubs) {
+    move_by_new_network<Narrow>(problem, labels, offers, hubs)
   } else {
-    move_by_new_network(problem, labels, offers, hubs)
+    move_by_new_network<Wide>(problem, labels, offers, hubs)
   }
 
   // Every set that switches anything adds the same fees. So the cut's set is still the best, unless
@@ -70,19 +78,24 @@ internal fn best_move(problem: Problem, labels: [Int], label: Int, edit network:
   if moved.total < total { moved } else { Moved { labels, total } }
 }
 
-fn move_by_new_network(problem: Problem, labels: [Int], offers: [Int], hubs: Hubs) -> Moved {
-  var network = network_for(problem, hubs)
+fn move_by_new_network<Id: Stored>(
+  problem: Problem,
+  labels: [Int],
+  offers: [Int],
+  hubs: Hubs,
+) -> Moved {
+  var network = network_for<Id>(problem, hubs)
   move_by_cut(problem, labels, offers, hubs, edit network)
 }
 
 // Chooses the set that would be best if it didn't have to pay the fees that it adds. The total that
 // it returns does include them.
-fn move_by_cut(
+fn move_by_cut<Id: Stored>(
   problem: Problem,
   labels: [Int],
   offers: [Int],
   hubs: Hubs,
-  edit network: Network,
+  edit network: Network<Id>,
 ) -> Moved {
   load(problem, labels, offers, hubs, edit network)
   spec loaded = network
@@ -109,7 +122,13 @@ fn added_fees(problem: Problem, before: [Int], after: [Int]) -> Int {
   added
 }
 
-fn load(problem: Problem, labels: [Int], offers: [Int], hubs: Hubs, edit network: Network) {
+fn load<Id: Stored>(
+  problem: Problem,
+  labels: [Int],
+  offers: [Int],
+  hubs: Hubs,
+  edit network: Network<Id>,
+) {
   proved require can_offer(problem, labels, offers), is_network_for(problem, network)
   claim never panics
   claim is_loaded(problem, labels, offers, network) and network.imbalance() <= max_amount
@@ -156,12 +175,12 @@ fn load(problem: Problem, labels: [Int], offers: [Int], hubs: Hubs, edit network
 // Flow only moves gain from one end of an edge or a link to the other, and however it's shared, no
 // set saves more than all the positive gains. This trusts nothing in the network, and the bound is
 // tight if its flow is a maximum.
-fn lower_bound(
+fn lower_bound<Id: Stored>(
   problem: Problem,
   labels: [Int],
   offers: [Int],
   hubs: Hubs,
-  network: Network,
+  network: Network<Id>,
 ) -> Int {
   proved require problem.is_labeling(labels), problem.is_labeling(offers)
   proved require is_loaded(problem, labels, offers, network)
@@ -248,7 +267,7 @@ spec fn switches_no_more(before: [Int], after: [Int], other: [Int]) -> Bool {
   }
 }
 
-pub spec fn is_network_for(problem: Problem, network: Network) -> Bool {
+pub spec fn is_network_for<Id: Stored>(problem: Problem, network: Network<Id>) -> Bool {
   network.is_for(problem.node_count, ends_of(problem))
 }
 

@@ -46,10 +46,21 @@ test "a move is the best of all the sets that could switch" (seed: u64) {
   }
 }
 
+// A problem that needs wide numbers is too large to test.
+test "a move is the same with wide numbers" (seed: u64) {
+  var rng = random.new(seed)
+  plain = model.random_model(edit rng, rng.between(0, 40), 4)
+  (problem, labels) = (plain.problem(), plain.random_start(edit rng))
+  offers = plain.pins.map(pin => pin else 0)
+  hubs = Hubs.new(problem, labels, offers)
+  expect move_by_new_network<Wide>(problem, labels, offers, hubs)
+    == move_by_new_network<Narrow>(problem, labels, offers, hubs)
+}
+
 test "only a maximum flow vouches for a move" {
   problem = row()
   (labels, offers) = ([0, 0, 0], [1, 1, 1])
-  var network = network_for(problem)
+  var network = network_for<Narrow>(problem)
   load(problem, labels, offers, Hubs {}, edit network)
   expect lower_bound(problem, labels, offers, Hubs {}, network) == 0
 

@@ -41,7 +41,12 @@ spec fn can_offer(problem: Problem, labels: [Int], offers: [Int]) -> Bool {
     and every edge in problem.edges { exact_room(problem, labels, offers, edge) >= 0 }
 }
 
-spec fn is_loaded(problem: Problem, labels: [Int], offers: [Int], network: Network) -> Bool {
+spec fn is_loaded<Id: Stored>(
+  problem: Problem,
+  labels: [Int],
+  offers: [Int],
+  network: Network<Id>,
+) -> Bool {
   is_network_for(problem, network)
     and network.excess
       == gains_of(problem, labels, offers, network.forward_rooms(), problem.edges.size)
@@ -124,12 +129,12 @@ proof fn positive_gains_are_limited(gains: [Int]) {
 }
 
 // Sending flow moves excess just as changing the edges' rooms moves gain.
-proof fn flow_keeps_gains(
+proof fn flow_keeps_gains<Id: Stored>(
   problem: Problem,
   labels: [Int],
   offers: [Int],
-  loaded: Network,
-  network: Network,
+  loaded: Network<Id>,
+  network: Network<Id>,
 ) {
   require is_loaded(problem, labels, offers, loaded), network.is_flow_from(loaded)
   claim is_loaded(problem, labels, offers, network)

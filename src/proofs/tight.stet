@@ -104,11 +104,11 @@ proof fn saving_is_exact(
   }
 }
 
-proof fn saving_in_network(
+proof fn saving_in_network<Id: Stored>(
   problem: Problem,
   labels: [Int],
   offers: [Int],
-  network: Network,
+  network: Network<Id>,
   set: [Bool],
   mix: [Int],
 ) {
@@ -149,11 +149,11 @@ proof fn best_gains(gains: [Int], set: [Bool]) {
   }
 }
 
-proof fn cut_meets_bound(
+proof fn cut_meets_bound<Id: Stored>(
   problem: Problem,
   labels: [Int],
   offers: [Int],
-  network: Network,
+  network: Network<Id>,
   switches: [Bool],
   moved: [Int],
 ) {
@@ -167,11 +167,11 @@ proof fn cut_meets_bound(
   best_gains(network.excess, switches)
 }
 
-proof fn ties_switch_more(
+proof fn ties_switch_more<Id: Stored>(
   problem: Problem,
   labels: [Int],
   offers: [Int],
-  network: Network,
+  network: Network<Id>,
   switches: [Bool],
   moved: [Int],
   other: [Int],
