@@ -23,6 +23,10 @@ data Outcomes { neither: Int, only_from: Int, only_to: Int, both: Int }
 
 internal data Moved { labels: List<Int>, total: Int }
 
+// The move that would be best if it didn't pay the fees that it adds, and what the flow says that
+// any such move could save.
+data Proposal { labels: List<Int>, most_saved: Int }
+
 // Returns the cheapest labeling that comes from switching unpinned nodes to `label`. A node
 // switches only if every cheapest one switches it, so nothing changes unless the total falls.
 pub fn expand(problem: Problem, labels: [Int], label: Int) -> List<Int> fails ProblemError {
@@ -34,7 +38,7 @@ pub fn expand(problem: Problem, labels: [Int], label: Int) -> List<Int> fails Pr
   problem.check_label(label)
 
   var network = network_for<Narrow>(problem)
-  best_move(problem, labels, label, edit network).labels
+  best_move(problem, labels, problem.total(labels), label, edit network).labels
 }
 
 internal fn network_for<Id: Stored>(problem: Problem, hubs: Hubs = Hubs {}) -> Network<Id> {
@@ -50,9 +54,16 @@ fn can_number<Id: Stored>(problem: Problem, hubs: Hubs) -> Bool {
     and 2 * (problem.edges.size + hubs.links.size) <= Id.most
 }
 
-// The network is reused by the moves that need no hubs.
-internal fn best_move(problem: Problem, labels: [Int], label: Int, edit network: Network) -> Moved {
+// `total` is what the labels cost now. The network is reused by the moves that need no hubs.
+internal fn best_move(
+  problem: Problem,
+  labels: [Int],
+  total: Int,
+  label: Int,
+  edit network: Network,
+) -> Moved {
   proved require problem.allows(labels), problem.has_label(label)
+  proved require total == problem.exact_total(labels)
   proved require is_network_for(problem, network)
   claim never panics
   claim terminates
@@ -63,7 +74,7 @@ internal fn best_move(problem: Problem, labels: [Int], label: Int, edit network:
   offers = List.filled_by(labels.size, node => problem.pins[node] else label)
   proof offers_leave_room(problem, labels, label, offers)
   hubs = Hubs.new(problem, labels, offers)
-  moved = if hubs.gains.is_empty() {
+  proposal = if hubs.gains.is_empty() {
     move_by_cut(problem, labels, offers, hubs, edit network)
   } else if can_number<Narrow>(problem, hubs) {
     move_by_new_network<Narrow>(problem, labels, offers, hubs)
@@ -71,11 +82,16 @@ internal fn best_move(problem: Problem, labels: [Int], label: Int, edit network:
     move_by_new_network<Wide>(problem, labels, offers, hubs)
   }
 
+  // The flow vouches for the cut. This is proved to pass, but it also lets any test catch a wrong
+  // cut, while that code is being tuned and its proofs haven't been mended yet.
+  new_total = problem.total(proposal.labels)
+  saved = total - new_total + added_fees(problem, labels, proposal.labels)
+  if saved != proposal.most_saved { panic("the cut isn't a minimum") }
+
   // Every set that switches anything adds the same fees. So the cut's set is still the best, unless
   // it's as good to switch nothing.
-  if added_fees(problem, labels, moved.labels) == 0 { return moved }
-  total = problem.total(labels)
-  if moved.total < total { moved } else { Moved { labels, total } }
+  if new_total >= total { return Moved { labels, total } }
+  Moved { labels: take proposal.labels, total: new_total }
 }
 
 fn move_by_new_network<Id: Stored>(
@@ -83,20 +99,18 @@ fn move_by_new_network<Id: Stored>(
   labels: [Int],
   offers: [Int],
   hubs: Hubs,
-) -> Moved {
+) -> Proposal {
   var network = network_for<Id>(problem, hubs)
   move_by_cut(problem, labels, offers, hubs, edit network)
 }
 
-// Chooses the set that would be best if it didn't have to pay the fees that it adds. The total that
-// it returns does include them.
 fn move_by_cut<Id: Stored>(
   problem: Problem,
   labels: [Int],
   offers: [Int],
   hubs: Hubs,
   edit network: Network<Id>,
-) -> Moved {
+) -> Proposal {
   load(problem, labels, offers, hubs, edit network)
   spec loaded = network
   switches = cut.source_side(edit network)
@@ -105,13 +119,7 @@ fn move_by_cut<Id: Stored>(
 
   proof flow_keeps_gains(problem, labels, offers, loaded, network)
   proof cut_meets_bound(problem, labels, offers, network, switches, moved)
-
-  // The flow vouches for the cut. This is proved to pass, but it also lets any test catch a wrong
-  // cut, while that code is being tuned and its proofs haven't been mended yet.
-  total = problem.total(moved)
-  bound = lower_bound(problem, labels, offers, hubs, network)
-  if total - added_fees(problem, labels, moved) != bound { panic("the cut isn't a minimum") }
-  Moved { labels: moved, total }
+  Proposal { labels: moved, most_saved: most_saved(problem, labels, offers, hubs, network) }
 }
 
 // The fees that `after` pays and `before` doesn't.
@@ -171,11 +179,11 @@ fn load<Id: Stored>(
   proof gains_are_limited(problem, labels, offers, rooms, problem.edges.size)
 }
 
-// Returns a total that no choice among the offers can beat, even without the fees that it adds.
+// Returns a saving that no choice among the offers can beat, even without the fees that it adds.
 // Flow only moves gain from one end of an edge or a link to the other, and however it's shared, no
 // set saves more than all the positive gains. This trusts nothing in the network, and the bound is
 // tight if its flow is a maximum.
-fn lower_bound<Id: Stored>(
+fn most_saved<Id: Stored>(
   problem: Problem,
   labels: [Int],
   offers: [Int],
@@ -185,9 +193,11 @@ fn lower_bound<Id: Stored>(
   proved require problem.is_labeling(labels), problem.is_labeling(offers)
   proved require is_loaded(problem, labels, offers, network)
   claim never panics
-  claim result == problem.exact_total(labels) - network.excess.sum(gain => max(gain, 0))
+  claim result == network.excess.sum(gain => max(gain, 0))
   claim every other: List<Int> {
-    if is_mix(labels, offers, other) { result <= problem.exact_total(other) }
+    if is_mix(labels, offers, other) {
+      problem.exact_total(labels) - result <= problem.exact_total(other)
+    }
   }
 
   prove every node in 0..labels.size {
@@ -219,8 +229,7 @@ fn lower_bound<Id: Stored>(
   }
 
   proof gains_are_limited(problem, labels, offers, network.forward_rooms(), problem.edges.size)
-  proof problems.total_is_limited(problem, labels)
-  Int(problem.total(labels) - gains.sum(gain => max(gain, 0)))
+  Int(gains.sum(gain => max(gain, 0)))
 }
 
 fn outcomes_of(problem: Problem, edge: Edge, labels: [Int], offers: [Int]) -> Outcomes {

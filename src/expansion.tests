@@ -62,9 +62,9 @@ test "only a maximum flow vouches for a move" {
   (labels, offers) = ([0, 0, 0], [1, 1, 1])
   var network = network_for<Narrow>(problem)
   load(problem, labels, offers, Hubs {}, edit network)
-  expect lower_bound(problem, labels, offers, Hubs {}, network) == 0
+  expect most_saved(problem, labels, offers, Hubs {}, network) == 6
 
   _ = cut.source_side(edit network)
-  expect lower_bound(problem, labels, offers, Hubs {}, network) == 5
+  expect most_saved(problem, labels, offers, Hubs {}, network) == 1
   expect problem.total([1, 1, 0]) == 5 and problem.total(labels) == 6
 }

@@ -21,14 +21,14 @@ pub data Wire { tail: Size, head: Size, twin: Size, edge: Size }
 pub type Network<Id: Stored = Narrow> {
   pub readonly arcs: List<Arc<Id>>,
   pub readonly excess: List<Int>,
-  first_arcs: List<Size>,
+  first_arcs: List<Id>,
   forward_arcs: List<Size>,
   pub readonly wires: ProofOnly<List<Wire>>,
 }
   claim @excess.size < Id.most and @first_arcs.size == @excess.size + 1
   claim @arcs.size <= Id.most and follows_wires(@arcs, @wires)
   claim are_paired(@wires, @excess.size)
-  claim are_grouped(@wires, @first_arcs)
+  claim are_grouped(@wires, @first_arcs.map(arc => arc.int()))
   claim are_numbered(@wires, @forward_arcs)
   claim rooms_fit(@arcs, @wires)
 
@@ -70,10 +70,12 @@ pub fn Network.new(node_count: Size, ends: [(Size, Size)]) -> Network<Id> {
   }
 
   proof all_are_placed(ends, wires, first_arcs, next_arcs, forward_arcs)
+  stored_first_arcs = first_arcs.map(arc => Id.store(arc))
+  prove stored_first_arcs.map(arc => arc.int()) == first_arcs
   Network {
     arcs,
     excess: List.filled(node_count, 0),
-    first_arcs,
+    first_arcs: stored_first_arcs,
     forward_arcs,
     wires: proof_only(wires),
   }
@@ -121,12 +123,12 @@ pub fn Network.set_room(edit self, edge: Int, forward: Int, backward: Int) {
 
 pub fn Network.forward_room(self, edge: Int) -> Int { @arcs[@forward_arcs[edge]].room }
 
-pub fn Network.first_arc(self, node: Size) -> Size { @first_arcs[node] }
+pub fn Network.first_arc(self, node: Size) -> Size { @first_arcs[node].int() }
 
 pub fn Network.end_arc(self, node: Size) -> Size {
   claim are_arcs_of(@wires, node, @first_arc(node), result)
 
-  @first_arcs[node + 1]
+  @first_arcs[node + 1].int()
 }
 
 // Sends flow along one arc of a path. The nodes at the path's ends need `add_excess` too.

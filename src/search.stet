@@ -38,7 +38,7 @@ fn search(problem: Problem, take start: List<Int>) -> Solution {
   claim result.cost.total <= result.start_total == problem.exact_total(old start)
 
   start_total = problem.total(start)
-  var labels = start, moves = List<Move>()
+  var labels = start, total = start_total, moves = List<Move>()
   var network = expansion.network_for<Narrow>(problem)
 
   // The labels take turns. The last `settled` of them are known not to help any more.
@@ -47,7 +47,7 @@ fn search(problem: Problem, take start: List<Int>) -> Solution {
     // The moves so far lead down to these labels, and no settled label can improve them.
     invariant is_history(problem, old start, moves, labels)
     invariant never_rises(start_total, moves, problem.exact_total(labels))
-    invariant problem.exact_total(labels) <= start_total
+    invariant total == problem.exact_total(labels) <= start_total
     invariant every earlier in 0..problem.label_count() {
       if turns_since(earlier, label, problem.label_count()) <= settled {
         cannot_help(problem, labels, earlier)
@@ -57,13 +57,14 @@ fn search(problem: Problem, take start: List<Int>) -> Solution {
     // A move either lowers the total or settles one more label.
     decreases (problem.exact_total(labels) + problems.max_total, problem.label_count() - settled)
 
-    moved = expansion.best_move(problem, labels, label, edit network)
+    moved = expansion.best_move(problem, labels, total, label, edit network)
     proof problems.total_is_limited(problem, moved.labels)
     switched = count_differences(labels, moved.labels)
 
     // A second move to the same label never helps, so even a move that did help settles its own.
     settled = if switched == 0 { settled + 1 } else { 1 }
     moves.push(Move { label, switched, total: moved.total })
+    total = moved.total
     labels = take moved.labels
     label = if label + 1 < problem.label_count() { label + 1 } else { 0 }
   }
