@@ -50,6 +50,7 @@ pub fn source_side<Id: Stored>(edit network: Network<Id>, patience: Int = 8) -> 
   claim never panics
   claim terminates
   claim network.is_flow_from(old network) and is_least_cut(network, result)
+  claim network.imbalance() <= max_amount
 
   allowance = patience * (network.excess.size + network.arcs.size)
   var forest = Forest<Id>.new(network.excess, allowance)

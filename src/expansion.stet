@@ -10,12 +10,12 @@
 //
 // The fees that a move could save are counted by extra nodes, which hubs.stet describes.
 
-part proofs/bound, proofs/gains, proofs/tight
+part proofs/fees, proofs/gains, proofs/tight
 
 import ./cut
-import ./hubs { Hubs }
+import ./hubs { Hubs, first_fee_hub }
 import ./network as networks { Network, max_amount, total_size }
-import ./problem as problems { Edge, Problem, ProblemError, label_at, max_total }
+import ./problem as problems { Edge, Fee, Problem, ProblemError, label_at, max_total }
 import ./stored { Narrow, Stored, Wide }
 
 // What an edge costs, by which of its ends take their offers.
@@ -42,8 +42,9 @@ pub fn expand(problem: Problem, labels: [Int], label: Int) -> List<Int> fails Pr
 }
 
 internal fn network_for<Id: Stored>(problem: Problem, hubs: Hubs = Hubs {}) -> Network<Id> {
+  proved require hubs.fit(problem), can_number<Id>(problem, hubs)
   claim never panics
-  claim is_network_for(problem, result)
+  claim is_network_for(problem, hubs, result)
 
   ends = problem.edges.map(edge => (edge.from, edge.to)) + hubs.links
   Network<Id>.new(problem.node_count + hubs.gains.size, ends)
@@ -64,15 +65,14 @@ internal fn best_move(
 ) -> Moved {
   proved require problem.allows(labels), problem.has_label(label)
   proved require total == problem.exact_total(labels)
-  proved require is_network_for(problem, network)
+  proved require is_network_for(problem, Hubs {}, network)
   claim never panics
   claim terminates
-  claim is_network_for(problem, network)
+  claim is_network_for(problem, Hubs {}, network)
   claim is_best_move(problem, labels, label, result.labels)
   claim result.total == problem.exact_total(result.labels)
 
   offers = List.filled_by(labels.size, node => problem.pins[node] else label)
-  proof offers_leave_room(problem, labels, label, offers)
   hubs = Hubs.new(problem, labels, offers)
   proposal = if hubs.gains.is_empty() {
     move_by_cut(problem, labels, offers, hubs, edit network)
@@ -85,11 +85,15 @@ internal fn best_move(
   // The flow vouches for the cut. This is proved to pass, but it also lets any test catch a wrong
   // cut, while that code is being tuned and its proofs haven't been mended yet.
   new_total = problem.total(proposal.labels)
+  proof problems.total_is_limited(problem, labels)
+  proof problems.total_is_limited(problem, proposal.labels)
+  proof gross_is_net_and_fees(problem, labels, proposal.labels)
   saved = total - new_total + added_fees(problem, labels, proposal.labels)
   if saved != proposal.most_saved { panic("the cut isn't a minimum") }
 
   // Every set that switches anything adds the same fees. So the cut's set is still the best, unless
   // it's as good to switch nothing.
+  proof proposal_or_nothing_is_best(problem, labels, label, offers, proposal.labels, saved)
   if new_total >= total { return Moved { labels, total } }
   Moved { labels: take proposal.labels, total: new_total }
 }
@@ -100,6 +104,12 @@ fn move_by_new_network<Id: Stored>(
   offers: [Int],
   hubs: Hubs,
 ) -> Proposal {
+  proved require can_offer(problem, labels, offers), hubs.are_for(problem, labels, offers)
+  proved require can_number<Id>(problem, hubs)
+  claim never panics
+  claim terminates
+  claim saves_most(problem, labels, offers, result.labels, result.most_saved)
+
   var network = network_for<Id>(problem, hubs)
   move_by_cut(problem, labels, offers, hubs, edit network)
 }
@@ -111,23 +121,36 @@ fn move_by_cut<Id: Stored>(
   hubs: Hubs,
   edit network: Network<Id>,
 ) -> Proposal {
+  proved require can_offer(problem, labels, offers), hubs.are_for(problem, labels, offers)
+  proved require is_network_for(problem, hubs, network)
+  claim never panics
+  claim terminates
+  claim is_network_for(problem, hubs, network)
+  claim saves_most(problem, labels, offers, result.labels, result.most_saved)
+
   load(problem, labels, offers, hubs, edit network)
   spec loaded = network
   switches = cut.source_side(edit network)
   moved =
     List.filled_by(labels.size, node => if switches[node] { offers[node] } else { labels[node] })
 
-  proof flow_keeps_gains(problem, labels, offers, loaded, network)
-  proof cut_meets_bound(problem, labels, offers, network, switches, moved)
-  Proposal { labels: moved, most_saved: most_saved(problem, labels, offers, hubs, network) }
+  spec choice = choice_of(problem, labels, offers, hubs)
+  proof flow_keeps_gains(choice, loaded, network)
+  proof cut_is_best(choice, network, switches)
+  most = most_saved(problem, labels, offers, hubs, network)
+  proof best_set_is_proposed(problem, labels, offers, hubs, switches, most, moved)
+  Proposal { labels: moved, most_saved: most }
 }
 
 // The fees that `after` pays and `before` doesn't.
 fn added_fees(problem: Problem, before: [Int], after: [Int]) -> Int {
-  paid = problem.charges(before)
-  var added = 0
-  for index, charge in problem.charges(after) { added += max(charge - paid[index], 0) }
-  added
+  proved require problem.is_labeling(before), problem.is_labeling(after)
+  claim never panics
+  claim 0 <= result <= max_total and result == problem.fees_saved(after, before)
+
+  added = problem.savings(after, before)
+  proof problems.fee_sums_fit(problem, added)
+  added.sum()
 }
 
 fn load<Id: Stored>(
@@ -137,46 +160,61 @@ fn load<Id: Stored>(
   hubs: Hubs,
   edit network: Network<Id>,
 ) {
-  proved require can_offer(problem, labels, offers), is_network_for(problem, network)
+  spec choice = choice_of(problem, labels, offers, hubs)
+
+  proved require can_offer(problem, labels, offers), hubs.fit(problem)
+  proved require is_network_for(problem, hubs, network)
   claim never panics
-  claim is_loaded(problem, labels, offers, network) and network.imbalance() <= max_amount
+  claim is_network_for(problem, hubs, network)
+  claim is_loaded(choice, network) and network.imbalance() <= max_amount
 
-  for node, label in labels {
-    invariant is_network_for(problem, network)
-    invariant every done in 0..node {
-      network.excess[done] == own_gain(problem, labels, offers, done)
-    }
+  proof choice_has_parts(problem, labels, offers, hubs)
+  for node in 0..labels.size + hubs.gains.size {
+    invariant is_network_for(problem, hubs, network)
+    invariant every done in 0..node { network.excess[done] == choice.own[done] }
 
-    proof own_gain_is_limited(problem, labels, offers, node)
-    network.set_excess(node, problem.node_cost(node, label) - problem.node_cost(node, offers[node]))
+    network.set_excess(node, gain_alone(problem, labels, offers, hubs, node))
   }
 
-  for hub, gain in hubs.gains { network.set_excess(labels.size + hub, gain) }
-
-  spec rooms = problem.edges.map(edge => exact_room(problem, labels, offers, edge) / 2)
+  spec rooms = range_list(0, choice.pairs.size).map(at => first_room(problem, choice, at))
+  prove choice.has_room_for(rooms) by { first_rooms_fit(problem, labels, offers, hubs) }
   for index, edge in problem.edges {
-    invariant is_network_for(problem, network)
-    invariant network.excess == gains_of(problem, labels, offers, rooms, index)
+    invariant is_network_for(problem, hubs, network)
+    invariant network.excess == choice.gains(rooms, index)
     invariant every done in 0..index {
       network.forward_rooms()[done] == rooms[done]
-        and network.capacities()[done] == exact_room(problem, labels, offers, problem.edges[done])
+        and network.capacities()[done] == choice.pairs[done].room()
     }
 
-    proof gains_are_limited(problem, labels, offers, rooms, index)
+    proof gains_are_limited(problem, labels, offers, hubs, rooms, index)
     outcomes = outcomes_of(problem, edge, labels, offers)
+    prove choice.pairs[index] == edge_pair(problem, labels, offers, edge)
 
     // Any split of the room is right. An even one leaves the least flow to find between like nodes.
     forward = outcomes.room() / 2
+    prove forward == rooms[index]
     network.set_room(index, forward, outcomes.room() - forward)
     network.add_excess(edge.from, outcomes.from_share(forward))
     network.add_excess(edge.to, outcomes.to_share(forward))
   }
 
-  // A link has more room than all the fees could fill, so the cut never breaks one.
-  for link in 0..hubs.links.size { network.set_room(problem.edges.size + link, 0, max_amount) }
+  proof gains_are_limited(problem, labels, offers, hubs, rooms, problem.edges.size)
+  for index in problem.edges.size..problem.edges.size + hubs.links.size {
+    invariant is_network_for(problem, hubs, network)
+    invariant network.excess == choice.gains(rooms, index)
+    invariant every done in 0..index {
+      network.forward_rooms()[done] == rooms[done]
+        and network.capacities()[done] == choice.pairs[done].room()
+    }
+
+    prove choice.pairs[index] == link_pair(hubs.links[index - problem.edges.size])
+    prove rooms[index] == 0
+
+    // A link has more room than all the fees could fill, so the cut never breaks one.
+    network.set_room(index, 0, max_amount)
+  }
 
   prove network.forward_rooms() == rooms
-  proof gains_are_limited(problem, labels, offers, rooms, problem.edges.size)
 }
 
 // Returns a saving that no choice among the offers can beat, even without the fees that it adds.
@@ -190,51 +228,85 @@ fn most_saved<Id: Stored>(
   hubs: Hubs,
   network: Network<Id>,
 ) -> Int {
-  proved require problem.is_labeling(labels), problem.is_labeling(offers)
-  proved require is_loaded(problem, labels, offers, network)
+  spec choice = choice_of(problem, labels, offers, hubs)
+
+  proved require can_offer(problem, labels, offers), hubs.fit(problem)
+  proved require is_loaded(choice, network), network.imbalance() <= max_amount
   claim never panics
-  claim result == network.excess.sum(gain => max(gain, 0))
-  claim every other: List<Int> {
-    if is_mix(labels, offers, other) {
-      problem.exact_total(labels) - result <= problem.exact_total(other)
-    }
-  }
+  claim result == positive_sum(network.excess)
 
-  prove every node in 0..labels.size {
-    -max_amount <= own_gain(problem, labels, offers, node) <= max_amount
-  } by {
-    own_gain_is_limited(problem, labels, offers, node)
-  }
+  proof choice_has_parts(problem, labels, offers, hubs)
 
-  // No one gain is large, but a hub's links may carry any amount in and out again.
-  var gains = List<i128>.filled_by(labels.size, node => {
-    problem.node_cost(node, labels[node]) - problem.node_cost(node, offers[node])
+  // No gain ends up large, but a hub's links may carry any amount in and out again.
+  var gains = List<i128>.filled_by(labels.size + hubs.gains.size, node => {
+    gain_alone(problem, labels, offers, hubs, node)
   })
 
-  for gain in hubs.gains { gains.push(gain) }
+  spec rooms = network.forward_rooms()
   for index, edge in problem.edges {
+    invariant are_gains(gains, choice.gains(rooms, index), index)
+
     outcomes = outcomes_of(problem, edge, labels, offers)
+    prove choice.pairs[index] == edge_pair(problem, labels, offers, edge)
     forward = network.forward_room(index)
+    prove forward == rooms[index]
     if not 0 <= forward <= outcomes.room() { panic("an edge carries more than it has room for") }
-    proof gains_are_limited(problem, labels, offers, network.forward_rooms(), index)
     gains[edge.from] += outcomes.from_share(forward)
     gains[edge.to] += outcomes.to_share(forward)
   }
 
   for link, (node, hub) in hubs.links {
+    spec index = problem.edges.size + link
+
+    invariant are_gains(gains, choice.gains(rooms, index), index)
+
+    prove choice.pairs[index] == link_pair(hubs.links[link])
     flow = network.forward_room(problem.edges.size + link)
+    prove flow == rooms[index]
     if flow < 0 { panic("a link carries flow the wrong way") }
     gains[node] += flow
     gains[hub] -= flow
   }
 
-  proof gains_are_limited(problem, labels, offers, network.forward_rooms(), problem.edges.size)
-  Int(gains.sum(gain => max(gain, 0)))
+  var most = 0
+  for node, gain in gains {
+    invariant most == positive_sum(network.excess[..node])
+
+    proof positive_gains_are_limited(network.excess)
+    prove gain == network.excess[node]
+    prove positive_sum(network.excess[..node + 1]) <= max_amount
+    most += max(Int(gain), 0)
+  }
+
+  most
+}
+
+// What a node or a hub saves by itself.
+fn gain_alone(problem: Problem, labels: [Int], offers: [Int], hubs: Hubs, node: Int) -> Int {
+  proved require can_offer(problem, labels, offers), hubs.fit(problem)
+  proved require 0 <= node < labels.size + hubs.gains.size
+  claim never panics
+  claim result == choice_of(problem, labels, offers, hubs).own[node]
+  claim -max_amount <= result <= max_amount
+
+  proof choice_has_parts(problem, labels, offers, hubs)
+  proof problems.limits_fit(problem, 0, 0)
+  if node >= labels.size { return hubs.gains[node - labels.size] }
+
+  proof own_gain_is_limited(problem, labels, offers, node)
+  problem.node_cost(node, labels[node]) - problem.node_cost(node, offers[node])
 }
 
 fn outcomes_of(problem: Problem, edge: Edge, labels: [Int], offers: [Int]) -> Outcomes {
-  proved require problem.edges.has(edge), problem.is_labeling(labels), problem.is_labeling(offers)
+  spec pair = edge_pair(problem, labels, offers, edge)
 
+  proved require problem.edges.has(edge), can_offer(problem, labels, offers)
+  claim never panics
+  claim result.neither == pair.neither and result.both == pair.both
+  claim result.only_from == pair.only_from and result.only_to == pair.only_to
+  claim pair.is_within(max_total)
+
+  proof unfold edge_pair(problem, labels, offers, edge)
   Outcomes {
     neither: problem.edge_cost(edge, labels[edge.from], labels[edge.to]),
     only_from: problem.edge_cost(edge, offers[edge.from], labels[edge.to]),
@@ -276,12 +348,38 @@ spec fn switches_no_more(before: [Int], after: [Int], other: [Int]) -> Bool {
   }
 }
 
-pub spec fn is_network_for<Id: Stored>(problem: Problem, network: Network<Id>) -> Bool {
-  network.is_for(problem.node_count, ends_of(problem))
+// Whether `moved` saves `most` before the fees that it adds, and no other mix is better.
+spec fn saves_most(
+  problem: Problem,
+  labels: [Int],
+  offers: [Int],
+  moved: [Int],
+  most: Int,
+) -> Bool {
+  is_mix(labels, offers, moved)
+    and gross_saving(problem, labels, moved) == most
+    and every other: List<Int> {
+      if is_mix(labels, offers, other) { is_no_better(problem, labels, moved, most, other) }
+    }
 }
 
-spec fn ends_of(problem: Problem) -> [(Size, Size)] {
-  problem.edges.map(edge => (edge.from, edge.to))
+spec fn is_no_better(
+  problem: Problem,
+  labels: [Int],
+  moved: [Int],
+  most: Int,
+  other: [Int],
+) -> Bool {
+  gross_saving(problem, labels, other) <= most
+    and (gross_saving(problem, labels, other) < most or switches_no_more(labels, moved, other))
+}
+
+spec fn is_network_for<Id: Stored>(problem: Problem, hubs: Hubs, network: Network<Id>) -> Bool {
+  network.is_for(problem.node_count + hubs.gains.size, ends_of(problem, hubs))
+}
+
+spec fn ends_of(problem: Problem, hubs: Hubs) -> [(Size, Size)] {
+  problem.edges.map(edge => (edge.from, edge.to)) + hubs.links
 }
 
 // Whether each node in `mix` has its own label or its offer.

@@ -5,7 +5,8 @@
 // along a hub for each of those labels, and make that one take along the nodes that have the label.
 // So a node has at most one link, however many fees its label has.
 
-import ./problem { Problem }
+import ./network { are_nodes, total_size }
+import ./problem as problems { Problem }
 
 // The hubs are numbered after the problem's nodes, first the labels' and then the fees'. A link is
 // `(node, hub)`, and a set that has the hub has to have that node too.
@@ -13,28 +14,117 @@ internal data Hubs { gains: List<Int> = [], links: List<(Size, Size)> = [] }
 
 // There are no hubs unless taking all of the offers would save some fee.
 internal fn Hubs.new(problem: Problem, labels: [Int], offers: [Int]) -> Hubs {
-  (before, after) = (problem.charges(labels), problem.charges(offers))
-  savings = List.filled_by(problem.fees.size, index => max(before[index] - after[index], 0))
+  proved require problem.is_labeling(labels), problem.is_labeling(offers)
+  claim never panics
+  claim result.are_for(problem, labels, offers)
+  claim if result.gains.is_empty() { result == Hubs {} }
+
+  savings = problem.savings(labels, offers)
+  proof problems.fee_sums_fit(problem, savings)
   if savings.all(saving => saving == 0) { return Hubs {} }
 
+  first_hub = problem.node_count
   var links = List<(Size, Size)>(), is_linked = List.filled(problem.label_count(), false)
   for index, fee in problem.fees {
+    invariant every link in links { is_link(problem, labels, link) }
+    invariant every done in 0..index {
+      savings[done] == 0 or links_fee(problem, links, is_linked, done, problem.fees[done].labels)
+    }
+
     if savings[index] == 0 { continue }
-    for label in fee.labels {
-      links.push((label_hub(problem, label), fee_hub(problem, index)))
+    for at, label in fee.labels {
+      invariant every link in links { is_link(problem, labels, link) }
+      invariant every done in 0..index {
+        savings[done] == 0 or links_fee(problem, links, is_linked, done, problem.fees[done].labels)
+      }
+
+      invariant links_fee(problem, links, is_linked, index, fee.labels[..at])
+
+      links.push((first_hub + label, first_hub + problem.label_count() + index))
       is_linked[label] = true
     }
   }
 
   for node, label in labels {
-    if is_linked[label] { links.push((node, label_hub(problem, label))) }
+    invariant every link in links { is_link(problem, labels, link) }
+    invariant every index, fee in problem.fees {
+      savings[index] == 0 or links_fee(problem, links, is_linked, index, fee.labels)
+    }
+
+    invariant every done in 0..node {
+      not is_linked[labels[done]] or joins(links, done, first_hub + labels[done])
+    }
+
+    if is_linked[label] { links.push((node, first_hub + label)) }
   }
 
-  Hubs { gains: List.filled(problem.label_count(), 0) + savings, links }
+  spec all_savings = savings.sum()
+  gains = List.filled(problem.label_count(), 0) + savings
+  prove total_size(gains) == all_savings
+  Hubs { gains, links }
 }
 
-fn label_hub(problem: Problem, label: Int) -> Size { problem.node_count + label }
+// The claims are written in terms of these definitions, which are never compiled.
 
-fn fee_hub(problem: Problem, index: Int) -> Size {
-  problem.node_count + problem.label_count() + index
+internal spec fn first_fee_hub(problem: Problem) -> Int {
+  problem.node_count + problem.label_count()
+}
+
+internal spec fn Hubs.are_for(self, problem: Problem, labels: [Int], offers: [Int]) -> Bool {
+  @fit(problem)
+    and @have_gains_for(problem, labels, offers)
+    and @have_links_for(problem, labels, offers)
+}
+
+internal spec fn Hubs.fit(self, problem: Problem) -> Bool {
+  are_nodes(@links, problem.node_count + @gains.size)
+    and total_size(@gains) <= problem.limit_of_fees()
+}
+
+internal spec fn Hubs.have_gains_for(self, problem: Problem, labels: [Int], offers: [Int]) -> Bool {
+  if @gains.is_empty() {
+    return every fee in problem.fees { fee.saved(labels, offers) == 0 }
+  }
+
+  @gains.size == problem.label_count() + problem.fees.size
+    and (every label in 0..problem.label_count() { @gains[label] == 0 })
+    and every index, fee in problem.fees {
+      @gains[problem.label_count() + index] == fee.saved(labels, offers)
+    }
+}
+
+// No link is a stray one, and each fee that could be saved is linked to all the nodes that pay it.
+internal spec fn Hubs.have_links_for(self, problem: Problem, labels: [Int], offers: [Int]) -> Bool {
+  (every link in @links { is_link(problem, labels, link) }) and every index, fee in problem.fees {
+    every node, label in labels {
+      if fee.saved(labels, offers) != 0 and fee.labels.has(label) {
+        joins(@links, node, problem.node_count + label)
+          and joins(@links, problem.node_count + label, first_fee_hub(problem) + index)
+      }
+    }
+  }
+}
+
+// Whether this joins a node to its label's hub, or that hub to one of the label's fees.
+spec fn is_link(problem: Problem, labels: [Int], link: (Size, Size)) -> Bool {
+  labels.get(link.0) == link.1 - problem.node_count
+    or (problem.fees.get(link.1 - first_fee_hub(problem)) is some(fee)
+      and fee.labels.has(link.0 - problem.node_count))
+}
+
+spec fn joins(links: [(Size, Size)], node: Int, hub: Int) -> Bool {
+  any link in links { link.0 == node and link.1 == hub }
+}
+
+spec fn links_fee(
+  problem: Problem,
+  links: [(Size, Size)],
+  is_linked: [Bool],
+  index: Int,
+  labels: [Int],
+) -> Bool {
+  every label in labels {
+    is_linked.get(label) == true
+      and joins(links, problem.node_count + label, first_fee_hub(problem) + index)
+  }
 }

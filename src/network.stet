@@ -126,6 +126,8 @@ pub fn Network.forward_room(self, edge: Int) -> Int { @arcs[@forward_arcs[edge]]
 pub fn Network.first_arc(self, node: Size) -> Size { @first_arcs[node].int() }
 
 pub fn Network.end_arc(self, node: Size) -> Size {
+  require node < @excess.size
+  claim never panics
   claim are_arcs_of(@wires, node, @first_arc(node), result)
 
   @first_arcs[node + 1].int()

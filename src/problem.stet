@@ -286,6 +286,7 @@ internal fn Problem.itemize(self, labels: [Int]) -> Breakdown {
   by_fee = @charges(labels)
   proof node_sums_fit(self, labels, by_node)
   proof edge_sums_fit(self, labels, by_edge)
+  proof fee_sums_fit(self, by_fee)
   node_total = by_node.sum()
   edge_total = by_edge.sum()
   fee_total = by_fee.sum()
@@ -314,7 +315,10 @@ internal fn Problem.total(self, labels: [Int]) -> Int {
     total += @edge_cost(edge, labels[edge.from], labels[edge.to])
   }
 
-  total + @charges(labels).sum()
+  by_fee = @charges(labels)
+  proof fee_sums_fit(self, by_fee)
+  proof total_is_limited(self, labels)
+  total + by_fee.sum()
 }
 
 // What each fee charges for this labeling.
@@ -327,8 +331,24 @@ internal fn Problem.charges(self, labels: [Int]) -> List<Int> {
   if @fees.is_empty() { return [] }
 
   var is_used = List.filled(@label_count(), false)
-  for label in labels { is_used[label] = true }
+  for node, label in labels {
+    invariant every other, used in is_used { used == labels[..node].has(other) }
+
+    is_used[label] = true
+  }
+
   @fees.map(fee => if fee.labels.any(label => is_used[label]) { fee.amount } else { 0 })
+}
+
+// What changing from one labeling to the other saves on each fee.
+internal fn Problem.savings(self, before: [Int], after: [Int]) -> List<Int> {
+  proved require @is_labeling(before), @is_labeling(after)
+  claim never panics
+  claim result.size == @fees.size
+    and every index, fee in @fees { result[index] == fee.saved(before, after) }
+
+  (was_paid, is_paid) = (@charges(before), @charges(after))
+  List.filled_by(@fees.size, index => max(was_paid[index] - is_paid[index], 0))
 }
 
 internal fn Problem.node_cost(self, node: Int, label: Int) -> Int { @costs[label][node] }
@@ -458,10 +478,22 @@ pub spec fn Fee.charge(self, labels: [Int]) -> Int {
   if @is_due(labels) { @amount } else { 0 }
 }
 
-pub spec fn Problem.exact_total(self, labels: [Int]) -> Int {
+// The fee's amount, if `before` pays it and `after` doesn't.
+pub spec fn Fee.saved(self, before: [Int], after: [Int]) -> Int {
+  if @is_due(before) and not @is_due(after) { @amount } else { 0 }
+}
+
+pub spec fn Problem.fees_saved(self, before: [Int], after: [Int]) -> Int {
+  @fees.sum(fee => fee.saved(before, after))
+}
+
+pub spec fn Problem.total_before_fees(self, labels: [Int]) -> Int {
   range_list(0, @node_count).sum(node => @cost(node, label_at(labels, node)))
     + @edges.sum(edge => @penalty_under(edge, labels))
-    + @fees.sum(fee => fee.charge(labels))
+}
+
+pub spec fn Problem.exact_total(self, labels: [Int]) -> Int {
+  @total_before_fees(labels) + @fees.sum(fee => fee.charge(labels))
 }
 
 pub spec fn Problem.is_breakdown(self, labels: [Int], parts: Breakdown) -> Bool {

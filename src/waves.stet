@@ -103,8 +103,8 @@ fn Wave.unload<Id: Stored>(edit self, edit network: Network<Id>, node: Size) -> 
   (first, end) = (network.first_arc(node), network.end_arc(node))
   var lowest = stranded, next = @next_arcs[node]
   for tried in 0..end - first {
-    arc = next
-    next = if arc + 1 < end { arc + 1 } else { first }
+    arc = if next < end { next } else { first }
+    next = arc + 1
     if room_for(network, @sign, arc) == 0 { continue }
     neighbor = network.arcs[arc].head.int()
     if @heights[neighbor] >= @heights[node] {
@@ -142,8 +142,5 @@ spec fn Wave.fits<Id: Stored>(self, network: Network<Id>) -> Bool {
   @heights.size == network.excess.size
     and @is_queued.size == network.excess.size
     and @next_arcs.size == network.excess.size
-    and (every node, arc in @next_arcs {
-      arc == network.first_arc(node) or arc < network.arcs.size
-    })
     and every node in @queue.items() { node < network.excess.size }
 }

@@ -1,4 +1,4 @@
-// Why a move's network always holds its nodes' gains, and why those never overflow.
+// The choice that a move loads into its network, and why its gains never overflow.
 
 part of expansion
 
@@ -6,71 +6,120 @@ spec fn own_gain(problem: Problem, labels: [Int], offers: [Int], node: Int) -> I
   problem.cost(node, label_at(labels, node)) - problem.cost(node, label_at(offers, node))
 }
 
+spec fn own_gains(problem: Problem, labels: [Int], offers: [Int]) -> [Int] {
+  range_list(0, problem.node_count).map(node => own_gain(problem, labels, offers, node))
+}
+
 // What an edge costs if its ends take their labels from two labelings.
 spec fn price(problem: Problem, edge: Edge, at_from: [Int], at_to: [Int]) -> Int {
   problem.penalty(edge, label_at(at_from, edge.from), label_at(at_to, edge.to))
 }
 
-spec fn exact_room(problem: Problem, labels: [Int], offers: [Int], edge: Edge) -> Int {
-  price(problem, edge, offers, labels)
-    + price(problem, edge, labels, offers)
-    - price(problem, edge, labels, labels)
-    - price(problem, edge, offers, offers)
+spec fn edge_pair(problem: Problem, labels: [Int], offers: [Int], edge: Edge) -> Pair {
+  opaque
+
+  claim result.from == edge.from and result.to == edge.to
+
+  Pair {
+    from: edge.from,
+    to: edge.to,
+    neither: price(problem, edge, labels, labels),
+    only_from: price(problem, edge, offers, labels),
+    only_to: price(problem, edge, labels, offers),
+    both: price(problem, edge, offers, offers),
+  }
 }
 
-// Each node's gain, counting the first `done` edges, if their forward arcs have these rooms.
-spec fn gains_of(problem: Problem, labels: [Int], offers: [Int], rooms: [Int], done: Int) -> [Int] {
-  require 0 <= done <= problem.edges.size, rooms.size == problem.edges.size
-  claim result.size == problem.node_count
+spec fn link_pair(link: (Size, Size)) -> Pair {
+  Pair { from: link.0, to: link.1, neither: 0, only_from: 0, only_to: max_amount, both: 0 }
+}
 
-  if done == 0 {
-    return range_list(0, problem.node_count).map(node => own_gain(problem, labels, offers, node))
+spec fn choice_of(problem: Problem, labels: [Int], offers: [Int], hubs: Hubs) -> Choice {
+  opaque
+
+  claim result.own.size == problem.node_count + hubs.gains.size
+  claim result.pairs.size == problem.edges.size + hubs.links.size
+
+  Choice {
+    own: own_gains(problem, labels, offers) + hubs.gains,
+    pairs: problem.edges.map(edge => edge_pair(problem, labels, offers, edge))
+      + hubs.links.map(link => link_pair(link)),
+  }
+}
+
+spec fn Pair.is_within(self, limit: Int) -> Bool {
+  0 <= @neither <= limit
+    and 0 <= @only_from <= limit
+    and 0 <= @only_to <= limit
+    and 0 <= @both <= limit
+}
+
+// The forward room that `load` gives an edge or a link.
+spec fn first_room(problem: Problem, choice: Choice, index: Int) -> Int {
+  if index < problem.edges.size and choice.pairs.get(index) is some(pair) {
+    pair.room() / 2
+  } else {
+    0
+  }
+}
+
+// Whether the wide gains are the exact ones, and no larger than `done` pairs could have made them.
+spec fn are_gains(wide: [i128], exact: [Int], done: Int) -> Bool {
+  limit = 2 * max_amount * (done + 1)
+  wide.size == exact.size
+    and every node, gain in wide { gain == exact[node] and -limit <= gain <= limit }
+}
+
+// Whether all the nodes that are offered a new label are offered the same one.
+spec fn can_offer(problem: Problem, labels: [Int], offers: [Int]) -> Bool {
+  problem.is_labeling(labels) and problem.is_labeling(offers) and every a, offer in offers {
+    every b, other in offers { offer == labels[a] or other == labels[b] or offer == other }
+  }
+}
+
+proof fn choice_has_parts(problem: Problem, labels: [Int], offers: [Int], hubs: Hubs) {
+  require hubs.fit(problem)
+
+  spec choice = choice_of(problem, labels, offers, hubs)
+  claim choice.is_valid() and choice.ends() == ends_of(problem, hubs)
+  claim every node, gain in choice.own {
+    gain
+      == if node < problem.node_count {
+        own_gain(problem, labels, offers, node)
+      } else {
+        hubs.gains[node - problem.node_count]
+      }
   }
 
-  (edge, forward) = (problem.edges[done - 1], rooms[done - 1])
-  only_from = price(problem, edge, offers, labels)
-  var gains = gains_of(problem, labels, offers, rooms, done - 1)
-  gains[edge.from] += price(problem, edge, labels, labels) - only_from + forward
-  gains[edge.to] += only_from - price(problem, edge, offers, offers) - forward
-  gains
+  claim every index, pair in choice.pairs {
+    pair
+      == if index < problem.edges.size {
+        edge_pair(problem, labels, offers, problem.edges[index])
+      } else {
+        link_pair(hubs.links[index - problem.edges.size])
+      }
+  }
+
+  unfold choice_of(problem, labels, offers, hubs)
 }
 
-spec fn can_offer(problem: Problem, labels: [Int], offers: [Int]) -> Bool {
-  problem.is_labeling(labels)
-    and problem.is_labeling(offers)
-    and every edge in problem.edges { exact_room(problem, labels, offers, edge) >= 0 }
-}
-
-spec fn is_loaded<Id: Stored>(
-  problem: Problem,
-  labels: [Int],
-  offers: [Int],
-  network: Network<Id>,
-) -> Bool {
-  is_network_for(problem, network)
-    and network.excess
-      == gains_of(problem, labels, offers, network.forward_rooms(), problem.edges.size)
-    and rooms_fit(problem, labels, offers, network.forward_rooms())
-    and every index, edge in problem.edges {
-      network.capacities()[index] == exact_room(problem, labels, offers, edge)
-    }
-}
-
-spec fn rooms_fit(problem: Problem, labels: [Int], offers: [Int], rooms: [Int]) -> Bool {
-  rooms.size == problem.edges.size and every index, edge in problem.edges {
-    0 <= rooms[index] <= exact_room(problem, labels, offers, edge)
+proof fn first_rooms_fit(problem: Problem, labels: [Int], offers: [Int], hubs: Hubs) {
+  require can_offer(problem, labels, offers), hubs.fit(problem)
+  claim every index, pair in choice_of(problem, labels, offers, hubs).pairs {
+    pair.room() >= 0
+  } by {
+    choice_has_parts(problem, labels, offers, hubs)
+    if index < problem.edges.size { edge_has_room(problem, labels, offers, problem.edges[index]) }
   }
 }
 
 // This is where the triangle inequality is needed.
-proof fn offers_leave_room(problem: Problem, labels: [Int], label: Int, offers: [Int]) {
-  require problem.allows(labels), problem.has_label(label), offers.size == labels.size
-  require every node, offer in offers { offer == label or offer == labels[node] }
-  claim can_offer(problem, labels, offers)
+proof fn edge_has_room(problem: Problem, labels: [Int], offers: [Int], edge: Edge) {
+  require can_offer(problem, labels, offers), problem.edges.has(edge)
+  claim edge_pair(problem, labels, offers, edge).room() >= 0
 
-  prove every edge in problem.edges { exact_room(problem, labels, offers, edge) >= 0 } by {
-    weight_keeps_triangles(problem, edge, labels[edge.from], label, labels[edge.to])
-  }
+  unfold edge_pair(problem, labels, offers, edge)
+  weight_keeps_triangles(problem, edge, labels[edge.from], offers[edge.from], labels[edge.to])
 }
 
 proof fn weight_keeps_triangles(problem: Problem, edge: Edge, from: Int, via: Int, to: Int) {
@@ -89,30 +138,15 @@ proof fn own_gain_is_limited(problem: Problem, labels: [Int], offers: [Int], nod
   problems.limits_fit(problem, node + 1, 0)
 }
 
-proof fn gains_are_limited(
-  problem: Problem,
-  labels: [Int],
-  offers: [Int],
-  rooms: [Int],
-  done: Int,
-) {
-  require 0 <= done <= problem.edges.size, rooms_fit(problem, labels, offers, rooms)
+proof fn edge_is_limited(problem: Problem, labels: [Int], offers: [Int], edge: Edge) {
+  require problem.edges.has(edge)
+  claim edge_pair(problem, labels, offers, edge).is_within(edge.limit(problem.tables))
 
-  spec limit = problem.limit_of_nodes(problem.node_count) + problem.limit_of_edges(done)
-  claim total_size(gains_of(problem, labels, offers, rooms, done)) <= 2 * limit <= max_amount
-
-  problems.limits_fit(problem, problem.node_count, done)
-  if done == 0 {
-    prove every node in 0..problem.node_count {
-      gain = own_gain(problem, labels, offers, node)
-      max(gain, -gain) <= 2 * problem.node_limit(node)
-    }
-  } else {
-    // Each end's share lies between two differences of the edge's prices, so it's within its limit.
-    edge = problem.edges[done - 1]
-    price_is_limited(problem, edge, labels, offers)
-    gains_are_limited(problem, labels, offers, rooms, done - 1)
-  }
+  unfold edge_pair(problem, labels, offers, edge)
+  price_is_limited(problem, edge, labels, labels)
+  price_is_limited(problem, edge, offers, labels)
+  price_is_limited(problem, edge, labels, offers)
+  price_is_limited(problem, edge, offers, offers)
 }
 
 proof fn price_is_limited(problem: Problem, edge: Edge, at_from: [Int], at_to: [Int]) {
@@ -122,57 +156,48 @@ proof fn price_is_limited(problem: Problem, edge: Edge, at_from: [Int], at_to: [
   problems.penalty_is_limited(problem, edge, label_at(at_from, edge.from), label_at(at_to, edge.to))
 }
 
+proof fn gains_are_limited(
+  problem: Problem,
+  labels: [Int],
+  offers: [Int],
+  hubs: Hubs,
+  rooms: [Int],
+  done: Int,
+) {
+  spec choice = choice_of(problem, labels, offers, hubs)
+
+  require hubs.fit(problem), choice.is_valid(), choice.has_room_for(rooms)
+  require 0 <= done <= problem.edges.size
+
+  spec limit = problem.limit_of_nodes(problem.node_count)
+    + problem.limit_of_edges(done)
+    + problem.limit_of_fees()
+  claim total_size(choice.gains(rooms, done)) <= 2 * limit <= max_amount
+
+  problems.limits_fit(problem, problem.node_count, done)
+  if done == 0 {
+    prove every node in 0..problem.node_count {
+      gain = own_gain(problem, labels, offers, node)
+      max(gain, -gain) <= 2 * problem.node_limit(node)
+    }
+
+    prove total_size(own_gains(problem, labels, offers))
+      <= 2 * problem.limit_of_nodes(problem.node_count)
+    unfold choice_of(problem, labels, offers, hubs)
+  } else {
+    // Each end's share lies between two differences of the edge's prices, so it's within its limit.
+    edge = problem.edges[done - 1]
+    prove choice.pairs[done - 1].is_within(edge.limit(problem.tables)) by {
+      choice_has_parts(problem, labels, offers, hubs)
+      edge_is_limited(problem, labels, offers, edge)
+    }
+
+    gains_are_limited(problem, labels, offers, hubs, rooms, done - 1)
+  }
+}
+
 proof fn positive_gains_are_limited(gains: [Int]) {
   claim every done in 0..=gains.size {
     0 <= gains[..done].sum(gain => max(gain, 0)) <= total_size(gains)
-  }
-}
-
-// Sending flow moves excess just as changing the edges' rooms moves gain.
-proof fn flow_keeps_gains<Id: Stored>(
-  problem: Problem,
-  labels: [Int],
-  offers: [Int],
-  loaded: Network<Id>,
-  network: Network<Id>,
-) {
-  require is_loaded(problem, labels, offers, loaded), network.is_flow_from(loaded)
-  claim is_loaded(problem, labels, offers, network)
-
-  networks.edges_hold_their_flow(network)
-  gains = gains_of(problem, labels, offers, network.forward_rooms(), problem.edges.size)
-  prove every node, excess in network.excess { excess == gains[node] } by {
-    networks.held_by_edges(loaded, ends_of(problem), node)
-    networks.held_by_edges(network, ends_of(problem), node)
-    rooms_move_gain(
-      problem,
-      labels,
-      offers,
-      loaded.forward_rooms(),
-      network.forward_rooms(),
-      node,
-      problem.edges.size,
-    )
-  }
-}
-
-proof fn rooms_move_gain(
-  problem: Problem,
-  labels: [Int],
-  offers: [Int],
-  before: [Int],
-  after: [Int],
-  node: Int,
-  done: Int,
-) {
-  require 0 <= done <= problem.edges.size, problem.has_node(node)
-  require before.size == problem.edges.size, after.size == before.size
-  claim gains_of(problem, labels, offers, after, done)[node]
-      - networks.held_among(ends_of(problem), after, node, done)
-    == gains_of(problem, labels, offers, before, done)[node]
-      - networks.held_among(ends_of(problem), before, node, done)
-
-  if done > 0 {
-    rooms_move_gain(problem, labels, offers, before, after, node, done - 1)
   }
 }

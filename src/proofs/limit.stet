@@ -24,10 +24,14 @@ pub spec fn Problem.limit_of_edges(self, done: Int) -> Int {
   @edges[..done].sum(edge => edge.limit(@tables))
 }
 
+pub spec fn Problem.limit_of_fees(self) -> Int { @fees.sum(fee => fee.amount) }
+
 pub proof fn limits_fit(problem: Problem, nodes: Int, edges: Int) {
   require 0 <= nodes <= problem.node_count, 0 <= edges <= problem.edges.size
   claim problem.limit_of_nodes(nodes) >= 0 and problem.limit_of_edges(edges) >= 0
-  claim problem.limit_of_nodes(nodes) + problem.limit_of_edges(edges) <= max_total
+  claim problem.limit_of_fees() >= 0
+  claim problem.limit_of_nodes(nodes) + problem.limit_of_edges(edges) + problem.limit_of_fees()
+    <= max_total
   claim every edge in problem.edges { 0 <= edge.limit(problem.tables) <= max_total }
 
   prove every edge in problem.edges { edge.limit(problem.tables) >= 0 }
@@ -70,6 +74,7 @@ pub proof fn total_is_limited(problem: Problem, labels: [Int]) {
   limits_fit(problem, problem.node_count, problem.edges.size)
   node_costs_are_limited(problem, labels, problem.node_count)
   edge_costs_are_limited(problem, labels, problem.edges.size)
+  prove 0 <= problem.fees.sum(fee => fee.charge(labels)) <= problem.limit_of_fees()
 }
 
 proof fn node_sums_fit(problem: Problem, labels: [Int], by_node: [Int]) {
@@ -99,4 +104,15 @@ proof fn edge_sums_fit(problem: Problem, labels: [Int], by_edge: [Int]) {
   prove every done in 0..=by_edge.size { 0 <= by_edge[..done].sum() <= max_total } by {
     edge_costs_are_limited(problem, labels, done)
   }
+}
+
+pub proof fn fee_sums_fit(problem: Problem, by_fee: [Int]) {
+  require by_fee.size == problem.fees.size
+  require every index, fee in problem.fees { 0 <= by_fee[index] <= fee.amount }
+  claim 0 <= by_fee.sum() <= problem.limit_of_fees() <= max_total
+  claim every done in 0..=by_fee.size { 0 <= by_fee[..done].sum() <= max_total }
+
+  limits_fit(problem, 0, 0)
+  prove by_fee.sum() <= problem.limit_of_fees()
+  prove every done in 0..=by_fee.size { 0 <= by_fee[..done].sum() <= by_fee.sum() }
 }

@@ -1,18 +1,64 @@
-// Why the cut always meets `lower_bound`, and why every set that ties with it has all of its nodes.
+// Why no set saves more than the cut, and why every set that ties with it has all of its nodes.
+// This holds for any choice that a network is loaded with, so it doesn't mention labels or fees.
 //
 // A set saves exactly its gains less the room that leaves it. So it saves all the positive gains if
 // it has those, has no negative ones, and has no way out. The cut is the least such set.
 
 part of expansion
 
-// Whether `mix` comes from giving their offers to the nodes in the set.
-spec fn takes(labels: [Int], offers: [Int], set: [Bool], mix: [Int]) -> Bool {
-  labels.size == set.size
-    and offers.size == set.size
-    and mix.size == set.size
-    and every node, is_in in set {
-      mix[node] == if is_in { offers[node] } else { labels[node] }
-    }
+// What two nodes cost together, by which of them are in the set.
+spec data Pair { from: Size, to: Size, neither: Int, only_from: Int, only_to: Int, both: Int }
+
+// What each node saves by itself if it's in the set, and what each pair costs.
+spec data Choice { own: List<Int>, pairs: List<Pair> }
+
+spec fn Choice.is_valid(self) -> Bool {
+  every pair in @pairs { pair.from < @own.size and pair.to < @own.size }
+}
+
+spec fn Choice.ends(self) -> [(Size, Size)] { @pairs.map(pair => (pair.from, pair.to)) }
+
+spec fn Pair.room(self) -> Int { @only_from + @only_to - @neither - @both }
+
+spec fn is_in(set: [Bool], node: Int) -> Bool { set.get(node) == true }
+
+spec fn Pair.saving(self, set: [Bool]) -> Int {
+  if is_in(set, @from) {
+    @neither - if is_in(set, @to) { @both } else { @only_from }
+  } else {
+    if is_in(set, @to) { @neither - @only_to } else { 0 }
+  }
+}
+
+spec fn Choice.saving(self, set: [Bool]) -> Int {
+  opaque
+
+  gains_in(@own, set) + @pairs.sum(pair => pair.saving(set))
+}
+
+// Each node's gain, counting the first `done` pairs, if their forward arcs have these rooms.
+spec fn Choice.gains(self, rooms: [Int], done: Int) -> [Int] {
+  require @is_valid(), 0 <= done <= @pairs.size, rooms.size == @pairs.size
+  claim result.size == @own.size
+
+  if done == 0 { return @own }
+  (pair, forward) = (@pairs[done - 1], rooms[done - 1])
+  var gains = @gains(rooms, done - 1)
+  gains[pair.from] += pair.neither - pair.only_from + forward
+  gains[pair.to] += pair.only_from - pair.both - forward
+  gains
+}
+
+spec fn Choice.has_room_for(self, rooms: [Int]) -> Bool {
+  rooms.size == @pairs.size and every index, pair in @pairs { 0 <= rooms[index] <= pair.room() }
+}
+
+spec fn is_loaded<Id: Stored>(choice: Choice, network: Network<Id>) -> Bool {
+  choice.is_valid()
+    and network.is_for(choice.own.size, choice.ends())
+    and choice.has_room_for(network.forward_rooms())
+    and network.excess == choice.gains(network.forward_rooms(), choice.pairs.size)
+    and every index, pair in choice.pairs { network.capacities()[index] == pair.room() }
 }
 
 spec fn gains_in(gains: [Int], set: [Bool]) -> Int {
@@ -20,36 +66,56 @@ spec fn gains_in(gains: [Int], set: [Bool]) -> Int {
 }
 
 spec fn gain_in(gains: [Int], set: [Bool], node: Int) -> Int {
-  if set.get(node) == true { gains.get(node) else 0 } else { 0 }
+  if is_in(set, node) { gains.get(node) else 0 } else { 0 }
 }
 
-spec fn way_out(
-  problem: Problem,
-  labels: [Int],
-  offers: [Int],
-  rooms: [Int],
-  set: [Bool],
-  index: Int,
-) -> Int {
-  edge = problem.edges.get(index) else return 0
-  networks.room_leaving(
-    set,
-    edge.from,
-    edge.to,
-    rooms.get(index) else 0,
-    exact_room(problem, labels, offers, edge),
-  )
+spec fn positive_sum(gains: [Int]) -> Int { gains.sum(gain => max(gain, 0)) }
+
+spec fn Choice.way_out(self, rooms: [Int], set: [Bool], index: Int) -> Int {
+  pair = @pairs.get(index) else return 0
+  networks.room_leaving(set, pair.from, pair.to, rooms.get(index) else 0, pair.room())
 }
 
-spec fn ways_out(
-  problem: Problem,
-  labels: [Int],
-  offers: [Int],
-  rooms: [Int],
-  set: [Bool],
-  done: Int,
-) -> Int {
-  range_list(0, done).sum(index => way_out(problem, labels, offers, rooms, set, index))
+// Whether the set saves `most`, no other saves more, and each that saves as much has its nodes.
+spec fn Choice.is_least_best(self, set: [Bool], most: Int) -> Bool {
+  set.size == @own.size and @saving(set) == most and every other: List<Bool> {
+    if other.size == set.size {
+      @saving(other) <= most and (@saving(other) < most or is_inside(set, other))
+    }
+  }
+}
+
+spec fn is_inside(set: [Bool], other: [Bool]) -> Bool {
+  every node, has in set { not has or is_in(other, node) }
+}
+
+// Sending flow moves excess just as changing the pairs' rooms moves gain.
+proof fn flow_keeps_gains<Id: Stored>(choice: Choice, loaded: Network<Id>, network: Network<Id>) {
+  require is_loaded(choice, loaded), network.is_flow_from(loaded)
+  claim is_loaded(choice, network)
+
+  networks.edges_hold_their_flow(network)
+  gains = choice.gains(network.forward_rooms(), choice.pairs.size)
+  prove every node, excess in network.excess { excess == gains[node] } by {
+    networks.held_by_edges(loaded, choice.ends(), node)
+    networks.held_by_edges(network, choice.ends(), node)
+    rooms_move_gain(
+      choice,
+      loaded.forward_rooms(),
+      network.forward_rooms(),
+      node,
+      choice.pairs.size,
+    )
+  }
+}
+
+proof fn rooms_move_gain(choice: Choice, before: [Int], after: [Int], node: Int, done: Int) {
+  require choice.is_valid(), 0 <= done <= choice.pairs.size, 0 <= node < choice.own.size
+  require before.size == choice.pairs.size, after.size == before.size
+  claim choice.gains(after, done)[node] - networks.held_among(choice.ends(), after, node, done)
+    == choice.gains(before, done)[node] - networks.held_among(choice.ends(), before, node, done)
+
+  if done > 0 { rooms_move_gain(choice, before, after, node, done - 1) }
 }
 
 proof fn adding_a_share(gains: [Int], set: [Bool], node: Int, share: Int) {
@@ -66,69 +132,43 @@ proof fn adding_a_share(gains: [Int], set: [Bool], node: Int, share: Int) {
   )
 }
 
-proof fn saving_is_exact(
-  problem: Problem,
-  labels: [Int],
-  offers: [Int],
-  rooms: [Int],
-  set: [Bool],
-  mix: [Int],
-  done: Int,
-) {
-  require 0 <= done <= problem.edges.size, rooms.size == problem.edges.size
-  require set.size == problem.node_count, takes(labels, offers, set, mix)
-  claim partial_total(problem, labels, done) - partial_total(problem, mix, done)
-    == gains_in(gains_of(problem, labels, offers, rooms, done), set)
-      - ways_out(problem, labels, offers, rooms, set, done)
+proof fn saving_is_exact(choice: Choice, rooms: [Int], set: [Bool], done: Int) {
+  require choice.is_valid(), 0 <= done <= choice.pairs.size, rooms.size == choice.pairs.size
+  require set.size == choice.own.size
+  claim gains_in(choice.own, set) + choice.pairs[..done].sum(pair => pair.saving(set))
+    == gains_in(choice.gains(rooms, done), set)
+      - range_list(0, done).sum(index => choice.way_out(rooms, set, index))
 
   if done > 0 {
-    (edge, forward) = (problem.edges[done - 1], rooms[done - 1])
-    from_share =
-      price(problem, edge, labels, labels) - price(problem, edge, offers, labels) + forward
-    to_share = price(problem, edge, offers, labels) - price(problem, edge, offers, offers) - forward
-    before = gains_of(problem, labels, offers, rooms, done - 1)
-    adding_a_share(before, set, edge.from, from_share)
-    adding_a_share(
-      before.with_item_at(edge.from, before[edge.from] + from_share),
-      set,
-      edge.to,
-      to_share,
-    )
-    prove problem.penalty_under(edge, labels) - problem.penalty_under(edge, mix)
-      == (if set[edge.from] { from_share } else { 0 })
-        + (if set[edge.to] { to_share } else { 0 })
-        - way_out(problem, labels, offers, rooms, set, done - 1)
-    one_more_edge(problem, labels, done - 1)
-    one_more_edge(problem, mix, done - 1)
-    saving_is_exact(problem, labels, offers, rooms, set, mix, done - 1)
+    (pair, forward) = (choice.pairs[done - 1], rooms[done - 1])
+    from_share = pair.neither - pair.only_from + forward
+    to_share = pair.only_from - pair.both - forward
+    before = choice.gains(rooms, done - 1)
+    between = before.with_item_at(pair.from, before[pair.from] + from_share)
+    adding_a_share(before, set, pair.from, from_share)
+    adding_a_share(between, set, pair.to, to_share)
+    prove pair.saving(set)
+      == (if set[pair.from] { from_share } else { 0 })
+        + (if set[pair.to] { to_share } else { 0 })
+        - choice.way_out(rooms, set, done - 1)
+    saving_is_exact(choice, rooms, set, done - 1)
   }
 }
 
-proof fn saving_in_network<Id: Stored>(
-  problem: Problem,
-  labels: [Int],
-  offers: [Int],
-  network: Network<Id>,
-  set: [Bool],
-  mix: [Int],
-) {
-  require is_loaded(problem, labels, offers, network),
-    set.size == problem.node_count,
-    takes(labels, offers, set, mix)
+proof fn saving_in_network<Id: Stored>(choice: Choice, network: Network<Id>, set: [Bool]) {
+  require is_loaded(choice, network), set.size == choice.own.size
+  claim choice.saving(set) <= gains_in(network.excess, set)
+  claim (choice.saving(set) == gains_in(network.excess, set)) == network.has_no_way_out(set)
 
-  spec saving = problem.exact_total(labels) - problem.exact_total(mix)
-  claim saving <= gains_in(network.excess, set)
-  claim (saving == gains_in(network.excess, set)) == network.has_no_way_out(set)
-
-  (rooms, edges) = (network.forward_rooms(), range_list(0, problem.edges.size))
-  saving_is_exact(problem, labels, offers, rooms, set, mix, problem.edges.size)
-  prove network.has_no_way_out(set) == every index in 0..problem.edges.size {
-    way_out(problem, labels, offers, rooms, set, index) == 0
-  } by {
-    networks.ways_out_are_edges(network, ends_of(problem), set)
+  rooms = network.forward_rooms()
+  unfold choice.saving(set)
+  saving_is_exact(choice, rooms, set, choice.pairs.size)
+  prove network.has_no_way_out(set)
+      == every index in 0..choice.pairs.size { choice.way_out(rooms, set, index) == 0 } by {
+    networks.ways_out_are_edges(network, choice.ends(), set)
   }
 
-  sums_tie(edges.size, _ => 0, index => way_out(problem, labels, offers, rooms, set, index))
+  sums_tie(choice.pairs.size, _ => 0, index => choice.way_out(rooms, set, index))
 }
 
 // If no term of one sum is above the other's, they're equal only if all of their terms are.
@@ -143,47 +183,26 @@ proof fn sums_tie(count: Int, low: fn(Int) -> Int, high: fn(Int) -> Int) {
 
 proof fn best_gains(gains: [Int], set: [Bool]) {
   require set.size == gains.size
-  claim gains_in(gains, set) <= gains.sum(gain => max(gain, 0))
-  claim (gains_in(gains, set) == gains.sum(gain => max(gain, 0))) == every node, gain in gains {
+  claim gains_in(gains, set) <= positive_sum(gains)
+  claim (gains_in(gains, set) == positive_sum(gains)) == every node, gain in gains {
     if set[node] { gain >= 0 } else { gain <= 0 }
   }
 }
 
-proof fn cut_meets_bound<Id: Stored>(
-  problem: Problem,
-  labels: [Int],
-  offers: [Int],
-  network: Network<Id>,
-  switches: [Bool],
-  moved: [Int],
-) {
-  require is_loaded(problem, labels, offers, network),
-    cut.is_least_cut(network, switches),
-    takes(labels, offers, switches, moved)
-  claim problem.exact_total(moved)
-    == problem.exact_total(labels) - network.excess.sum(gain => max(gain, 0))
+proof fn cut_is_best<Id: Stored>(choice: Choice, network: Network<Id>, switches: [Bool]) {
+  require is_loaded(choice, network), cut.is_least_cut(network, switches)
 
-  saving_in_network(problem, labels, offers, network, switches, moved)
+  spec most = positive_sum(network.excess)
+  claim choice.is_least_best(switches, most)
+
+  saving_in_network(choice, network, switches)
   best_gains(network.excess, switches)
-}
-
-proof fn ties_switch_more<Id: Stored>(
-  problem: Problem,
-  labels: [Int],
-  offers: [Int],
-  network: Network<Id>,
-  switches: [Bool],
-  moved: [Int],
-  other: [Int],
-) {
-  require is_loaded(problem, labels, offers, network),
-    cut.is_least_cut(network, switches),
-    takes(labels, offers, switches, moved)
-  require is_mix(labels, offers, other), problem.exact_total(other) <= problem.exact_total(moved)
-  claim switches_no_more(labels, moved, other)
-
-  set = range_list(0, labels.size).map(node => label_at(other, node) == label_at(offers, node))
-  cut_meets_bound(problem, labels, offers, network, switches, moved)
-  saving_in_network(problem, labels, offers, network, set, other)
-  best_gains(network.excess, set)
+  prove every other: List<Bool> {
+    if other.size == switches.size {
+      choice.saving(other) <= most and (choice.saving(other) < most or is_inside(switches, other))
+    }
+  } by {
+    saving_in_network(choice, network, other)
+    best_gains(network.excess, other)
+  }
 }

@@ -33,6 +33,7 @@ proof fn other_is_no_cheaper(problem: Problem, labels: [Int], other: [Int]) {
 
 proof fn sorting_costs_no_more(problem: Problem, a: [Int], b: [Int], higher: [Int], lower: [Int]) {
   require problem.label_count() == 2, problem.is_labeling(a), problem.is_labeling(b)
+  require higher.size == problem.node_count, lower.size == problem.node_count
   require every node in 0..problem.node_count {
     label_at(higher, node) == max(a[node], b[node])
       and label_at(lower, node) == min(a[node], b[node])
@@ -55,6 +56,21 @@ proof fn sorting_costs_no_more(problem: Problem, a: [Int], b: [Int], higher: [In
     edge => problem.penalty_under(edge, lower),
     edge => problem.penalty_under(edge, a),
     edge => problem.penalty_under(edge, b),
+  )
+
+  // The higher has label 1 if either labeling does, and the lower only if both do. So too for 0.
+  prove every fee in problem.fees {
+    fee.charge(higher) + fee.charge(lower) <= fee.charge(a) + fee.charge(b)
+  } by {
+    cases fee.labels.has(0), fee.labels.has(1)
+  }
+
+  sum_of_pairs_le(
+    problem.fees,
+    fee => fee.charge(higher),
+    fee => fee.charge(lower),
+    fee => fee.charge(a),
+    fee => fee.charge(b),
   )
 }
 
