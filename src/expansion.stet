@@ -86,7 +86,6 @@ internal fn best_move(
   // cut, while that code is being tuned and its proofs haven't been mended yet.
   new_total = problem.total(proposal.labels)
   proof problems.total_is_limited(problem, labels)
-  proof problems.total_is_limited(problem, proposal.labels)
   proof gross_is_net_and_fees(problem, labels, proposal.labels)
   saved = total - new_total + added_fees(problem, labels, proposal.labels)
   if saved != proposal.most_saved { panic("the cut isn't a minimum") }
@@ -247,7 +246,6 @@ fn most_saved<Id: Stored>(
     invariant are_gains(gains, choice.gains(rooms, index), index)
 
     outcomes = outcomes_of(problem, edge, labels, offers)
-    prove choice.pairs[index] == edge_pair(problem, labels, offers, edge)
     forward = network.forward_room(index)
     prove forward == rooms[index]
     if not 0 <= forward <= outcomes.room() { panic("an edge carries more than it has room for") }
@@ -274,7 +272,6 @@ fn most_saved<Id: Stored>(
 
     proof positive_gains_are_limited(network.excess)
     prove gain == network.excess[node]
-    prove positive_sum(network.excess[..node + 1]) <= max_amount
     most += max(Int(gain), 0)
   }
 
@@ -289,7 +286,6 @@ fn gain_alone(problem: Problem, labels: [Int], offers: [Int], hubs: Hubs, node: 
   claim result == choice_of(problem, labels, offers, hubs).own[node]
   claim -max_amount <= result <= max_amount
 
-  proof choice_has_parts(problem, labels, offers, hubs)
   proof problems.limits_fit(problem, 0, 0)
   if node >= labels.size { return hubs.gains[node - labels.size] }
 
@@ -306,7 +302,6 @@ fn outcomes_of(problem: Problem, edge: Edge, labels: [Int], offers: [Int]) -> Ou
   claim result.only_from == pair.only_from and result.only_to == pair.only_to
   claim pair.is_within(max_total)
 
-  proof unfold edge_pair(problem, labels, offers, edge)
   Outcomes {
     neither: problem.edge_cost(edge, labels[edge.from], labels[edge.to]),
     only_from: problem.edge_cost(edge, offers[edge.from], labels[edge.to]),

@@ -68,14 +68,6 @@ spec fn gross_saving(problem: Problem, labels: [Int], mix: [Int]) -> Int {
 proof fn gross_is_net_and_fees(problem: Problem, labels: [Int], mix: [Int]) {
   claim gross_saving(problem, labels, mix)
     == problem.exact_total(labels) - problem.exact_total(mix) + problem.fees_saved(mix, labels)
-
-  unfold gross_saving(problem, labels, mix)
-  fees_balance(problem.fees, labels, mix)
-}
-
-proof fn fees_balance(fees: [Fee], a: [Int], b: [Int]) {
-  claim fees.sum(fee => fee.charge(a)) - fees.sum(fee => fee.saved(a, b))
-    == fees.sum(fee => fee.charge(b)) - fees.sum(fee => fee.saved(b, a))
 }
 
 proof fn gains_in_join(front: [Int], back: [Int], set: [Bool], done: Int) {
@@ -135,13 +127,6 @@ proof fn nodes_and_edges_save(
     node => gain_in(own_gains(problem, labels, offers), set, node),
   )
 
-  prove every edge in problem.edges {
-    problem.penalty_under(edge, labels) - problem.penalty_under(edge, mix)
-      == edge_pair(problem, labels, offers, edge).saving(set)
-  } by {
-    unfold edge_pair(problem, labels, offers, edge)
-  }
-
   sum_of_differences(
     problem.edges,
     edge => problem.penalty_under(edge, labels),
@@ -185,13 +170,8 @@ proof fn saving_of_set(
       + hub_gains(problem, labels, offers, set)
       + link_savings(hubs.links, set)
 
-  unfold choice_of(problem, labels, offers, hubs)
-  unfold choice.saving(set)
   own_gains_of_set(problem, labels, offers, hubs, set)
   nodes_and_edges_save(problem, labels, offers, set, mix)
-  prove choice.pairs.sum(pair => pair.saving(set))
-    == problem.edges.sum(edge => edge_pair(problem, labels, offers, edge).saving(set))
-      + link_savings(hubs.links, set)
 }
 
 proof fn hubs_are_limited(problem: Problem, labels: [Int], offers: [Int], set: [Bool]) {
@@ -234,15 +214,6 @@ proof fn savings_have_hubs(
 
   prove every index, fee in problem.fees {
     hub_gain(problem, labels, offers, set, index) >= fee.saved(labels, mix)
-  } by {
-    saving_takes_all(problem, labels, offers, mix, fee)
-  }
-}
-
-proof fn saving_takes_all(problem: Problem, labels: [Int], offers: [Int], mix: [Int], fee: Fee) {
-  require can_offer(problem, labels, offers), is_mix(labels, offers, mix)
-  claim if fee.is_due(labels) and not fee.is_due(mix) {
-    not fee.is_due(offers) and every label in fee.labels { all_take(labels, offers, mix, label) }
   }
 }
 
@@ -284,10 +255,7 @@ proof fn no_move_saves_more(
     saving_of_set(problem, labels, offers, hubs, set, mix)
     savings_have_hubs(problem, labels, offers, hubs, set, mix)
     its_set_keeps_links(problem, labels, offers, hubs, set, mix)
-    broken_links_cost(hubs, set)
   }
-
-  prove choice.saving(set) <= most and (choice.saving(set) < most or is_inside(switches, set))
 }
 
 proof fn best_set_is_proposed(
@@ -305,7 +273,6 @@ proof fn best_set_is_proposed(
   claim saves_most(problem, labels, offers, moved, most)
 
   prove gross_saving(problem, labels, moved) == most by {
-    unfold gross_saving(problem, labels, moved)
     no_move_saves_more(problem, labels, offers, hubs, switches, most, moved)
     saving_of_set(problem, labels, offers, hubs, switches, moved)
 
@@ -334,8 +301,8 @@ proof fn moves_add_the_same_fees(
   require is_move(problem, labels, label, moved), is_move(problem, labels, label, other)
   claim problem.fees_saved(moved, labels) <= problem.fees_saved(other, labels)
 
+  // A move can only add this label's fees, and one that switches anything pays them all.
   prove other.has(label)
-  prove every fee in problem.fees { fee.saved(moved, labels) <= fee.saved(other, labels) }
 }
 
 proof fn proposal_or_nothing_is_best(
@@ -365,8 +332,6 @@ proof fn proposal_or_nothing_is_best(
           or switches_no_more(labels, moved, other))
     }
   } by {
-    prove is_mix(labels, offers, other)
-    prove is_no_better(problem, labels, moved, most, other)
     gross_is_net_and_fees(problem, labels, moved)
     gross_is_net_and_fees(problem, labels, other)
     moves_add_the_same_fees(problem, labels, label, moved, other)

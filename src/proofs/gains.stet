@@ -99,8 +99,6 @@ proof fn choice_has_parts(problem: Problem, labels: [Int], offers: [Int], hubs: 
         link_pair(hubs.links[index - problem.edges.size])
       }
   }
-
-  unfold choice_of(problem, labels, offers, hubs)
 }
 
 proof fn first_rooms_fit(problem: Problem, labels: [Int], offers: [Int], hubs: Hubs) {
@@ -108,7 +106,6 @@ proof fn first_rooms_fit(problem: Problem, labels: [Int], offers: [Int], hubs: H
   claim every index, pair in choice_of(problem, labels, offers, hubs).pairs {
     pair.room() >= 0
   } by {
-    choice_has_parts(problem, labels, offers, hubs)
     if index < problem.edges.size { edge_has_room(problem, labels, offers, problem.edges[index]) }
   }
 }
@@ -118,7 +115,6 @@ proof fn edge_has_room(problem: Problem, labels: [Int], offers: [Int], edge: Edg
   require can_offer(problem, labels, offers), problem.edges.has(edge)
   claim edge_pair(problem, labels, offers, edge).room() >= 0
 
-  unfold edge_pair(problem, labels, offers, edge)
   weight_keeps_triangles(problem, edge, labels[edge.from], offers[edge.from], labels[edge.to])
 }
 
@@ -136,24 +132,6 @@ proof fn own_gain_is_limited(problem: Problem, labels: [Int], offers: [Int], nod
   claim -limit <= own_gain(problem, labels, offers, node) <= limit <= max_amount
 
   problems.limits_fit(problem, node + 1, 0)
-}
-
-proof fn edge_is_limited(problem: Problem, labels: [Int], offers: [Int], edge: Edge) {
-  require problem.edges.has(edge)
-  claim edge_pair(problem, labels, offers, edge).is_within(edge.limit(problem.tables))
-
-  unfold edge_pair(problem, labels, offers, edge)
-  price_is_limited(problem, edge, labels, labels)
-  price_is_limited(problem, edge, offers, labels)
-  price_is_limited(problem, edge, labels, offers)
-  price_is_limited(problem, edge, offers, offers)
-}
-
-proof fn price_is_limited(problem: Problem, edge: Edge, at_from: [Int], at_to: [Int]) {
-  require problem.edges.has(edge)
-  claim 0 <= price(problem, edge, at_from, at_to) <= edge.limit(problem.tables) <= max_total
-
-  problems.penalty_is_limited(problem, edge, label_at(at_from, edge.from), label_at(at_to, edge.to))
 }
 
 proof fn gains_are_limited(
@@ -183,13 +161,11 @@ proof fn gains_are_limited(
 
     prove total_size(own_gains(problem, labels, offers))
       <= 2 * problem.limit_of_nodes(problem.node_count)
-    unfold choice_of(problem, labels, offers, hubs)
   } else {
     // Each end's share lies between two differences of the edge's prices, so it's within its limit.
     edge = problem.edges[done - 1]
     prove choice.pairs[done - 1].is_within(edge.limit(problem.tables)) by {
       choice_has_parts(problem, labels, offers, hubs)
-      edge_is_limited(problem, labels, offers, edge)
     }
 
     gains_are_limited(problem, labels, offers, hubs, rooms, done - 1)

@@ -36,7 +36,6 @@ pub proof fn limits_fit(problem: Problem, nodes: Int, edges: Int) {
 
   prove every edge in problem.edges { edge.limit(problem.tables) >= 0 }
   prove 0 <= problem.limit_of_nodes(nodes) <= problem.limit_of_nodes(problem.node_count)
-  prove 0 <= problem.limit_of_edges(edges) <= problem.limit_of_edges(problem.edges.size)
 }
 
 pub proof fn penalty_is_limited(problem: Problem, edge: Edge, from_label: Int, to_label: Int) {
@@ -74,7 +73,6 @@ pub proof fn total_is_limited(problem: Problem, labels: [Int]) {
   limits_fit(problem, problem.node_count, problem.edges.size)
   node_costs_are_limited(problem, labels, problem.node_count)
   edge_costs_are_limited(problem, labels, problem.edges.size)
-  prove 0 <= problem.fees.sum(fee => fee.charge(labels)) <= problem.limit_of_fees()
 }
 
 proof fn node_sums_fit(problem: Problem, labels: [Int], by_node: [Int]) {
@@ -113,6 +111,4 @@ pub proof fn fee_sums_fit(problem: Problem, by_fee: [Int]) {
   claim every done in 0..=by_fee.size { 0 <= by_fee[..done].sum() <= max_total }
 
   limits_fit(problem, 0, 0)
-  prove by_fee.sum() <= problem.limit_of_fees()
-  prove every done in 0..=by_fee.size { 0 <= by_fee[..done].sum() <= by_fee.sum() }
 }

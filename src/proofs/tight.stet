@@ -94,7 +94,9 @@ proof fn flow_keeps_gains<Id: Stored>(choice: Choice, loaded: Network<Id>, netwo
   require is_loaded(choice, loaded), network.is_flow_from(loaded)
   claim is_loaded(choice, network)
 
+  // No edge carries more than it has room for.
   networks.edges_hold_their_flow(network)
+
   gains = choice.gains(network.forward_rooms(), choice.pairs.size)
   prove every node, excess in network.excess { excess == gains[node] } by {
     networks.held_by_edges(loaded, choice.ends(), node)
@@ -147,10 +149,6 @@ proof fn saving_is_exact(choice: Choice, rooms: [Int], set: [Bool], done: Int) {
     between = before.with_item_at(pair.from, before[pair.from] + from_share)
     adding_a_share(before, set, pair.from, from_share)
     adding_a_share(between, set, pair.to, to_share)
-    prove pair.saving(set)
-      == (if set[pair.from] { from_share } else { 0 })
-        + (if set[pair.to] { to_share } else { 0 })
-        - choice.way_out(rooms, set, done - 1)
     saving_is_exact(choice, rooms, set, done - 1)
   }
 }
@@ -161,7 +159,6 @@ proof fn saving_in_network<Id: Stored>(choice: Choice, network: Network<Id>, set
   claim (choice.saving(set) == gains_in(network.excess, set)) == network.has_no_way_out(set)
 
   rooms = network.forward_rooms()
-  unfold choice.saving(set)
   saving_is_exact(choice, rooms, set, choice.pairs.size)
   prove network.has_no_way_out(set)
       == every index in 0..choice.pairs.size { choice.way_out(rooms, set, index) == 0 } by {

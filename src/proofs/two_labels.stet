@@ -61,17 +61,7 @@ proof fn sorting_costs_no_more(problem: Problem, a: [Int], b: [Int], higher: [In
   // The higher has label 1 if either labeling does, and the lower only if both do. So too for 0.
   prove every fee in problem.fees {
     fee.charge(higher) + fee.charge(lower) <= fee.charge(a) + fee.charge(b)
-  } by {
-    cases fee.labels.has(0), fee.labels.has(1)
   }
-
-  sum_of_pairs_le(
-    problem.fees,
-    fee => fee.charge(higher),
-    fee => fee.charge(lower),
-    fee => fee.charge(a),
-    fee => fee.charge(b),
-  )
 }
 
 proof fn sum_of_pairs_le<T: Exact>(
