@@ -43,8 +43,13 @@ type Forest<Id: Stored> {
 //
 // Heavy edges can make the paths long and thin. So once the trees have taken `patience` steps for
 // each node and arc, the excess is pooled where they were growing, and moved on in waves. Then they
-// start again.
-pub fn source_side<Id: Stored>(edit network: Network<Id>, patience: Int = 8) -> List<Bool> {
+// start again. `has_hubs` tunes the waves for nodes with very many arcs, and doesn't change the
+// set.
+pub fn source_side<Id: Stored>(
+  edit network: Network<Id>,
+  patience: Int = 8,
+  has_hubs: Bool = false,
+) -> List<Bool> {
   require patience >= 1
   proved require patience <= 1_000, network.imbalance() <= max_amount
   claim never panics
@@ -66,7 +71,7 @@ pub fn source_side<Id: Stored>(edit network: Network<Id>, patience: Int = 8) -> 
     if forest.should_restart() {
       forest.active.push_front(node)
       network.pool_excess(forest.active.map(center => center))
-      waves.run(edit network)
+      waves.run(edit network, has_hubs)
       forest = Forest<Id>.new(network.excess, allowance)
     }
   }

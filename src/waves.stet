@@ -10,28 +10,29 @@ import ./stored { Stored }
 const most_waves = 16
 
 // The height of a node that has no way to pass anything on.
-const stranded = Int.max_value()
+const stranded = u32.max_value()
 
 // A node's load is its excess, if that has the wave's `sign`. Loads move toward the nodes whose
 // excess has the other sign, and a node's height estimates how many arcs away the nearest is.
 type Wave {
   sign: Int,
-  heights: List<Int>,
+  heights: List<u32>,
   queue: Deque<Size>,
   is_queued: List<Bool>,
+  // The arc at which each node's last scan stopped. It's empty unless the network has hubs.
   next_arcs: List<Size>,
 }
 
 // Carries excess forward and shortfalls back, by turns, since a wave is quick to gather what's
 // scattered but slow to spread it out. It takes time in proportion to the network's size.
-pub fn run<Id: Stored>(edit network: Network<Id>) {
+pub fn run<Id: Stored>(edit network: Network<Id>, has_hubs: Bool = false) {
   proved require network.imbalance() <= max_amount
   claim never panics
   claim terminates
   claim network.is_flow_from(old network) and network.imbalance() <= (old network).imbalance()
 
   for count in 0..most_waves {
-    var wave = Wave.new(network, sign: if count % 2 == 0 { 1 } else { -1 })
+    var wave = Wave.new(network, sign: if count % 2 == 0 { 1 } else { -1 }, has_hubs: has_hubs)
     if not wave.queue.any(node => wave.has_load(network, node)) { return }
     wave.roll(edit network)
   }
@@ -39,7 +40,7 @@ pub fn run<Id: Stored>(edit network: Network<Id>) {
 
 // Finds the true heights, by a breadth-first search. The highest nodes are queued first, so that
 // each passes on what it has been given along with its own load.
-fn Wave.new<Id: Stored>(network: Network<Id>, sign: Int) -> Wave {
+fn Wave.new<Id: Stored>(network: Network<Id>, sign: Int, has_hubs: Bool = false) -> Wave {
   proved require -1 <= sign <= 1
   claim never panics
   claim terminates
@@ -66,7 +67,8 @@ fn Wave.new<Id: Stored>(network: Network<Id>, sign: Int) -> Wave {
   }
 
   is_queued = heights.map(height => height != stranded)
-  next_arcs = List.filled_by(heights.size, node => network.first_arc(node))
+  next_arcs =
+    List.filled_by(if has_hubs { heights.size } else { 0 }, node => network.first_arc(node))
   Wave { sign, heights, queue, is_queued, next_arcs }
 }
 
@@ -90,10 +92,10 @@ fn Wave.roll<Id: Stored>(edit self, edit network: Network<Id>) {
 }
 
 // Passes a node's load to its lower neighbors. If some is left, the node rises above the lowest
-// neighbor that has room, and has the next turn too. Returns the number of arcs that it tried.
+// neighbor that has room, and has the next turn too. Returns the steps to charge for this.
 //
-// The scan begins where the node's last one stopped. Otherwise a hub would use up the wave's steps
-// on its first few loads.
+// If there are hubs, the scan begins where the node's last one stopped, or else a hub would use up
+// the wave's steps on its first few loads. Without them, that makes some grids twice as slow.
 fn Wave.unload<Id: Stored>(edit self, edit network: Network<Id>, node: Size) -> Size {
   proved require @fits(network), node < @heights.size, network.imbalance() <= max_amount
   claim never panics
@@ -101,7 +103,7 @@ fn Wave.unload<Id: Stored>(edit self, edit network: Network<Id>, node: Size) -> 
   claim network.is_flow_from(old network) and network.imbalance() <= (old network).imbalance()
 
   (first, end) = (network.first_arc(node), network.end_arc(node))
-  var lowest = stranded, next = @next_arcs[node]
+  var lowest = stranded, next = @next_arcs.get(node) else first
   for tried in 0..end - first {
     arc = if next < end { next } else { first }
     next = arc + 1
@@ -115,6 +117,7 @@ fn Wave.unload<Id: Stored>(edit self, edit network: Network<Id>, node: Size) -> 
     network.pass_excess(arc)
     if not replace(edit @is_queued[neighbor], true) { @queue.push_back(neighbor) }
     if network.excess[node] == 0 {
+      if @next_arcs.is_empty() { return end - first }
       @next_arcs[node] = arc
       return tried + 1
     }
@@ -141,6 +144,6 @@ fn room_for<Id: Stored>(network: Network<Id>, sign: Int, arc: Size) -> Int {
 spec fn Wave.fits<Id: Stored>(self, network: Network<Id>) -> Bool {
   @heights.size == network.excess.size
     and @is_queued.size == network.excess.size
-    and @next_arcs.size == network.excess.size
+    and (@next_arcs.is_empty() or @next_arcs.size == network.excess.size)
     and every node in @queue.items() { node < network.excess.size }
 }
