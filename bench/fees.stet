@@ -26,7 +26,7 @@ fn report(name: Str, problem: Problem) {
 }
 
 // A pixel's reading is up to three levels from its surface's depth.
-fn depth_map() -> Problem {
+pub fn depth_map() -> Problem {
   var rng = random.new(1), problem = Problem.new(Penalties.uniform(label_count))
   for y in 0..height {
     for x in 0..width {
