@@ -1,7 +1,7 @@
 # smoothlabels
 A Stet package that cleans up noisy guesses about pixels, parcels of land or sensor states. You give
-each node a cost for each label, and each edge a penalty for disagreement. It returns a label for
-each node, and a breakdown of what those cost.
+each node a cost for each label, and each edge a penalty for disagreement. You can also charge a fee
+for using a label at all. It returns a label for each node, and a breakdown of what those cost.
 
 The method is alpha expansion. It takes one label at a time, and uses a minimum cut to choose the
 best set of nodes to switch to it, until no label helps. With two labels that's the true optimum.
@@ -24,6 +24,11 @@ fn main() {
 
   solution = smoothlabels.solve(problem)
   Console.print("{solution.labels} costs {solution.cost.total}")  // [0, 0, 0, 1, 1] costs 5
+
+  // A fee of 11 for having any reading "on" makes it cheaper to have none.
+  _ = problem.add_fee([1], 11)
+  with_fee = smoothlabels.solve(problem)
+  Console.print("{with_fee.labels} costs {with_fee.cost.total}")  // [0, 0, 0, 0, 0] costs 15
 }
 ```
 
@@ -39,58 +44,74 @@ demo/main.stet cleans up a map. Build it with `stet build demo/main.stet -o tmp/
 | `problem.add_node(costs)` | Adds a node and returns its number. Costs are integers, and may be negative. |
 | `problem.add_edge(from, to, weight, table)` | Adds an edge, which costs its weight (1 by default) times its table's penalty. |
 | `problem.add_table(penalties)` | Returns a number to give as `table`, for edges that shouldn't use the first. |
+| `problem.add_fee(labels, amount)` | Adds a fee and returns its number, from 0. A labeling pays it once if any node, even a pinned one, has any of these labels. Fees may overlap, and each is charged on its own. The amount can't be negative. |
 | `problem.pin(node, label)`, `unpin(node)` | Holds a node to a label, or lets it go. |
-| `solve(problem)` | Searches from `problem.preferred_labels()`, where each node has its pin or its cheapest label. |
+| `solve(problem)` | Searches from `problem.preferred_labels()`, where each node has its pin or its cheapest label, ignoring edges and fees. |
 | `solve_from(problem, labels)` | Searches from your labels, which have to keep the pins. |
 | `expand(problem, labels, label)` | Makes one move, and returns the new labels. |
 | `problem.breakdown(labels)` | Prices any labeling. |
 
 A `Solution` has the `labels`, their `cost`, the `start_total`, and the `moves`, each with its
 `label`, the number of nodes that it `switched`, and the `total` after it. The cost is a `Breakdown`,
-with `total`, `node_total`, `edge_total`, `by_node` and `by_edge`.
+with `total`, `node_total`, `edge_total`, `fee_total`, `by_node`, `by_edge` and `by_fee`, which has 0
+for a fee that isn't paid. Every `total` includes the fees, and so does `start_total`.
 
-So that nothing overflows, a node or an edge is refused if the largest costs and penalties, ignoring
-signs, would add up to more than 10^18. To force a label, use a pin and not a huge cost. A problem
-can have two billion nodes, and as many edges.
+So that nothing overflows, a node, an edge or a fee is refused if the largest costs and penalties,
+ignoring signs, and all the fees would add up to more than 10^18. To force a label, use a pin and not
+a huge cost. A problem can have two billion nodes, as many edges, and any number of fees.
 
 ## Speed
 A noisy picture of a million pixels takes about 1 s with two labels, and 10 s with eight, on one core.
 A random graph of that size, with four labels, takes about a minute. To time your machine, build
 bench/main.stet as you would the demo, and give it the picture's side, such as `1000`.
 
+bench/fees.stet times a 640 by 480 depth map of 15 surfaces, with 32 labels and the same fee on each.
+Fees that are large enough to merge real surfaces take more moves, and slower ones.
+
+| Fee on each label | Labels used | Time |
+|-|-|-|
+| None | 22 | 4.6 s |
+| 1,000 or 10,000 | 15 | 8 s |
+| 100,000 | 8 | 14 s |
+| 1,000,000 | 4 | 20 s |
+| 10,000,000 | 1 | 5 s |
+
 The cuts use the algorithm of Boykov and Kolmogorov, with waves of push-relabel when its paths get
 long. That's quick in practice, but has no polynomial bound. Heavy edges are the hard case. With two
-labels and a symmetric table, the slowest shapes tried take about 10 s for a million nodes. With a
-table that charges for only one way of disagreeing, heavy edges on a strip or a grid take up to 1 s
-for 100,000 nodes, and 5 to 35 s for 400,000.
+labels and a symmetric table, the slowest shapes tried take about 10 s for a million nodes, and fees
+that are only just worth saving can make that 14 s for 800,000. With a table that charges for only
+one way of disagreeing, heavy edges on a strip or a grid take up to 1 s for 100,000 nodes, and 5 to
+35 s for 400,000.
 
 ## What you can rely on
-**Proved,** for every problem, as long as memory and time don't run out:
+**Proved,** for every problem, with or without fees, as long as memory and time don't run out:
 - **You get an answer.** `solve`, `solve_from` and `expand` always end, with no panic and no overflow.
   `solve` never fails, and the other two fail only on labels that don't fit the problem or its pins.
 - **Pinned nodes keep their labels.** Only `unpin` lets a pin go, and only the one that you name.
 - **The total never rises.** `start_total` is the cost of your start, or of the preferred labels. The
   `moves` lead from there to your result, and each has its step's real total and `switched` count.
-- **Each move switches a best set of nodes,** and only the nodes that every best set has. When the
-  search ends, no set of nodes could lower the total by switching to one label.
+- **Each move switches a best set of nodes,** with the fees counted, and only the nodes that every
+  best set has. When the search ends, no set of nodes could lower the total by switching to one label.
 - **With two labels,** no labeling that keeps the pins is cheaper.
 - **A breakdown is the exact cost of its labels,** and its parts add up to its total.
+- **Each fee is paid exactly once** if any node has any of its labels, and otherwise not at all.
 - **A well-formed table is accepted exactly when it keeps the triangle inequality,** and the three
   labels that a refusal names really do break it. The ready-made tables hold what's described above.
-- **A problem holds just what you put in it,** and a refused call changes nothing. A valid node or edge
-  is refused exactly when it would pass a limit, counting each table's true largest penalty. Building
-  a problem and pricing a labeling never panic, except that `Penalties.uniform` and `linear` do if
-  they're given a label count below 1 or a negative cap.
+- **A problem holds just what you put in it,** and a refused call changes nothing. A valid node, edge or
+  fee is refused exactly when it would pass a limit, counting each table's true largest penalty.
+  Building a problem and pricing a labeling never panic, except that `Penalties.uniform` and `linear`
+  do if they're given a label count below 1 or a negative cap.
 
 Each cut is also checked against its flow as the search runs, and that check is proved to pass.
 
 **Only tested:**
 - Speed. The proof that a search ends gives no useful bound on its time or memory. Several hundred
-  large problems with two labels are held to a time limit, in test/ and slow/speed.stet.
+  large problems with two labels are held to a time limit, with fees and without, in test/ and
+  slow/speed.stet.
 - The order in which labels take their turns, and that the search makes no more moves than it needs
   to see that none helps.
 - Which error a malformed call gets, which of several broken triangles is named, and the messages.
 
 The tests compare whole searches with brute force on a few nodes, with the graph library's cuts on
 hundreds of nodes and up to nine labels, and with dynamic programming on a million nodes and two or
-five labels. Nothing near two billion nodes has been run.
+five labels. The first two have random fees. Nothing near two billion nodes has been run.
