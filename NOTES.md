@@ -1,7 +1,9 @@
 # Notes
 
 ## Open questions about the spec
-None.
+- **Must fees of every size meet the aim of about three times the time?** On the depth map in
+  README.md, fees that leave just the real surfaces take under twice the time. One so large that it
+  merges 15 surfaces into 4 takes a little over four times.
 
 ## Rules that must always hold
 1. My total never rises from one move to the next, and each total is the cost of real labels, with
