@@ -22,8 +22,8 @@ pub data Narrow { value: u32 }
 
 pub Narrow is Stored {
   most = u32.max_value()
-  fn store(number: Int) -> Narrow { Narrow { value: u32(number) } }
-  fn int(self) -> Size { @value }
+  inline fn store(number: Int) -> Narrow { Narrow { value: u32(number) } }
+  inline fn int(self) -> Size { @value }
 }
 
 // This can number the items of any list.
@@ -31,6 +31,6 @@ pub data Wide { value: Size }
 
 pub Wide is Stored {
   most = Size.largest()
-  fn store(number: Int) -> Wide { Wide { value: number } }
-  fn int(self) -> Size { @value }
+  inline fn store(number: Int) -> Wide { Wide { value: number } }
+  inline fn int(self) -> Size { @value }
 }
