@@ -5,8 +5,8 @@ import smoothlabels
 import tasks
 import /bench/fees { depth_map }
 
-// It takes about 8 s.
-const time_limit = 50s
+// It takes about 20 s in the gate, which doesn't optimize.
+const time_limit = 90s
 
 data WrongLabels { used: List<Int> }
 
