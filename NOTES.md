@@ -1,22 +1,24 @@
 # Notes
 
 ## Open questions about the spec
-- **Must fees of every size meet the aim of about three times the time?** On the depth map in
-  README.md, fees that leave just the real surfaces take under twice the time. One so large that it
-  merges 15 surfaces into 4 takes a little over four times.
+- **Should a pin and a ruled-out label refuse each other?** A label can be ruled out "at any time",
+  but if its node is pinned to it, rules 2 and 9 can't both hold. So whichever call comes second is
+  refused, and the user has to unpin the node or allow the label first.
 
 ## Rules that must always hold
 1. My total never rises from one move to the next, and each total is the cost of real labels, with
    their fees.
 2. A node that I pinned keeps its label, until I unpin that node.
-3. Each move switches the best set of nodes, with the fees counted, and the search stops only when
-   no move would help.
-4. With two labels, no labeling that keeps my pins is cheaper than the one that I get, fees and all.
+3. Each move switches the best set of the nodes that may take its label, with the fees counted, and
+   the search stops only when no move would help.
+4. With two labels, no labeling that keeps my pins and avoids what I've ruled out is cheaper than
+   the one that I get, fees and all.
 5. Penalties that break the triangle inequality are refused, with three labels that really break
    it, and penalties that keep it aren't accused.
 6. The breakdown is the exact cost of the labels that I get, and its parts add up to its total.
 7. A problem that was accepted gets an answer, with no panic, no overflow and no endless search.
 8. I pay each fee exactly once if any node has any of its labels, and never otherwise.
+9. No search or move gives a node a label that I've ruled out for it, until I allow it again.
 
 ## Other rules that a user would notice
 - An edge costs its weight times its table's entry. Edges share one table, unless they're given
@@ -33,11 +35,19 @@
   limit of 10^18, checked in that order. Its whole amount counts toward that limit, paid or not.
 - A move brings in an unused label only when the gain is more than the fees that this adds.
 - The preferred labels ignore fees, as they ignore edges.
+- Very large fees may be as slow as README.md describes.
 - A move switches a node only if every best set has it, so a tie changes nothing, and the labels
   don't depend on the order of the edges or of the fees.
 - A node whose cheapest labels tie starts with the lowest. Labels take their turns from 0 upward.
 - `moves` includes the moves that switched nothing.
 - Pinning a node to a second label is refused until it's unpinned.
+- Ruling out is refused for an unknown node, an unknown label, the node's last remaining label or
+  the label that it's pinned to, checked in that order. Allowing is refused only for the first two.
+- Ruling out a label twice is the same as once, and allowing one that isn't ruled out does nothing.
+- A pinned node's other labels can be ruled out, and stay so when it's unpinned.
+- A start that has a ruled-out label is refused with the lowest such node and its label, even if it
+  also breaks a pin.
+- A ruled-out label keeps its cost, which counts toward the limit. Ruling out uses none of the limit.
 - Repeated edges add up, and an edge from a node to itself is allowed and costs nothing. It still
   counts toward the limit of 10^18.
 - A problem with no nodes, or with one label, is allowed. A negative weight isn't.
