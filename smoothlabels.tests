@@ -36,6 +36,8 @@ test "a refusal says what's wrong" {
   expect "{ProblemError.wrong_label_count(3, 2)}" == "the problem has 3 labels, but this is for 2"
   expect "{ProblemError.wrong_node_count(1, 4)}" == "the problem has 1 node, but this is for 4"
   expect "{ProblemError.pinned(7, 2)}" == "node 7 is pinned to label 2"
+  expect "{ProblemError.ruled_out(7, 2)}" == "label 2 is ruled out for node 7"
+  expect "{ProblemError.last_label(7, 2)}" == "label 2 is the last one that node 7 has left"
   expect "{ProblemError.fee_without_labels}"
     == "a fee needs at least one label, and this has no labels"
   expect "{ProblemError.negative_fee(-1)}" == "a fee's amount can't be negative, and this is -1"

@@ -26,6 +26,9 @@ pub type Problem {
   pub readonly pins: List<Int?> = [],
   // This is `costs[label][node]`, since a move reads one label's cost for every node.
   costs: List<List<Int>>,
+  // This is `ruled_out[label][node]`. A column only grows as far as it has to, so a problem with
+  // nothing ruled out stores nothing for its nodes.
+  ruled_out: List<List<Bool>>,
   // How much of `max_total` the nodes, edges and fees haven't used.
   headroom: Int = max_total,
 }
@@ -72,6 +75,8 @@ pub type ProblemError =
   | pinned(node: Int, label: Int)
   | fee_without_labels
   | negative_fee(amount: Int)
+  | ruled_out(node: Int, label: Int)
+  | last_label(node: Int, label: Int)
 
 ProblemError is Shown {
   fn text(self) -> Text {
@@ -91,6 +96,8 @@ ProblemError is Shown {
       :pinned(node, label) => "node {node} is pinned to label {label}"
       :fee_without_labels => "a fee needs at least one label, and this has no labels"
       :negative_fee(amount) => "a fee's amount can't be negative, and this is {amount}"
+      :ruled_out(node, label) => "label {label} is ruled out for node {node}"
+      :last_label(node, label) => "label {label} is the last one that node {node} has left"
     }
   }
 }
@@ -101,7 +108,8 @@ pub fn Problem.new(take penalties: Penalties) -> Problem {
   claim result.node_count == 0 and result.edges.is_empty() and result.tables == [old penalties]
 
   costs = List.filled(penalties.label_count(), List<Int>())
-  Problem { tables: [penalties], costs }
+  ruled_out = List.filled(penalties.label_count(), List<Bool>())
+  Problem { tables: [penalties], costs, ruled_out }
 }
 
 pub fn Problem.label_count(self) -> Size { @costs.size }
@@ -217,7 +225,8 @@ pub fn Problem.add_fee(edit self, labels: [Int], amount: Int) -> Size fails Prob
   @fees.size - 1
 }
 
-// Holds a node to a label, whatever that costs. To pin it to another, unpin it first.
+// Holds a node to a label, whatever that costs. To pin it to another, unpin it first. The label
+// can't be one that's ruled out for it.
 pub fn Problem.pin(edit self, node: Int, label: Int) fails ProblemError {
   claim never panics
   claim succeeds
@@ -230,6 +239,7 @@ pub fn Problem.pin(edit self, node: Int, label: Int) fails ProblemError {
   @check_node(node)
   @check_label(label)
   if @pins[node] is some(held) and held != label { fail :pinned(node, held) }
+  if @is_ruled_out(node, label) { fail :ruled_out(node, label) }
   @pins[node] = label
 }
 
@@ -243,6 +253,35 @@ pub fn Problem.unpin(edit self, node: Int) fails ProblemError {
 
   @check_node(node)
   @pins[node] = none
+}
+
+// Keeps a node from having a label, whatever that costs. It can't be the last label that the node
+// has left, or the one that it's pinned to.
+pub fn Problem.rule_out(edit self, node: Int, label: Int) fails ProblemError {
+  @check_node(node)
+  @check_label(label)
+  if not @has_another_label(node, label) { fail :last_label(node, label) }
+  if @pins[node] == label { fail :pinned(node, label) }
+
+  @ruled_out[label].grow_to(node + 1, false)
+  @ruled_out[label][node] = true
+}
+
+// Undoes `rule_out`. It does nothing if the label isn't ruled out for the node.
+pub fn Problem.allow(edit self, node: Int, label: Int) fails ProblemError {
+  @check_node(node)
+  @check_label(label)
+  if @is_ruled_out(node, label) { @ruled_out[label][node] = false }
+}
+
+fn Problem.is_ruled_out(self, node: Int, label: Int) -> Bool { @ruled_out[label].get(node) == true }
+
+fn Problem.has_another_label(self, node: Int, label: Int) -> Bool {
+  for other in 0..@label_count() {
+    if other != label and not @is_ruled_out(node, other) { return true }
+  }
+
+  false
 }
 
 // The labeling that ignores the edges and the fees. Each node has its pin, or else its cheapest
