@@ -49,7 +49,8 @@ pub fn solve(problem: Problem) -> Solution {
   search.solve(problem)
 }
 
-// The same, from labels of your own, such as an earlier solution's. They have to keep the pins.
+// The same, from labels of your own, such as an earlier solution's. They have to keep the pins,
+// and none may be ruled out for its node.
 pub fn solve_from(problem: Problem, start: [Int]) -> Solution fails ProblemError {
   claim never panics
   claim terminates
@@ -62,8 +63,9 @@ pub fn solve_from(problem: Problem, start: [Int]) -> Solution fails ProblemError
   search.solve_from(problem, start)
 }
 
-// Makes one move. It returns the cheapest labeling that comes from switching unpinned nodes to
-// `label`, and changes nothing unless the total falls. The labels have to keep the pins.
+// Makes one move. It returns the cheapest labeling that comes from switching nodes to `label`,
+// apart from those that are pinned or have it ruled out. It changes nothing unless the total falls.
+// The labels have to keep the pins, and none may be ruled out for its node.
 pub fn expand(problem: Problem, labels: [Int], label: Int) -> List<Int> fails ProblemError {
   claim never panics
   claim terminates

@@ -138,3 +138,80 @@ test "the largest fee that fits can be saved" {
   expect solution.start_total == max_total - 1
   expect solution.labels == [0] and solution.cost.total == 1
 }
+
+test "the preferred labels pass over what's ruled out, until it's allowed again" {
+  var problem = Problem.new(Penalties.uniform(3))
+  for costs in [[0, 5, 3], [0, 4, 4], [0, 1, 1]] { _ = problem.add_node(costs) }
+  for node in [0, 0, 1] { problem.rule_out(node, 0) }
+  expect problem.preferred_labels() == [2, 1, 0]
+  expect solve(problem).labels == [2, 1, 0] and solve(problem).cost.total == 7
+
+  problem.allow(0, 0)
+  solution = solve(problem)
+  expect solution.labels == [0, 1, 0] and solution.cost.total == 4
+
+  problem.allow(2, 0)
+  expect solve(problem) == solution
+}
+
+// Three nodes in a row, with a label ruled out for the middle one.
+fn row(all_costs: [[Int; 3]], weight: Int, ruled_out: Int) -> Problem {
+  var problem = Problem.new(Penalties.uniform(3))
+  for costs in all_costs { _ = problem.add_node(costs) }
+  for node in 1..3 { problem.add_edge(node - 1, node, weight) }
+  problem.rule_out(1, ruled_out)
+  problem
+}
+
+test "heavy edges can't outweigh ruling a label out" {
+  costs = [[0, 9, 9], [0, 4, 2], [0, 9, 9]]
+  light = solve(row(costs, weight: 3, ruled_out: 0))
+  expect light.labels == [0, 2, 0] and light.cost.total == 8
+
+  heavy = solve(row(costs, weight: 20, ruled_out: 0))
+  expect heavy.start_total == 42 and heavy.labels == [2, 2, 2]
+  expect moves_of(heavy) == [(0, 0, 42), (1, 3, 22), (2, 3, 20), (0, 0, 20), (1, 0, 20)]
+}
+
+test "other nodes still take a label that's ruled out for one, but not for a tie" {
+  costs = [[5, 0, 5]; 3]
+  expect expand(row(costs, weight: 1, ruled_out: 1), [0, 0, 0], 1) == [1, 0, 1]
+  expect expand(row(costs, weight: 5, ruled_out: 1), [0, 0, 0], 1) == [0, 0, 0]
+}
+
+test "a ruled-out label is refused in a start, and still priced in a breakdown" {
+  var problem = row([[5, 0, 5]; 3], weight: 1, ruled_out: 1)
+  problem.rule_out(2, 1)
+  expect solve_from(problem, [1, 1, 1]) fails :ruled_out(1, 1)
+  expect expand(problem, [1, 1, 1], 0) fails :ruled_out(1, 1)
+  expect solve_from(problem, [1, 0, 1]) fails :ruled_out(2, 1)
+
+  cost = problem.breakdown([0, 1, 0])
+  expect (cost.node_total, cost.edge_total, cost.total) == (10, 2, 12)
+
+  // It's named even if an earlier node breaks its pin.
+  problem.pin(0, 0)
+  expect solve_from(problem, [1, 1, 1]) fails :ruled_out(1, 1)
+}
+
+test "a fee can't be saved if a node that pays it has no other label" {
+  var problem = loners(fee: 7)
+  expect solve(problem).labels == [0, 0, 0] and solve(problem).cost.total == 6
+  problem.rule_out(1, 0)
+  expect solve(problem).labels == [0, 1, 1] and solve(problem).cost.total == 7
+}
+
+test "ruling out uses none of the limit" {
+  var problem = Problem.new(Penalties.uniform(2))
+  _ = problem.add_node([0, max_total])
+  problem.rule_out(0, 0)
+  problem.rule_out(0, 0)
+  expect problem.rule_out(0, 1) fails :last_label(0, 1)
+  expect solve(problem).labels == [1] and solve(problem).cost.total == max_total
+}
+
+test "a ruled-out label's cost still counts toward the limit" {
+  var problem = Problem.new(Penalties.uniform(2))
+  problem.rule_out(problem.add_node([0, max_total]), 1)
+  expect problem.add_node([0, 1]) fails :total_too_large
+}

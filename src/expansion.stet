@@ -1,7 +1,7 @@
 // One move of alpha expansion: the best set of nodes to switch to a label.
 //
-// A move offers each node one label, and the node takes it or keeps its own. A pinned node is
-// offered the label that it has, so a pin needs no infinite cost.
+// A move offers each node one label, and the node takes it or keeps its own. If a node is pinned,
+// or the label is ruled out for it, it's offered the label that it has. So no cost is infinite.
 //
 // What an edge saves when both of its ends switch is shared between them, and added to what each
 // node saves by itself. That's the node's gain. When only one end switches, the edge costs more
@@ -27,7 +27,7 @@ internal data Moved { labels: List<Int>, total: Int }
 // any such move could save.
 data Proposal { labels: List<Int>, most_saved: Int }
 
-// Returns the cheapest labeling that comes from switching unpinned nodes to `label`. A node
+// Returns the cheapest labeling that comes from switching nodes that can take `label` to it. A node
 // switches only if every cheapest one switches it, so nothing changes unless the total falls.
 pub fn expand(problem: Problem, labels: [Int], label: Int) -> List<Int> fails ProblemError {
   claim succeeds == (problem.allows(labels) and problem.has_label(label))
@@ -72,7 +72,10 @@ internal fn best_move(
   claim is_best_move(problem, labels, label, result.labels)
   claim result.total == problem.exact_total(result.labels)
 
-  offers = List.filled_by(labels.size, node => problem.pins[node] else label)
+  offers = List.filled_by(labels.size, node => {
+    if problem.can_take(node, label) { label } else { labels[node] }
+  })
+
   hubs = Hubs.new(problem, labels, offers)
   proposal = if hubs.gains.is_empty() {
     move_by_cut(problem, labels, offers, hubs, edit network)

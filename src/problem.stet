@@ -274,6 +274,11 @@ pub fn Problem.allow(edit self, node: Int, label: Int) fails ProblemError {
   if @is_ruled_out(node, label) { @ruled_out[label][node] = false }
 }
 
+// Whether a move may give the node this label.
+internal fn Problem.can_take(self, node: Int, label: Int) -> Bool {
+  (@pins[node] else label) == label and not @is_ruled_out(node, label)
+}
+
 fn Problem.is_ruled_out(self, node: Int, label: Int) -> Bool { @ruled_out[label].get(node) == true }
 
 fn Problem.has_another_label(self, node: Int, label: Int) -> Bool {
@@ -285,7 +290,7 @@ fn Problem.has_another_label(self, node: Int, label: Int) -> Bool {
 }
 
 // The labeling that ignores the edges and the fees. Each node has its pin, or else its cheapest
-// label, and a tie goes to the lowest.
+// label that isn't ruled out, and a tie goes to the lowest.
 pub fn Problem.preferred_labels(self) -> List<Int> {
   claim @allows(result)
   claim every node, pin in @pins { pin is not none or @is_cheapest(node, result[node]) }
@@ -298,14 +303,16 @@ fn Problem.cheapest_label(self, node: Int) -> Int {
   claim @has_label(result) and @is_cheapest(node, result)
 
   var best = 0
-  for label in 1..@label_count() {
+  while @is_ruled_out(node, best) { best += 1 }
+  for label in best + 1..@label_count() {
+    if @is_ruled_out(node, label) { continue }
     if @node_cost(node, label) < @node_cost(node, best) { best = label }
   }
 
   best
 }
 
-// Works out the cost of any labeling, even one that breaks a pin.
+// Works out the cost of any labeling, even one that breaks a pin or has a ruled-out label.
 pub fn Problem.breakdown(self, labels: [Int]) -> Breakdown fails ProblemError {
   claim succeeds == @is_labeling(labels)
   claim if succeeds { @is_breakdown(labels, result) }
@@ -414,11 +421,15 @@ fn Problem.check_labeling(self, labels: [Int]) fails ProblemError {
   for label in labels { @check_label(label) }
 }
 
-// A search can only start from a labeling that keeps the pins.
+// A search can only start from a labeling that has no ruled-out label, and keeps the pins.
 internal fn Problem.check_start(self, labels: [Int]) fails ProblemError {
   claim succeeds == @allows(labels)
 
   @check_labeling(labels)
+  for node, label in labels {
+    if @is_ruled_out(node, label) { fail :ruled_out(node, label) }
+  }
+
   for node, pin in @pins {
     if pin is some(held) and labels[node] != held { fail :pinned(node, held) }
   }
