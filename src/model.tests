@@ -13,6 +13,8 @@ pub data Model {
   tables: List<List<List<Int>>>,
   pins: List<Int?>,
   fees: List<Fee> = [],
+  // Each is a node and a label.
+  ruled_out: Set<(Int, Int)> = Set(),
 }
 
 // The numbers are small so that ties are common. Edges may repeat, loop or weigh nothing.
@@ -34,7 +36,16 @@ pub fn random_model(edit rng: random.Rng, node_count: Size, label_count: Size) -
   }
 
   fees = if rng.chance(0.3) { [] } else { random_fees(edit rng, node_count, label_count) }
-  Model { costs, links, tables, pins, fees }
+  var model = Model { costs, links, tables, pins, fees }
+
+  // Half have nothing ruled out, and some have so little that their fees can still be saved.
+  most = [0, 0, min(node_count, 4), node_count * label_count][rng.below(4)]
+  for _ in 0..rng.between(0, most) {
+    (node, label) = (rng.below(node_count), rng.below(label_count))
+    if model.choices(node) != [label] { model.ruled_out.add((node, label)) }
+  }
+
+  model
 }
 
 // Fees may overlap, repeat, list a label twice or be free.
@@ -90,16 +101,24 @@ pub fn Model.problem(self) -> Problem {
     if pin is some(label) { problem.pin(node, label) }
   }
 
+  for (node, label) in @ruled_out { problem.rule_out(node, label) }
   problem
 }
 
+// The labels that a node may have, from the lowest.
+pub fn Model.choices(self, node: Int) -> List<Int> {
+  List.filled_by(@tables[0].size, label => label).filter(label => {
+    (@pins[node] is none or @pins[node] == label) and not @ruled_out.has((node, label))
+  })
+}
+
 pub fn Model.random_start(self, edit rng: random.Rng) -> List<Int> {
-  @pins.map(pin => pin else rng.below(@tables[0].size))
+  List.filled_by(@pins.size, node => rng.choice(@choices(node)) else panic("there is a label"))
 }
 
 pub fn Model.preferred_labels(self) -> List<Int> {
   List.filled_by(@pins.size, node => {
-    @pins[node] else @costs[node].find_min_by(cost => cost) else panic("there is a label")
+    @choices(node).min_by(label => @costs[node][label]) else panic("there is a label")
   })
 }
 
@@ -133,11 +152,12 @@ pub fn Model.worst_case(self) -> i128 {
 pub fn Model.best_move(self, labels: [Int], label: Int) -> List<Int> {
   moves = @labelings(labels.map(own => [own, label]))
   best = moves.min_by(move => (@total(move), move.count(given => given == label)))
-  copy (best else panic("the labels keep the pins"))
+  copy (best else panic("the labels are allowed"))
 }
 
 // The same move, for a problem that has too many sets to try. This is the network of Kolmogorov and
-// Zabih, cut by the graph library. The nodes on the source's side switch, and a pin is a high cost.
+// Zabih, cut by the graph library. The nodes on the source's side switch, and a label that
+// a node may not have is a high cost.
 pub fn Model.best_move_by_flow(self, labels: [Int], label: Int) -> List<Int> {
   (source, sink) = (labels.size, labels.size + 1)
   nodes = List.filled_by(labels.size, node => node)
@@ -152,8 +172,8 @@ pub fn Model.best_move_by_flow(self, labels: [Int], label: Int) -> List<Int> {
     capacities.push(u32(weight * (rows[a][label] + rows[label][b] - rows[a][b])))
   }
 
-  for node, pin in @pins {
-    price = if pin is none { prices[node] } else { 1_000_000_000 }
+  for node in nodes {
+    price = if @choices(node).has(label) { prices[node] } else { 1_000_000_000 }
     ends.push(if price < 0 { (source, node) } else { (node, sink) })
     capacities.push(u32(price.abs()))
   }
@@ -179,14 +199,14 @@ pub fn Model.best_move_by_flow(self, labels: [Int], label: Int) -> List<Int> {
 pub fn Model.optimum(self) -> Int {
   labels = List.filled_by(@tables[0].size, label => label)
   totals = @labelings(List.filled(@costs.size, labels)).map(labeling => @total(labeling))
-  totals.min() else panic("some labeling keeps the pins")
+  totals.min() else panic("some labeling is allowed")
 }
 
-// Every labeling that keeps the pins, and gives each node one of its choices.
-fn Model.labelings(self, choices: [List<Int>]) -> List<List<Int>> {
+// Every labeling that gives each node one of its candidates, and a label that it may have.
+fn Model.labelings(self, candidates: [List<Int>]) -> List<List<Int>> {
   var found: List<List<Int>> = [[]]
-  for node, labels in choices {
-    allowed = labels.filter(label => @pins[node] is none or @pins[node] == label)
+  for node, labels in candidates {
+    allowed = labels.filter(label => @choices(node).has(label))
     found = found.flat_map(start => allowed.map(label => start + [label]))
   }
 

@@ -233,7 +233,7 @@ test "the preferred labels ignore fees" {
 fn call_both(edit rng: random.Rng, edit problem: Problem, edit plain: Model) {
   (node, label) = (rng.below(plain.costs.size), rng.below(3))
   unit = max_total / 100
-  match rng.below(6) {
+  match rng.below(9) {
     0 => {
       costs = List.filled_by(3, _ => unit * rng.between(-9, 9))
       plain.costs.push(costs)
@@ -260,6 +260,14 @@ fn call_both(edit rng: random.Rng, edit problem: Problem, edit plain: Model) {
       plain.fees.push(fee)
       _ = problem.add_fee(fee.labels, fee.amount)
     }
+    5 | 6 => {
+      plain.ruled_out.add((node, label))
+      problem.rule_out(node, label)
+    }
+    7 => {
+      plain.ruled_out.swap_remove((node, label))
+      problem.allow(node, label)
+    }
     else => {
       plain.pins[node] = none
       problem.unpin(node)
@@ -273,7 +281,7 @@ test "a problem that's built in any order is the model's, and refuses only what 
   var rng = random.new(seed)
   var plain = model.random_model(edit rng, 3, 3)
   var problem = plain.problem()
-  for _ in 0..60 {
+  for _ in 0..90 {
     var wanted = copy plain
     was_accepted = {
       call_both(edit rng, edit problem, edit wanted)
@@ -286,10 +294,18 @@ test "a problem that's built in any order is the model's, and refuses only what 
       pin is not none and wanted.pins[node] is not none and wanted.pins[node] != pin
     }
 
-    expect was_accepted == (wanted.worst_case() <= 1_000_000_000_000_000_000 and not moves_a_pin)
+    leaves_no_label = any node in 0..wanted.pins.size { wanted.choices(node).is_empty() }
+    fits = wanted.worst_case() <= 1_000_000_000_000_000_000
+    expect was_accepted == (fits and not moves_a_pin and not leaves_no_label)
     if was_accepted { plain = wanted }
 
     labels = plain.random_start(edit rng)
     expect problem.pins == plain.pins and problem.breakdown(labels).total == plain.total(labels)
+    expect problem.preferred_labels() == plain.preferred_labels()
+    for node in 0..labels.size {
+      for label in 0..3 {
+        expect problem.is_ruled_out(node, label) == plain.ruled_out.has((node, label))
+      }
+    }
   }
 }

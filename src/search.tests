@@ -86,11 +86,12 @@ test "a search of hundreds of nodes and many labels is the model's, move for mov
   }
 }
 
-test "a larger solution keeps its pins, and its breakdown adds up" (seed: u64) {
+test "a larger solution keeps its pins, avoids what's ruled out, and adds up" (seed: u64) {
   var rng = random.new(seed)
   plain = model.random_model(edit rng, 80, rng.between(2, 7))
   Solution { labels, cost, .. } = solve(plain.problem())
   for node, pin in plain.pins { expect pin is none or pin == labels[node] }
+  for (node, label) in plain.ruled_out { expect labels[node] != label }
   expect cost.total == plain.total(labels) and cost.by_fee.sum() == cost.fee_total
   expect cost.total == cost.node_total + cost.edge_total + cost.fee_total
   expect cost.by_node.sum() == cost.node_total and cost.by_edge.sum() == cost.edge_total
