@@ -260,6 +260,7 @@ pub fn Problem.unpin(edit self, node: Int) fails ProblemError {
 pub fn Problem.rule_out(edit self, node: Int, label: Int) fails ProblemError {
   @check_node(node)
   @check_label(label)
+  if @is_ruled_out(node, label) { return }
   if not @has_another_label(node, label) { fail :last_label(node, label) }
   if @pins[node] == label { fail :pinned(node, label) }
 
@@ -281,9 +282,13 @@ internal fn Problem.can_take(self, node: Int, label: Int) -> Bool {
 
 fn Problem.is_ruled_out(self, node: Int, label: Int) -> Bool { @ruled_out[label].get(node) == true }
 
+// This tries the nearest labels first. If it began at 0, ruling out a run of a node's labels would
+// take time in proportion to the square of their number.
 fn Problem.has_another_label(self, node: Int, label: Int) -> Bool {
-  for other in 0..@label_count() {
-    if other != label and not @is_ruled_out(node, other) { return true }
+  for distance in 1..@label_count() {
+    (lower, higher) = (label - distance, label + distance)
+    if lower >= 0 and not @is_ruled_out(node, lower) { return true }
+    if higher < @label_count() and not @is_ruled_out(node, higher) { return true }
   }
 
   false
