@@ -35,7 +35,9 @@ pub fn solve(problem: Problem) -> Solution {
   claim search.is_solution(problem, problem.preferred_labels(), result)
   claim result.cost.total <= result.start_total == problem.exact_total(problem.preferred_labels())
 
-  // Nobody loses a pin, and no total is lower than this one if there are only two labels.
+  // Nobody gets a ruled-out label or loses a pin, and no total is lower than this one if there are
+  // only two labels.
+  claim every node, given in result.labels { not problem.rules_out(node, given) }
   claim every node, pin in problem.pins {
     if pin is some(held) { result.labels[node] == held }
   }
@@ -60,6 +62,10 @@ pub fn solve_from(problem: Problem, start: [Int]) -> Solution fails ProblemError
     result.cost.total <= result.start_total == problem.exact_total(start)
   }
 
+  claim if succeeds {
+    every node, given in result.labels { not problem.rules_out(node, given) }
+  }
+
   search.solve_from(problem, start)
 }
 
@@ -72,6 +78,9 @@ pub fn expand(problem: Problem, labels: [Int], label: Int) -> List<Int> fails Pr
   claim succeeds == (problem.allows(labels) and problem.has_label(label))
   claim if succeeds { expansion.is_best_move(problem, labels, label, result) }
   claim if succeeds { problem.exact_total(result) <= problem.exact_total(labels) }
+  claim if succeeds {
+    every node, given in result { not problem.rules_out(node, given) }
+  }
 
   expansion.expand(problem, labels, label)
 }

@@ -323,7 +323,7 @@ fn Outcomes.to_share(self, forward: Int) -> Int { @only_from - @both - forward }
 
 // The claims are written in terms of these definitions, which are never compiled.
 
-// Whether `after` comes from switching some unpinned nodes to the label.
+// Whether `after` comes from switching to the label some of the nodes that may have it.
 pub spec fn is_move(problem: Problem, before: [Int], label: Int, after: [Int]) -> Bool {
   problem.allows(after)
     and every node, given in after { given == label or given == label_at(before, node) }

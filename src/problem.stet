@@ -44,12 +44,19 @@ pub type Problem {
   claim every pin in @pins {
     if pin is some(label) { 0 <= label < @costs.size }
   }
+  claim @ruled_out.size == @costs.size and every column in @ruled_out { column.size <= @node_count }
+  // Every node has a label that it may have, so there's always an answer.
+  claim every node, pin in @pins {
+    if pin is some(label) { not is_marked(@ruled_out, node, label) }
+  }
+  claim every node in 0..@node_count { has_label_left(@ruled_out, node) }
   claim every fee in @fees { is_valid_fee(fee.labels, fee.amount, @costs.size) }
   claim @node_count <= max_count and @edges.size <= max_count
   claim 0 <= @headroom <= max_total
     and @headroom == max_total - worst_case_of(@node_count, @costs, @edges, @tables, @fees)
   // Only `unpin` lets a pin go. This also covers the methods that are added later.
   claim every method except [unpin] { keeps_pins(old @pins, @pins) }
+  claim every method except [rule_out, allow] { @ruled_out == old @ruled_out }
 
 // What a labeling costs. `by_node` adds up to `node_total`, `by_edge` to `edge_total` and `by_fee`
 // to `fee_total`, and those three add up to `total`. A fee that isn't paid has 0 in `by_fee`.
@@ -130,6 +137,10 @@ pub fn Problem.add_node(edit self, costs: [Int]) -> Size fails ProblemError {
 
   claim if succeeds {
     every label, cost in costs { @cost(result, label) == cost }
+  }
+
+  claim if succeeds {
+    every label in 0..@label_count() { not @rules_out(result, label) }
   }
 
   claim every node in 0..old @node_count {
@@ -230,7 +241,10 @@ pub fn Problem.add_fee(edit self, labels: [Int], amount: Int) -> Size fails Prob
 pub fn Problem.pin(edit self, node: Int, label: Int) fails ProblemError {
   claim never panics
   claim succeeds
-    == (@has_node(node) and @has_label(label) and ((old @pins)[node] else label) == label)
+    == (@has_node(node)
+      and @has_label(label)
+      and ((old @pins)[node] else label) == label
+      and not @rules_out(node, label))
   claim if fails { identical(self, old self) }
   claim if succeeds {
     identical(self, Problem { ..old self, pins: (old @pins).with_item_at(node, label) })
@@ -258,6 +272,19 @@ pub fn Problem.unpin(edit self, node: Int) fails ProblemError {
 // Keeps a node from having a label, whatever that costs. It can't be the last label that the node
 // has left, or the one that it's pinned to.
 pub fn Problem.rule_out(edit self, node: Int, label: Int) fails ProblemError {
+  claim never panics
+  claim succeeds
+    == (@has_node(node)
+      and @has_label(label)
+      and @pins[node] != label
+      and (old self).leaves_another(node, label))
+  claim if fails { identical(self, old self) }
+  claim if succeeds {
+    @rules_out(node, label) and differ_only_at(old self, self, node, label)
+  }
+
+  claim identical(self, Problem { ..old self, ruled_out: @ruled_out })
+
   @check_node(node)
   @check_label(label)
   if @is_ruled_out(node, label) { return }
@@ -270,6 +297,15 @@ pub fn Problem.rule_out(edit self, node: Int, label: Int) fails ProblemError {
 
 // Undoes `rule_out`. It does nothing if the label isn't ruled out for the node.
 pub fn Problem.allow(edit self, node: Int, label: Int) fails ProblemError {
+  claim never panics
+  claim succeeds == (@has_node(node) and @has_label(label))
+  claim if fails or not (old self).rules_out(node, label) { identical(self, old self) }
+  claim if succeeds {
+    not @rules_out(node, label) and differ_only_at(old self, self, node, label)
+  }
+
+  claim identical(self, Problem { ..old self, ruled_out: @ruled_out })
+
   @check_node(node)
   @check_label(label)
   if @is_ruled_out(node, label) { @ruled_out[label][node] = false }
@@ -285,7 +321,14 @@ fn Problem.is_ruled_out(self, node: Int, label: Int) -> Bool { @ruled_out[label]
 // This tries the nearest labels first. If it began at 0, ruling out a run of a node's labels would
 // take time in proportion to the square of their number.
 fn Problem.has_another_label(self, node: Int, label: Int) -> Bool {
+  proved require @has_label(label)
+  claim result == @leaves_another(node, label)
+
   for distance in 1..@label_count() {
+    invariant every other in 0..@label_count() {
+      if label - distance < other < label + distance { other == label or @rules_out(node, other) }
+    }
+
     (lower, higher) = (label - distance, label + distance)
     if lower >= 0 and not @is_ruled_out(node, lower) { return true }
     if higher < @label_count() and not @is_ruled_out(node, higher) { return true }
@@ -308,8 +351,23 @@ fn Problem.cheapest_label(self, node: Int) -> Int {
   claim @has_label(result) and @is_cheapest(node, result)
 
   var best = 0
-  while @is_ruled_out(node, best) { best += 1 }
+  while @is_ruled_out(node, best) {
+    invariant @has_label(best) and every lower in 0..best { @rules_out(node, lower) }
+    decreases @label_count() - best
+
+    best += 1
+  }
+
   for label in best + 1..@label_count() {
+    invariant 0 <= best < label and not @rules_out(node, best)
+    invariant every other in 0..label {
+      @rules_out(node, other) or @cost(node, best) <= @cost(node, other)
+    }
+
+    invariant every lower in 0..best {
+      @rules_out(node, lower) or @cost(node, best) < @cost(node, lower)
+    }
+
     if @is_ruled_out(node, label) { continue }
     if @node_cost(node, label) < @node_cost(node, best) { best = label }
   }
@@ -446,6 +504,32 @@ spec fn keeps_pins(before: [Int?], after: [Int?]) -> Bool {
   before.size <= after.size and every node, pin in before { pin is none or after[node] == pin }
 }
 
+spec fn is_marked(columns: [List<Bool>], node: Int, label: Int) -> Bool {
+  0 <= label < columns.size and 0 <= node < columns[label].size and columns[label][node]
+}
+
+spec fn has_label_left(ruled_out: [List<Bool>], node: Int) -> Bool {
+  any label in 0..ruled_out.size { not is_marked(ruled_out, node, label) }
+}
+
+pub spec fn Problem.rules_out(self, node: Int, label: Int) -> Bool {
+  is_marked(@ruled_out, node, label)
+}
+
+// Whether the node has some other label that isn't ruled out.
+pub spec fn Problem.leaves_another(self, node: Int, label: Int) -> Bool {
+  any other in 0..@costs.size { other != label and not @rules_out(node, other) }
+}
+
+// Whether the two rule out the same, apart from this label for this node.
+pub spec fn differ_only_at(before: Problem, after: Problem, node: Int, label: Int) -> Bool {
+  every at: Int {
+    every other: Int {
+      (at == node and other == label) or after.rules_out(at, other) == before.rules_out(at, other)
+    }
+  }
+}
+
 pub spec fn is_valid_fee(labels: [Int], amount: Int, label_count: Int) -> Bool {
   labels.size >= 1 and amount >= 0 and every label in labels { 0 <= label < label_count }
 }
@@ -458,21 +542,29 @@ pub spec fn Problem.is_labeling(self, labels: [Int]) -> Bool {
   labels.size == @node_count and every label in labels { @has_label(label) }
 }
 
-// Whether this is a labeling that keeps the pins.
+// Whether this is a labeling that has no ruled-out label, and keeps the pins.
 pub spec fn Problem.allows(self, labels: [Int]) -> Bool {
-  @is_labeling(labels) and every node, pin in @pins {
-    if pin is some(held) { labels[node] == held }
-  }
+  @is_labeling(labels)
+    and (every node, label in labels { not @rules_out(node, label) })
+    and every node, pin in @pins {
+      if pin is some(held) { labels[node] == held }
+    }
 }
 
 pub spec fn Problem.cost(self, node: Int, label: Int) -> Int {
   if 0 <= node < @node_count and @has_label(label) { @costs[label][node] } else { 0 }
 }
 
-// Whether no label costs the node less, and no lower one costs it the same.
+// Whether this is among the labels that aren't ruled out for the node, none of those costs it less,
+// and no lower one costs it the same.
 pub spec fn Problem.is_cheapest(self, node: Int, label: Int) -> Bool {
-  (every other in 0..@costs.size { @cost(node, label) <= @cost(node, other) })
-    and every lower in 0..label { @cost(node, label) < @cost(node, lower) }
+  not @rules_out(node, label)
+    and (every other in 0..@costs.size {
+      @rules_out(node, other) or @cost(node, label) <= @cost(node, other)
+    })
+    and every lower in 0..label {
+      @rules_out(node, lower) or @cost(node, label) < @cost(node, lower)
+    }
 }
 
 pub spec fn Problem.penalty(self, edge: Edge, from_label: Int, to_label: Int) -> Int {

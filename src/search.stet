@@ -133,7 +133,7 @@ pub spec fn cannot_help(problem: Problem, labels: [Int], label: Int) -> Bool {
   }
 }
 
-// Whether no labeling that keeps the pins is cheaper.
+// Whether no labeling that the problem allows is cheaper.
 pub spec fn is_optimum(problem: Problem, labels: [Int]) -> Bool {
   every other: List<Int> {
     if problem.allows(other) { problem.exact_total(labels) <= problem.exact_total(other) }

@@ -314,7 +314,10 @@ proof fn proposal_or_nothing_is_best(
   most: Int,
 ) {
   require problem.allows(labels), problem.has_label(label), offers.size == labels.size
-  require every node, offer in offers { offer == (problem.pins[node] else label) }
+  require every node, offer in offers {
+    offer == if problem.can_take(node, label) { label } else { labels[node] }
+  }
+
   require saves_most(problem, labels, offers, moved, most)
 
   spec helps = problem.exact_total(moved) < problem.exact_total(labels)
