@@ -164,6 +164,7 @@ pub fn Problem.add_node(edit self, costs: [Int]) -> Size fails ProblemError {
   @node_count += 1
   prove costs_of(@costs, @node_count - 1) == costs
   prove every node in 0..old @node_count { costs_of(@costs, node) == costs_of(old @costs, node) }
+  proof new_node_adds_its_limit(old @costs, @costs, old @node_count)
   @node_count - 1
 }
 

@@ -26,6 +26,14 @@ pub spec fn Problem.limit_of_edges(self, done: Int) -> Int {
 
 pub spec fn Problem.limit_of_fees(self) -> Int { @fees.sum(fee => fee.amount) }
 
+proof fn new_node_adds_its_limit(before: [List<Int>], after: [List<Int>], count: Int) {
+  require count >= 0
+  require every node in 0..count { costs_of(after, node) == costs_of(before, node) }
+  claim range_list(0, count + 1).sum(node => largest_size(costs_of(after, node)))
+    == range_list(0, count).sum(node => largest_size(costs_of(before, node)))
+      + largest_size(costs_of(after, count))
+}
+
 pub proof fn limits_fit(problem: Problem, nodes: Int, edges: Int) {
   require 0 <= nodes <= problem.node_count, 0 <= edges <= problem.edges.size
   claim problem.limit_of_nodes(nodes) >= 0 and problem.limit_of_edges(edges) >= 0
