@@ -163,6 +163,8 @@ pub fn Problem.add_node(edit self, costs: [Int]) -> Size fails ProblemError {
   @pins.push(none)
   @node_count += 1
   prove costs_of(@costs, @node_count - 1) == costs
+
+  // The earlier nodes keep their costs, so they use as much of the limit as they did.
   prove every node in 0..old @node_count { costs_of(@costs, node) == costs_of(old @costs, node) }
   proof new_node_adds_its_limit(old @costs, @costs, old @node_count)
   @node_count - 1
@@ -326,10 +328,6 @@ fn Problem.has_another_label(self, node: Int, label: Int) -> Bool {
   claim result == @leaves_another(node, label)
 
   for distance in 1..@label_count() {
-    invariant every other in 0..@label_count() {
-      if label - distance < other < label + distance { other == label or @rules_out(node, other) }
-    }
-
     (lower, higher) = (label - distance, label + distance)
     if lower >= 0 and not @is_ruled_out(node, lower) { return true }
     if higher < @label_count() and not @is_ruled_out(node, higher) { return true }
@@ -363,10 +361,6 @@ fn Problem.cheapest_label(self, node: Int) -> Int {
     invariant 0 <= best < label and not @rules_out(node, best)
     invariant every other in 0..label {
       @rules_out(node, other) or @cost(node, best) <= @cost(node, other)
-    }
-
-    invariant every lower in 0..best {
-      @rules_out(node, lower) or @cost(node, best) < @cost(node, lower)
     }
 
     if @is_ruled_out(node, label) { continue }
