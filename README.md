@@ -1,7 +1,8 @@
 # smoothlabels
 A Stet package that cleans up noisy guesses about pixels, parcels of land or sensor states. You give
 each node a cost for each label, and each edge a penalty for disagreement. You can also charge a fee
-for using a label at all. It returns a label for each node, and a breakdown of what those cost.
+for using a label at all, or rule out a label for one node. It returns a label for each node, and a
+breakdown of what those cost.
 
 The method is alpha expansion. It takes one label at a time, and uses a minimum cut to choose the
 best set of nodes to switch to it, until no label helps. With two labels that's the true optimum.
@@ -29,6 +30,11 @@ fn main() {
   _ = problem.add_fee([1], 11)
   with_fee = smoothlabels.solve(problem)
   Console.print("{with_fee.labels} costs {with_fee.cost.total}")  // [0, 0, 0, 0, 0] costs 15
+
+  // If the last reading can't be "off", that fee has to be paid.
+  problem.rule_out(4, 0)
+  forced = smoothlabels.solve(problem)
+  Console.print("{forced.labels} costs {forced.cost.total}")  // [0, 0, 0, 1, 1] costs 16
 }
 ```
 
@@ -45,11 +51,13 @@ demo/main.stet cleans up a map. Build it with `stet build demo/main.stet -o tmp/
 | `problem.add_edge(from, to, weight, table)` | Adds an edge, which costs its weight (1 by default) times its table's penalty. |
 | `problem.add_table(penalties)` | Returns a number to give as `table`, for edges that shouldn't use the first. |
 | `problem.add_fee(labels, amount)` | Adds a fee and returns its number, from 0. A labeling pays it once if any node, even a pinned one, has any of these labels. Fees may overlap, and each is charged on its own. The amount can't be negative. |
-| `problem.pin(node, label)`, `unpin(node)` | Holds a node to a label, or lets it go. |
-| `solve(problem)` | Searches from `problem.preferred_labels()`, where each node has its pin or its cheapest label, ignoring edges and fees. |
-| `solve_from(problem, labels)` | Searches from your labels, which have to keep the pins. |
-| `expand(problem, labels, label)` | Makes one move, and returns the new labels. |
-| `problem.breakdown(labels)` | Prices any labeling. |
+| `problem.pin(node, label)`, `unpin(node)` | Holds a node to a label, or lets it go. Pinning it to a label that's ruled out for it fails with `:ruled_out(node, label)`. |
+| `problem.rule_out(node, label)` | Keeps that node from having that label, whatever it costs. Twice is the same as once. It fails with `:last_label(node, label)` if the node has no other label left, or else with `:pinned(node, label)` if it's pinned to this one. |
+| `problem.allow(node, label)` | Undoes `rule_out`, and does nothing if the label isn't ruled out. Both calls refuse an unknown node, and then an unknown label. |
+| `solve(problem)` | Searches from `problem.preferred_labels()`, where each node has its pin or its cheapest label that isn't ruled out, ignoring edges and fees. |
+| `solve_from(problem, labels)` | Searches from your labels, which have to keep the pins. If any is ruled out, it fails with `:ruled_out(node, label)` for the lowest such node. |
+| `expand(problem, labels, label)` | Makes one move from labels that `solve_from` would accept, and returns the new labels. |
+| `problem.breakdown(labels)` | Prices any labeling, even one that breaks a pin or has a ruled-out label. |
 
 A `Solution` has the `labels`, their `cost`, the `start_total`, and the `moves`, each with its
 `label`, the number of nodes that it `switched`, and the `total` after it. The cost is a `Breakdown`,
@@ -57,8 +65,9 @@ with `total`, `node_total`, `edge_total`, `fee_total`, `by_node`, `by_edge` and 
 for a fee that isn't paid. Every `total` includes the fees, and so does `start_total`.
 
 So that nothing overflows, a node, an edge or a fee is refused if the largest costs and penalties,
-ignoring signs, and all the fees would add up to more than 10^18. To force a label, use a pin and not
-a huge cost. A problem can have two billion nodes, as many edges, and any number of fees.
+ignoring signs, and all the fees would add up to more than 10^18. To force a label or forbid one, use
+`pin` or `rule_out` and not a huge cost. They use none of that limit, though a ruled-out label's cost
+still counts. A problem can have two billion nodes, as many edges, and any number of fees.
 
 ## Speed
 A noisy picture of a million pixels takes about 1 s with two labels, and 10 s with eight, on one core.
@@ -86,13 +95,18 @@ one way of disagreeing, heavy edges on a strip or a grid take up to 1 s for 100,
 ## What you can rely on
 **Proved,** for every problem, with or without fees, as long as memory and time don't run out:
 - **You get an answer.** `solve`, `solve_from` and `expand` always end, with no panic and no overflow.
-  `solve` never fails, and the other two fail only on labels that don't fit the problem or its pins.
+  `solve` never fails, and the other two fail only on labels that don't fit the problem, break a pin
+  or are ruled out.
 - **Pinned nodes keep their labels.** Only `unpin` lets a pin go, and only the one that you name.
+- **No search or move gives a node a label that's ruled out for it.** Only `rule_out` and `allow`
+  change what's ruled out, and only for the node and the label that you name. Given a real node and
+  label, `allow` always succeeds, and `rule_out` is refused only for the node's last label or its pin.
 - **The total never rises.** `start_total` is the cost of your start, or of the preferred labels. The
   `moves` lead from there to your result, and each has its step's real total and `switched` count.
-- **Each move switches a best set of nodes,** with the fees counted, and only the nodes that every
-  best set has. When the search ends, no set of nodes could lower the total by switching to one label.
-- **With two labels,** no labeling that keeps the pins is cheaper.
+- **Each move switches a best set of the nodes that may take its label,** with the fees counted, and
+  only the nodes that every best set has. When the search ends, no set of nodes could lower the total
+  by switching to one label that they may take.
+- **With two labels,** no labeling that keeps the pins and avoids what's ruled out is cheaper.
 - **A breakdown is the exact cost of its labels,** and its parts add up to its total.
 - **Each fee is paid exactly once** if any node has any of its labels, and otherwise not at all.
 - **A well-formed table is accepted exactly when it keeps the triangle inequality,** and the three
@@ -110,8 +124,10 @@ Each cut is also checked against its flow as the search runs, and that check is 
   slow/speed.stet.
 - The order in which labels take their turns, and that the search makes no more moves than it needs
   to see that none helps.
-- Which error a malformed call gets, which of several broken triangles is named, and the messages.
+- Which error a refused call gets, which of several broken triangles or ruled-out labels is named,
+  and the messages.
 
 The tests compare whole searches with brute force on a few nodes, with the graph library's cuts on
 hundreds of nodes and up to nine labels, and with dynamic programming on a million nodes and two or
-five labels. The first two have random fees. Nothing near two billion nodes has been run.
+five labels. The first two have random fees and ruled-out labels. Nothing near two billion nodes has
+been run.
