@@ -103,14 +103,17 @@ one way of disagreeing, heavy edges on a strip or a grid take up to 1 s for 100,
   label, `allow` always succeeds, and `rule_out` is refused only for the node's last label or its pin.
 - **The total never rises.** `start_total` is the cost of your start, or of the preferred labels. The
   `moves` lead from there to your result, and each has its step's real total and `switched` count.
-- **Each move switches a best set of the nodes that may take its label,** with the fees counted, and
-  only the nodes that every best set has. When the search ends, no set of nodes could lower the total
-  by switching to one label that they may take.
-- **With two labels,** no labeling that keeps the pins and avoids what's ruled out is cheaper.
+- **Each move switches a best set of the nodes that may take its label,** with the fees counted. If
+  several sets tie, it switches the smallest. When the search ends, no set of nodes could lower the
+  total by switching to one label that they may take.
+- **If the problem has just two labels, a search finds the cheapest labeling** that keeps the pins and
+  avoids what's ruled out. With more, its answer can cost far more than the cheapest, even if you've
+  ruled out all but two labels for each node.
 - **A breakdown is the exact cost of its labels,** and its parts add up to its total.
 - **Each fee is paid exactly once** if any node has any of its labels, and otherwise not at all.
-- **A well-formed table is accepted exactly when it keeps the triangle inequality,** and the three
-  labels that a refusal names really do break it. The ready-made tables hold what's described above.
+- **A table that breaks the triangle inequality is refused,** and the three labels that a refusal
+  names really do break it. Any other is accepted if it's square and not empty, agreement costs 0 and
+  nothing is negative. The ready-made tables hold what's described above.
 - **A problem holds just what you put in it,** and a refused call changes nothing. A valid node, edge or
   fee is refused exactly when it would pass a limit, counting each table's true largest penalty.
   Building a problem and pricing a labeling never panic, except that `Penalties.uniform` and `linear`
@@ -121,11 +124,12 @@ Each cut is also checked against its flow as the search runs, and that check is 
 **Only tested:**
 - Speed. The proof that a search ends gives no useful bound on its time or memory. Several hundred
   large problems with two labels are held to a time limit, with fees and without, in test/ and
-  slow/speed.stet.
+  slow/speed.stet. REVIEWS.md has problems that take minutes, well over the times above.
 - The order in which labels take their turns, and that the search makes no more moves than it needs
   to see that none helps.
 - Which error a refused call gets, which of several broken triangles or ruled-out labels is named,
   and the messages.
+- That a new problem starts with no fees, and that the limits are 10^18 and two billion.
 
 The tests compare whole searches with brute force on a few nodes, with the graph library's cuts on
 hundreds of nodes and up to nine labels, and with dynamic programming on a million nodes and two or
