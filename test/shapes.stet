@@ -4,6 +4,7 @@
 import random
 import smoothlabels { Penalties, Problem }
 import tasks
+import /bench/orders { Order }
 
 // The slowest takes under 2 s, and most take under 0.1 s.
 const time_limit = 15s
@@ -13,6 +14,9 @@ pub type Shape = ring | doubled_chain | ladder | strip | band | grid | tree | wh
 pub type Costs = noise | quarters | halves | ends | one_against_all | sparse
 
 pub type Weights = medium | equal | heavy | mixed
+
+// Light edges that skip along the shape, so that its shortest paths are its narrowest.
+pub type Shortcuts = lags | near | far | hubs
 
 // A one-way table charges for just one of the two ways to disagree. Those problems are slower, as
 // README.md says, so they're smaller.
@@ -29,6 +33,8 @@ pub data Case {
   table: Table,
   seed: Int,
   scale: Int = 1,
+  shortcuts: Shortcuts? = none,
+  order: Order = :natural,
 }
 
 data Stopped { case: Case, why: Text }
@@ -43,6 +49,26 @@ pub fn check_all(weights: Weights, with_fees: Bool = false) {
         case = Case { shape, costs, weights, table, seed: rng.below(1_000) }
         if with_fees { check_with_fees(case) } else { check(case) }
       }
+    }
+  }
+}
+
+// Gives each shape each kind of shortcuts, and draws the rest of the case.
+pub fn check_with_shortcuts(seed: Int, with_fees: Bool = false) {
+  var rng = random.new(seed)
+  for shape in Shape.all {
+    for shortcuts in Shortcuts.all {
+      case = Case {
+        shape,
+        costs: Costs.all[rng.below(Costs.all.size)],
+        weights: Weights.all[rng.below(Weights.all.size)],
+        table: Table.all[rng.below(Table.all.size)],
+        seed: rng.below(1_000),
+        shortcuts,
+        order: Order.all[rng.below(Order.all.size)],
+      }
+
+      if with_fees { check_with_fees(case) } else { check(case) }
     }
   }
 }
@@ -86,7 +112,25 @@ fn problem_for(case: Case) -> Problem {
     }
   }
 
-  problem
+  if case.shortcuts is some(shortcuts) { shortcuts.add_to(edit problem, edit rng) }
+  case.order.apply(problem)
+}
+
+fn Shortcuts.add_to(self, edit problem: Problem, edit rng: random.Rng) {
+  count = problem.node_count
+  hubs = List.filled_by(if self == :hubs { 2 } else { 0 }, _ => problem.add_node([0, 0]))
+  for node in 1..count {
+    others: List<Int> = match self {
+      :lags => [node - 60, node - 1_440, node - 10_080]
+      :near => [node - rng.between(1, 1_000)]
+      :far => [rng.below(node)]
+      :hubs => [hubs[0], hubs[1]]
+    }
+
+    for from in others {
+      if from >= 0 { problem.add_edge(from, node, weight: rng.between(1, 3)) }
+    }
+  }
 }
 
 fn Table.penalties(self, edit rng: random.Rng) -> Penalties {
