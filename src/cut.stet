@@ -8,6 +8,7 @@ part proofs/depths, proofs/forest, proofs/growth, proofs/paths
 
 import ./network { Arc, Network, Wire, max_amount }
 import ./stored { Stored }
+import ./sweeps
 import ./waves
 
 type Side = source | sink | free
@@ -42,7 +43,7 @@ type Forest<Id: Stored> {
 // maximum flow in the network.
 //
 // Heavy edges can make the paths long and thin. So once the trees have taken `patience` steps for
-// each node and arc, the excess is pooled where they were growing, and moved on in waves. Then they
+// each node and arc, the excess is swept along the widest routes, and moved on in waves. Then they
 // start again. `has_hubs` tunes the waves for nodes with very many arcs, and doesn't change the
 // set.
 pub fn source_side<Id: Stored>(
@@ -69,9 +70,10 @@ pub fn source_side<Id: Stored>(
     forest.nodes[node].is_active = false
     forest.grow(edit network, node)
     if forest.should_restart() {
-      forest.active.push_front(node)
-      network.pool_excess(forest.active.map(center => center))
-      waves.run(edit network, has_hubs)
+      if sweeps.run(edit network, 1) and sweeps.run(edit network, -1) {
+        waves.run(edit network, has_hubs)
+      }
+
       forest = Forest<Id>.new(network.excess, allowance)
     }
   }
@@ -97,7 +99,14 @@ fn Forest.new(excess: [Int], steps_left: Int) -> Forest<Id> {
 }
 
 // Once the steps have run out, it doesn't matter by how many.
-fn Forest.spend(edit self, steps: Size) { @steps_left = @steps_left.saturating_sub(steps) }
+fn Forest.spend(edit self, steps: Size, cost: u8 = 1) {
+  @steps_left = @steps_left.saturating_sub(steps * Int(cost))
+}
+
+// A long path is a sign that moving the excess in bulk would be quicker, so its steps cost more.
+fn step_cost(length: Size) -> u8 {
+  if length > 100 { 8 } else { 1 }
+}
 
 // Every start has to fill a path or finish, or else the search could go round forever.
 fn Forest.should_restart(self) -> Bool { @steps_left < 0 and @paths_filled > 0 }
@@ -264,7 +273,7 @@ fn Forest.send_to_root(edit self, edit network: Network<Id>, start: Size, amount
     spec network_before = network
     link = @nodes[node].link.int()
     network.send(link, amount)
-    @spend(1)
+    @spend(1, step_cost(@nodes[node].depth.int()))
     if network.arcs[link].room == 0 {
       @nodes[node].role = :orphan
       @orphans.push_front(node)
@@ -415,7 +424,7 @@ fn Forest.measure_depth(edit self, start: Size) -> Size? {
     steps += 1
   }
 
-  @spend(steps)
+  @spend(steps, step_cost(steps))
   if @nodes[top].role == :orphan { return none }
   proof fresh_depth_is_true(before, @paths_filled, top)
   @nodes[top].stamp = @paths_filled

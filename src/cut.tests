@@ -4,7 +4,7 @@ import ./stored { Narrow, Wide }
 
 data Pipe { from: Size, to: Size, forward: Int, backward: Int }
 
-// With the least patience, even a small network is often pooled partway through.
+// With the least patience, even a small network is often swept partway through.
 fn cut_of(excess: [Int], pipes: [Pipe], patience: Int = 1) -> List<Bool> {
   narrow = cut_with<Narrow>(excess, pipes, patience)
   expect cut_with<Wide>(excess, pipes, patience) == narrow

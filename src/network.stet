@@ -153,24 +153,12 @@ pub fn Network.send(edit self, arc: Size, amount: Int) {
 
 pub fn Network.add_excess(edit self, node: Size, amount: Int) { @excess[node] += amount }
 
-// Passes each node's excess toward the first of the centers that it's connected to, as far as
-// there's room. This lets small amounts cancel or travel together, when each would otherwise need a
-// long path of its own. On a chain or a tree it finds a maximum flow by itself, in one pass.
-pub fn Network.pool_excess(edit self, centers: [Size]) {
-  proved require @imbalance() <= max_amount, every center in centers { center < @excess.size }
-  claim never panics
-  claim terminates
-  claim @is_flow_from(old self) and @imbalance() <= (old self).imbalance()
+// Excess is moved in bulk one sign at a time, and what a node has of that sign is its load.
+pub fn Network.has_load(self, sign: Int, node: Size) -> Bool { @excess[node].sign() == sign }
 
-  var is_seen = List.filled(@excess.size, false)
-  for center in centers {
-    invariant @is_flow_from(old self) and @imbalance() <= (old self).imbalance()
-
-    if is_seen[center] { continue }
-    for down in reverse @spanning_arcs(center, edit is_seen) {
-      @pass_excess(@arcs[down].twin.int())
-    }
-  }
+// How much excess of this sign could pass along an arc. A shortfall moves against the flow.
+pub fn Network.room_for(self, sign: Int, arc: Size) -> Int {
+  @arcs[if sign > 0 { arc } else { @arcs[arc].twin.int() }].room
 }
 
 // Passes as much as fits of the excess at an arc's tail to its head, whichever its sign.
@@ -185,32 +173,6 @@ pub fn Network.pass_excess(edit self, arc: Size) {
   @send(arc, amount)
   @excess[tail] -= amount
   @excess[head] += amount
-}
-
-// The arcs of a breadth-first tree, from parent to child, and each before those below it. The list
-// is also the search's queue.
-fn Network.spanning_arcs(self, root: Size, edit is_seen: [Bool]) -> List<Size> {
-  proved require root < @excess.size, is_seen.size == @excess.size
-  claim never panics
-  claim terminates
-  claim every arc in result { arc < @arcs.size }
-
-  var found = List<Size>(), node = root, done = 0
-  is_seen[root] = true
-  loop {
-    decreases is_seen.count(seen => not seen) + found.size - done
-
-    for arc in @first_arc(node)..@end_arc(node) {
-      (head, twin, room) = (@arcs[arc].head.int(), @arcs[arc].twin.int(), @arcs[arc].room)
-      if is_seen[head] or (room == 0 and @arcs[twin].room == 0) { continue }
-      is_seen[head] = true
-      found.push(arc)
-    }
-
-    if done == found.size { return found }
-    node = @arcs[found[done]].head.int()
-    done += 1
-  }
 }
 
 // The claims are written in terms of these definitions, which are never compiled.

@@ -33,7 +33,7 @@ pub fn run<Id: Stored>(edit network: Network<Id>, has_hubs: Bool = false) {
 
   for count in 0..most_waves {
     var wave = Wave.new(network, sign: if count % 2 == 0 { 1 } else { -1 }, has_hubs: has_hubs)
-    if not wave.queue.any(node => wave.has_load(network, node)) { return }
+    if not wave.queue.any(node => network.has_load(wave.sign, node)) { return }
     wave.roll(edit network)
   }
 }
@@ -60,7 +60,7 @@ fn Wave.new<Id: Stored>(network: Network<Id>, sign: Int, has_hubs: Bool = false)
     queue.push_front(node)
     for arc in network.first_arc(node)..network.end_arc(node) {
       neighbor = network.arcs[arc].head.int()
-      if heights[neighbor] != stranded or room_for(network, -sign, arc) == 0 { continue }
+      if heights[neighbor] != stranded or network.room_for(-sign, arc) == 0 { continue }
       heights[neighbor] = heights[node].saturating_add(1)
       found.push(neighbor)
     }
@@ -86,7 +86,7 @@ fn Wave.roll<Id: Stored>(edit self, edit network: Network<Id>) {
 
     @is_queued[node] = false
     steps_left -= 1
-    if not @has_load(network, node) { continue }
+    if not network.has_load(@sign, node) { continue }
     steps_left -= @unload(edit network, node)
   }
 }
@@ -107,7 +107,7 @@ fn Wave.unload<Id: Stored>(edit self, edit network: Network<Id>, node: Size) -> 
   for tried in 0..end - first {
     arc = if next < end { next } else { first }
     next = arc + 1
-    if room_for(network, @sign, arc) == 0 { continue }
+    if network.room_for(@sign, arc) == 0 { continue }
     neighbor = network.arcs[arc].head.int()
     if @heights[neighbor] >= @heights[node] {
       lowest = min(lowest, @heights[neighbor])
@@ -130,15 +130,6 @@ fn Wave.unload<Id: Stored>(edit self, edit network: Network<Id>, node: Size) -> 
   }
 
   end - first
-}
-
-fn Wave.has_load<Id: Stored>(self, network: Network<Id>, node: Size) -> Bool {
-  network.excess[node].sign() == @sign
-}
-
-// How much excess of this sign could pass along an arc. A shortfall moves against the flow.
-fn room_for<Id: Stored>(network: Network<Id>, sign: Int, arc: Size) -> Int {
-  network.arcs[if sign > 0 { arc } else { network.arcs[arc].twin.int() }].room
 }
 
 spec fn Wave.fits<Id: Stored>(self, network: Network<Id>) -> Bool {

@@ -1,0 +1,121 @@
+// Moves excess in bulk along the widest routes, however long they are.
+//
+// A search for short paths prefers a light edge that skips ahead to the heavy ones that could carry
+// everything. A sweep instead ranks the nodes by how much they could pass on, in the maximum
+// adjacency order of Fujishige, and passes each load down that ranking. Small amounts merge or
+// cancel on the way. It needn't reach a maximum flow, since cut.stet finishes whatever is left.
+
+import ./network { Network, max_amount }
+import ./stored { Stored }
+
+// Widths that are within a factor of four count as equal, and those nodes are ranked as they come.
+const tier_count = 33
+
+// The width of a node that has been ranked.
+const ranked = -1
+
+// A node's width is what it can absorb, and the room on its arcs to the nodes that are ranked so
+// far. It waits in the tier for that width, and `top` is the highest tier that may have any nodes.
+type Ranking { widths: List<Int>, tiers: List<Deque<Size>>, top: Size = 0 }
+
+// Moves the loads, which are the excesses that have this sign, toward those that have the other.
+// Returns false if none had a way there. It takes time in proportion to the network's size.
+pub fn run<Id: Stored>(edit network: Network<Id>, sign: Int) -> Bool {
+  proved require -1 <= sign <= 1, network.imbalance() <= max_amount
+  claim never panics
+  claim terminates
+  claim network.is_flow_from(old network) and network.imbalance() <= (old network).imbalance()
+
+  nodes = widest_first(network, sign)
+  var is_ahead = List.filled(network.excess.size, false), has_loads = false
+  for node in nodes { is_ahead[node] = true }
+  for node in reverse nodes {
+    invariant network.is_flow_from(old network) and network.imbalance() <= (old network).imbalance()
+
+    is_ahead[node] = false
+    for arc in network.first_arc(node)..network.end_arc(node) {
+      invariant network.is_flow_from(old network)
+      invariant network.imbalance() <= (old network).imbalance()
+
+      if not network.has_load(sign, node) { break }
+      if not is_ahead[network.arcs[arc].head.int()] { continue }
+      network.pass_excess(arc)
+      has_loads = true
+    }
+  }
+
+  has_loads
+}
+
+// The nodes that have a way to get rid of a load. Each is the widest, given those before it.
+fn widest_first<Id: Stored>(network: Network<Id>, sign: Int) -> List<Size> {
+  proved require -1 <= sign <= 1, network.imbalance() <= max_amount
+  claim never panics
+  claim terminates
+  claim every node in result { node < network.excess.size }
+
+  count = network.excess.size
+  var ranking = Ranking { widths: List.filled(count, 0), tiers: List.filled(tier_count, Deque()) }
+  for node, amount in network.excess {
+    invariant ranking.fits(count)
+
+    if network.has_load(-sign, node) { ranking.widen(node, amount.abs()) }
+  }
+
+  // A node is put in a tier at most once for itself and once for each arc.
+  var nodes = List<Size>()
+  for _ in 0..count + network.arcs.size {
+    invariant ranking.fits(count) and every node in nodes { node < count }
+
+    node = ranking.pop() else break
+    if replace(edit ranking.widths[node], ranked) == ranked { continue }
+    nodes.push(node)
+    for arc in network.first_arc(node)..network.end_arc(node) {
+      invariant ranking.fits(count)
+
+      neighbor = network.arcs[arc].head.int()
+      if ranking.widths[neighbor] != ranked {
+        ranking.widen(neighbor, network.room_for(-sign, arc))
+      }
+    }
+  }
+
+  nodes
+}
+
+fn Ranking.widen(edit self, node: Size, more: Int) {
+  proved require @fits(@widths.size), node < @widths.size, @widths[node] >= 0, more >= 0
+  claim never panics
+  claim @fits(old @widths.size)
+
+  before = @widths[node]
+
+  // A hub's links can add up to more than any Int, and it doesn't matter by how much.
+  @widths[node] = before.saturating_add(more)
+  tier = tier_of(@widths[node])
+  if tier == tier_of(before) { return }
+  @tiers[tier].push_back(node)
+  @top = max(@top, tier)
+}
+
+fn Ranking.pop(edit self) -> Size? {
+  proved require @fits(@widths.size)
+  claim never panics
+  claim terminates
+  claim @fits(old @widths.size)
+  claim if result is some(node) { node < @widths.size }
+
+  while @top > 0 and @tiers[@top].is_empty() { @top -= 1 }
+  @tiers[@top].pop_front()
+}
+
+fn tier_of(width: Int) -> Size { (width.bit_width() + 1) / 2 }
+
+spec fn Ranking.fits(self, count: Int) -> Bool {
+  @widths.size == count
+    and @top < tier_count == @tiers.size
+    and (every width in @widths { width >= ranked })
+    and every tier in @tiers {
+      every node in tier.items() { node < count }
+    }
+}
