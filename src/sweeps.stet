@@ -27,20 +27,26 @@ pub fn run<Id: Stored>(edit network: Network<Id>, sign: Int) -> Bool {
   claim network.is_flow_from(old network) and network.imbalance() <= (old network).imbalance()
 
   nodes = widest_first(network, sign)
-  var is_ahead = List.filled(network.excess.size, false), has_loads = false
-  for node in nodes { is_ahead[node] = true }
+  var ranks = List.filled(network.excess.size, network.excess.size)
+  for rank, node in nodes { ranks[node] = rank }
+
+  var ways = List<(Int, Size)>(), has_loads = false
   for node in reverse nodes {
     invariant network.is_flow_from(old network) and network.imbalance() <= (old network).imbalance()
 
-    is_ahead[node] = false
-    for arc in network.first_arc(node)..network.end_arc(node) {
-      invariant network.is_flow_from(old network)
-      invariant network.imbalance() <= (old network).imbalance()
+    if not network.has_load(sign, node) { continue }
+    has_loads = true
 
-      if not network.has_load(sign, node) { break }
-      if not is_ahead[network.arcs[arc].head.int()] { continue }
-      network.pass_excess(arc)
-      has_loads = true
+    // The best ranked neighbors go first, so a load fills the shortcuts that it passes.
+    ways.clear()
+    for arc in network.first_arc(node)..network.end_arc(node) {
+      rank = ranks[network.arcs[arc].head.int()]
+      if rank < ranks[node] { ways.push((rank, arc)) }
+    }
+
+    ways.sort_by(way => way.0)
+    for (_, arc) in ways {
+      if network.has_load(sign, node) { network.pass_excess(arc) }
     }
   }
 

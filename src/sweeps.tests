@@ -43,3 +43,12 @@ test "arcs with more room in all than an Int holds still make a node wide" {
   expect run(edit network, 1)
   expect network.excess == [0, 0]
 }
+
+// Node 2 could pass its whole load to node 1, which has room for only part of it.
+test "a load fills a shortcut on its way, whatever the order of the edges" {
+  var edges: List<(Size, Size, Int)> = [(0, 1, 4), (1, 2, 99), (0, 2, 3)]
+  if each(true, false) { edges.reverse() }
+  var network = network_of([-7, 0, 7], edges)
+  expect run(edit network, 1)
+  expect network.excess == [0, 0, 0]
+}
