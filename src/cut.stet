@@ -43,14 +43,8 @@ type Forest<Id: Stored> {
 // maximum flow in the network.
 //
 // Heavy edges can make the paths long and thin. So once the trees have taken `patience` steps for
-// each node and arc, the excess is swept along the widest routes, and moved on in waves. Then they
-// start again. `has_hubs` tunes the waves for nodes with very many arcs, and doesn't change the
-// set.
-pub fn source_side<Id: Stored>(
-  edit network: Network<Id>,
-  patience: Int = 8,
-  has_hubs: Bool = false,
-) -> List<Bool> {
+// each node and arc, the excess is moved in bulk, and then they start again.
+pub fn source_side<Id: Stored>(edit network: Network<Id>, patience: Int = 8) -> List<Bool> {
   require patience >= 1
   proved require patience <= 1_000, network.imbalance() <= max_amount
   claim never panics
@@ -70,16 +64,27 @@ pub fn source_side<Id: Stored>(
     forest.nodes[node].is_active = false
     forest.grow(edit network, node)
     if forest.should_restart() {
-      if sweeps.run(edit network, 1) and sweeps.run(edit network, -1) {
-        waves.run(edit network, has_hubs)
-      }
-
+      move_in_bulk(edit network)
       forest = Forest<Id>.new(network.excess, allowance)
     }
   }
 
   proof grown_trees_are_a_cut(forest, network)
   forest.nodes.map(node => node.side == :source)
+}
+
+// Sweeps are best where a few wide routes can carry everything, and waves where it takes many
+// routes. Both gather what's scattered sooner than they spread it out, so each sign has a turn.
+fn move_in_bulk<Id: Stored>(edit network: Network<Id>) {
+  proved require network.imbalance() <= max_amount
+  claim never panics
+  claim terminates
+  claim network.is_flow_from(old network) and network.imbalance() <= (old network).imbalance()
+
+  for sign in [1, -1] {
+    if not sweeps.run(edit network, 1) or not sweeps.run(edit network, -1) { return }
+    if not waves.run(edit network, sign) { return }
+  }
 }
 
 fn Forest.new(excess: [Int], steps_left: Int) -> Forest<Id> {

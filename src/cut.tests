@@ -15,10 +15,7 @@ fn cut_with<Id: Stored>(excess: [Int], pipes: [Pipe], patience: Int) -> List<Boo
   var network = Network<Id>.new(excess.size, pipes.map(pipe => (pipe.from, pipe.to)))
   for node, amount in excess { network.set_excess(node, amount) }
   for edge, pipe in pipes { network.set_room(edge, pipe.forward, pipe.backward) }
-  var other = copy network
-  set = source_side(edit network, patience)
-  expect source_side(edit other, patience, has_hubs: true) == set
-  set
+  source_side(edit network, patience)
 }
 
 // The same cut by Dinic's algorithm, from the graph library.

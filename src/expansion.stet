@@ -132,7 +132,7 @@ fn move_by_cut<Id: Stored>(
 
   load(problem, labels, offers, hubs, edit network)
   spec loaded = network
-  switches = cut.source_side(edit network, has_hubs: not hubs.gains.is_empty())
+  switches = cut.source_side(edit network)
   moved =
     List.filled_by(labels.size, node => if switches[node] { offers[node] } else { labels[node] })
 

@@ -1,140 +1,270 @@
-// Moves excess in bulk, by the push-relabel method of Goldberg and Tarjan.
+// Moves excess in bulk, by Hochbaum's pseudoflow method.
 //
-// A search for paths pays for a path's whole length, however little it carries. In a wave, small
-// amounts that go the same way merge and share the cost, and they can use every arc. The waves
-// needn't reach a maximum flow, since the search in cut.stet finishes whatever is left.
+// A search for paths pays for a path's whole length, however little it carries. In a wave, a load
+// goes as far as there's room and waits there, so amounts that go the same way merge and share the
+// cost. The arcs that have carried a load join the nodes into trees, and only a root has any
+// excess. A wave needn't reach a maximum flow, since cut.stet finishes whatever is left.
 
 import ./network { Network, max_amount }
 import ./stored { Stored }
 
-const most_waves = 16
+// The heights go stale as arcs fill, and then a way down takes ever more steps to find. So a wave
+// has only this many steps for each node and arc, but wins some back with each descent.
+const patience = 4
+const steps_per_descent = 200
 
-// The height of a node that has no way to pass anything on.
-const stranded = u32.max_value()
-
-// A node's load is its excess, if that has the wave's `sign`. Loads move toward the nodes whose
-// excess has the other sign, and a node's height estimates how many arcs away the nearest is.
-type Wave {
-  sign: Int,
-  heights: List<u32>,
-  queue: Deque<Size>,
-  is_queued: List<Bool>,
-  // The arc at which each node's last scan stopped. It's empty unless the network has hubs.
-  next_arcs: List<Size>,
+// A node's `height` estimates how far it is from one that can absorb a load, and `up` is the arc to
+// its parent, which is no higher. Its scan has got as far as `next_arc`, but has to come back to
+// `missed_arc`, where it has gained a child since.
+type Node<Id: Stored> {
+  height: Id,
+  up: Id? = none,
+  next_arc: Id,
+  missed_arc: Id? = none,
+  is_queued: Bool = false,
 }
 
-// Carries excess forward and shortfalls back, by turns, since a wave is quick to gather what's
-// scattered but slow to spread it out. It takes time in proportion to the network's size.
-pub fn run<Id: Stored>(edit network: Network<Id>, has_hubs: Bool = false) {
-  proved require network.imbalance() <= max_amount
+// A root that has a load. The highest goes first.
+data Turn { height: Size, root: Size }
+
+// `counts` has the number of nodes at each height. `path` has the arcs from the root whose turn it
+// is to the node that's being scanned.
+type Wave<Id: Stored> {
+  sign: Int,
+  nodes: List<Node<Id>>,
+  counts: List<Int>,
+  turns: Heap<Turn> = Heap(),
+  path: List<Size> = [],
+  steps_left: Int = 0,
+}
+
+// Moves the loads that have this sign. Returns false if none has a way to go any more.
+pub fn run<Id: Stored>(edit network: Network<Id>, sign: Int) -> Bool {
+  proved require -1 <= sign <= 1, network.imbalance() <= max_amount
   claim never panics
   claim terminates
   claim network.is_flow_from(old network) and network.imbalance() <= (old network).imbalance()
 
-  for count in 0..most_waves {
-    var wave = Wave.new(network, sign: if count % 2 == 0 { 1 } else { -1 }, has_hubs: has_hubs)
-    if not wave.queue.any(node => network.has_load(wave.sign, node)) { return }
-    wave.roll(edit network)
+  size = network.excess.size + network.arcs.size
+  var wave = Wave<Id>.new(network, sign), descents = 0
+  wave.steps_left = patience * size
+  while descents < size and wave.spend() {
+    invariant wave.fits(network) and wave.steps_left <= patience * size
+    invariant network.is_flow_from(old network) and network.imbalance() <= (old network).imbalance()
+    decreases (size - descents, wave.steps_left)
+
+    Turn { height, root, .. } = wave.turns.pop(goes_before) else return false
+    wave.nodes[root].is_queued = false
+    if height > 0 and wave.counts[height - 1] == 0 {
+      wave.strand(network, root)
+    } else if wave.find_way_down(network, root) {
+      descents += 1
+      wave.steps_left = min(wave.steps_left + steps_per_descent, patience * size)
+      wave.descend(edit network, root)
+    } else {
+      wave.enqueue(root)
+    }
   }
+
+  true
 }
 
-// Finds the true heights, by a breadth-first search. The highest nodes are queued first, so that
-// each passes on what it has been given along with its own load.
-fn Wave.new<Id: Stored>(network: Network<Id>, sign: Int, has_hubs: Bool = false) -> Wave {
+fn goes_before(a: Turn, b: Turn) -> Bool { a.height > b.height }
+
+// Finds the true heights, by a breadth-first search. Each node starts as a tree of its own.
+fn Wave.new(network: Network<Id>, sign: Int) -> Wave<Id> {
   proved require -1 <= sign <= 1
   claim never panics
   claim terminates
   claim result.fits(network)
 
-  var heights = List.filled(network.excess.size, stranded), found = List<Size>()
-  for node, amount in network.excess {
-    if amount.sign() != -sign { continue }
-    heights[node] = 0
+  count = network.excess.size
+  nodes = List.filled_by(count, node => Node {
+    height: Id.store(count),
+    next_arc: Id.store(network.first_arc(node)),
+  })
+
+  var wave = Wave { sign, nodes, counts: List.filled(count, 0) + [count] }, found = List<Size>()
+  for node in 0..count {
+    invariant wave.fits(network) and every listed in found { listed < count }
+
+    if not network.has_load(-sign, node) { continue }
+    wave.set_height(node, 0)
     found.push(node)
   }
 
   // No node is found twice, so there's a turn for each.
-  var queue = Deque<Size>()
-  for turn in 0..heights.size {
+  for turn in 0..count {
+    invariant wave.fits(network) and every listed in found { listed < count }
+
     node = found.get(turn) else break
-    queue.push_front(node)
+    if network.has_load(sign, node) { wave.enqueue(node) }
     for arc in network.first_arc(node)..network.end_arc(node) {
+      invariant wave.fits(network) and every listed in found { listed < count }
+
       neighbor = network.arcs[arc].head.int()
-      if heights[neighbor] != stranded or network.room_for(-sign, arc) == 0 { continue }
-      heights[neighbor] = heights[node].saturating_add(1)
+      if wave.height(neighbor) != count or network.room_for(-sign, arc) == 0 { continue }
+      wave.set_height(neighbor, wave.height_above(node))
       found.push(neighbor)
     }
   }
 
-  is_queued = heights.map(height => height != stranded)
-  next_arcs =
-    List.filled_by(if has_hubs { heights.size } else { 0 }, node => network.first_arc(node))
-  Wave { sign, heights, queue, is_queued, next_arcs }
+  wave
 }
 
-// The heights go stale as arcs fill, so a wave stops after a step for each node and arc.
-fn Wave.roll<Id: Stored>(edit self, edit network: Network<Id>) {
-  proved require @fits(network), network.imbalance() <= max_amount
+// Searches the lowest part of a tree for an arc that has room and leads down, and leaves the way to
+// it in `path`. Each node that has none, and no child as low as itself, rises by one.
+fn Wave.find_way_down(edit self, network: Network<Id>, root: Size) -> Bool {
+  proved require @fits(network), root < @nodes.size
   claim never panics
   claim terminates
+  claim @fits(network) and @steps_left <= old @steps_left
+
+  height = @height(root)
+  var node = root
+  @path.clear()
+  while @spend() {
+    invariant @fits(network) and @steps_left <= old @steps_left and node < @nodes.size
+    decreases @steps_left
+
+    arc = @nodes[node].next_arc.int()
+    if arc < network.end_arc(node) {
+      neighbor = network.arcs[arc].head.int()
+      if @height(neighbor) == height - 1 and network.room_for(@sign, arc) > 0 {
+        @path.push(arc)
+        return true
+      }
+
+      if @height(neighbor) == height and @leads_to_child(network, arc) {
+        @path.push(arc)
+        node = neighbor
+      } else {
+        @nodes[node].next_arc = Id.store(arc + 1)
+      }
+    } else if @nodes[node].missed_arc.take() is some(missed) {
+      @nodes[node].next_arc = missed
+    } else {
+      @set_height(node, @height_above(node))
+      @nodes[node].next_arc = Id.store(network.first_arc(node))
+      last = @path.pop() else break
+      node = network.arcs[network.arcs[last].twin.int()].head.int()
+    }
+  }
+
+  false
+}
+
+// Hangs a tree from the node at the end of `path`, and carries its load toward the new root.
+fn Wave.descend(edit self, edit network: Network<Id>, root: Size) {
+  proved require @fits(network), root < @nodes.size, network.imbalance() <= max_amount
+  claim never panics
+  claim terminates
+  claim @fits(network) and @steps_left <= old @steps_left
   claim network.is_flow_from(old network) and network.imbalance() <= (old network).imbalance()
 
-  var steps_left = network.excess.size + network.arcs.size
-  while steps_left > 0 and @queue.pop_front() is some(node) {
-    invariant @fits(network) and network.is_flow_from(old network)
-    decreases steps_left
+  var node = root
+  for step in 0..@path.size {
+    invariant @fits(network) and @steps_left <= old @steps_left and node < @nodes.size
+    invariant network.is_flow_from(old network) and network.imbalance() <= (old network).imbalance()
+    invariant @path == old @path
 
-    @is_queued[node] = false
-    steps_left -= 1
-    if not network.has_load(@sign, node) { continue }
-    steps_left -= @unload(edit network, node)
+    arc = @path[step]
+    @pass_up(edit network, node, arc)
+    node = network.arcs[arc].head.int()
+    back = network.arcs[arc].twin
+    if step + 1 < @path.size and back.int() < @nodes[node].next_arc.int() {
+      @nodes[node].missed_arc = Id.store(min(back.int(), (@nodes[node].missed_arc else back).int()))
+    }
+  }
+
+  while network.has_load(@sign, node) and @spend() {
+    invariant @fits(network) and @steps_left <= old @steps_left and node < @nodes.size
+    invariant network.is_flow_from(old network) and network.imbalance() <= (old network).imbalance()
+    decreases @steps_left
+
+    up = @nodes[node].up else return @enqueue(node)
+    @pass_up(edit network, node, up.int())
+    node = network.arcs[up.int()].head.int()
   }
 }
 
-// Passes a node's load to its lower neighbors. If some is left, the node rises above the lowest
-// neighbor that has room, and has the next turn too. Returns the steps to charge for this.
-//
-// If there are hubs, the scan begins where the node's last one stopped, or else a hub would use up
-// the wave's steps on its first few loads. Without them, that makes some grids twice as slow.
-fn Wave.unload<Id: Stored>(edit self, edit network: Network<Id>, node: Size) -> Size {
-  proved require @fits(network), node < @heights.size, network.imbalance() <= max_amount
+// Makes this the node's arc to its parent, and passes any load along it. If some is left, the node
+// becomes a root instead.
+fn Wave.pass_up(edit self, edit network: Network<Id>, node: Size, arc: Size) {
+  proved require @fits(network), node < @nodes.size, arc < network.arcs.size
+  proved require network.imbalance() <= max_amount
   claim never panics
   claim @fits(network)
   claim network.is_flow_from(old network) and network.imbalance() <= (old network).imbalance()
 
-  (first, end) = (network.first_arc(node), network.end_arc(node))
-  var lowest = stranded, next = @next_arcs.get(node) else first
-  for tried in 0..end - first {
-    arc = if next < end { next } else { first }
-    next = arc + 1
-    if network.room_for(@sign, arc) == 0 { continue }
-    neighbor = network.arcs[arc].head.int()
-    if @heights[neighbor] >= @heights[node] {
-      lowest = min(lowest, @heights[neighbor])
-      continue
-    }
-
-    network.pass_excess(arc)
-    if not replace(edit @is_queued[neighbor], true) { @queue.push_back(neighbor) }
-    if network.excess[node] == 0 {
-      if @next_arcs.is_empty() { return end - first }
-      @next_arcs[node] = arc
-      return tried + 1
-    }
+  if network.has_load(@sign, node) { network.pass_excess(arc) }
+  if network.has_load(@sign, node) {
+    @nodes[node].up = none
+    @enqueue(node)
+  } else {
+    @nodes[node].up = Id.store(arc)
   }
-
-  @heights[node] = lowest.saturating_add(1)
-  if @heights[node] != stranded {
-    @is_queued[node] = true
-    @queue.push_front(node)
-  }
-
-  end - first
 }
 
-spec fn Wave.fits<Id: Stored>(self, network: Network<Id>) -> Bool {
-  @heights.size == network.excess.size
-    and @is_queued.size == network.excess.size
-    and (@next_arcs.is_empty() or @next_arcs.size == network.excess.size)
-    and every node in @queue.items() { node < network.excess.size }
+// Gives up on a tree that has no way down, because no node is at the height below its root.
+fn Wave.strand(edit self, network: Network<Id>, root: Size) {
+  proved require @fits(network), root < @nodes.size
+  claim never panics
+  claim terminates
+  claim @fits(network) and @steps_left <= old @steps_left
+
+  var left: List<Size> = [root]
+  while @spend() and left.pop() is some(node) {
+    invariant @fits(network) and every listed in left { listed < @nodes.size }
+    decreases @steps_left
+
+    @set_height(node, @nodes.size)
+    for arc in network.first_arc(node)..network.end_arc(node) {
+      if @leads_to_child(network, arc) { left.push(network.arcs[arc].head.int()) }
+    }
+  }
+}
+
+fn Wave.enqueue(edit self, root: Size) {
+  if @height(root) == @nodes.size or replace(edit @nodes[root].is_queued, true) { return }
+  @turns.push(Turn { height: @height(root), root }, goes_before)
+}
+
+fn Wave.leads_to_child(self, network: Network<Id>, arc: Size) -> Bool {
+  @nodes[network.arcs[arc].head.int()].up == network.arcs[arc].twin
+}
+
+fn Wave.height(self, node: Size) -> Size { @nodes[node].height.int() }
+
+// The greatest height is the number of nodes, and a node that's there has no way down.
+fn Wave.height_above(self, node: Size) -> Size { min(@height(node) + 1, @nodes.size) }
+
+fn Wave.set_height(edit self, node: Size, height: Size) {
+  @counts[@height(node)] -= 1
+  @counts[height] += 1
+  @nodes[node].height = Id.store(height)
+}
+
+// Takes a step, unless they've run out.
+fn Wave.spend(edit self) -> Bool {
+  if @steps_left <= 0 { return false }
+  @steps_left -= 1
+  true
+}
+
+// The proofs only show that a wave ends, without a panic, and leaves a flow.
+spec fn Wave.fits(self, network: Network<Id>) -> Bool {
+  @nodes.size == network.excess.size
+    and are_counted(@nodes, @counts)
+    and (every node in @nodes {
+      if node.up is some(up) { up.int() < network.arcs.size }
+    })
+    and (every turn in @turns.items() { turn.root < @nodes.size and turn.height <= @nodes.size })
+    and every arc in @path { arc < network.arcs.size }
+}
+
+spec fn are_counted<Id: Stored>(nodes: [Node<Id>], counts: [Int]) -> Bool {
+  counts.size == nodes.size + 1
+    and (every node in nodes { node.height.int() <= nodes.size })
+    and every height, count in counts { count == nodes.count(node => node.height.int() == height) }
 }

@@ -1,3 +1,6 @@
+import random
+import ./stored { Narrow }
+
 // Joins each pair by an edge with this much room forward, and none backward.
 fn network_of(excess: [Int], ends: [(Size, Size)], room: Int) -> Network {
   var network = Network.new(excess.size, ends)
@@ -8,13 +11,13 @@ fn network_of(excess: [Int], ends: [(Size, Size)], room: Int) -> Network {
 
 test "a load that no one route has room for is split among several" {
   var network = network_of([9, 0, 0, -9], [(0, 1), (0, 2), (0, 3), (1, 3), (2, 3)], room: 3)
-  run(edit network)
+  _ = run(edit network, each(1, -1))
   expect network.excess == [0, 0, 0, 0]
 }
 
 test "nothing moves against a one-way edge" {
   var network = network_of([-4, 4], [(0, 1)], room: 9)
-  run(edit network)
+  expect not run(edit network, each(1, -1))
   expect network.excess == [-4, 4]
 }
 
@@ -25,7 +28,19 @@ test "one wave gathers all that's scattered along a chain, whichever its sign" {
   excess[if sign > 0 { 99 } else { 0 }] = -99 * sign
 
   var network = network_of(excess, ends, room: 99)
-  var wave = Wave.new(network, sign)
-  wave.roll(edit network)
+  _ = run(edit network, sign)
   expect network.excess == List.filled(100, 0)
+}
+
+// A wave that lost a load or stranded it too soon would only make cuts slow, and not wrong.
+test "a wave that says it's done has left no load with a way to go" (seed: u64) {
+  var rng = random.new(seed)
+  count = rng.between(1, 60)
+  excess = List.filled_by(count, _ => rng.between(-9, 9))
+  ends = List.filled_by(rng.below(4 * count), _ => (Size(rng.below(count)), Size(rng.below(count))))
+  sign = each(1, -1)
+
+  var network = network_of(excess, ends, room: rng.between(1, 12))
+  while run(edit network, sign) {}
+  expect Wave<Narrow>.new(network, sign).turns.is_empty()
 }
