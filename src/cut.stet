@@ -257,6 +257,7 @@ fn Forest.send_to_root(edit self, edit network: Network<Id>, start: Size, amount
   claim network.imbalance() == (old network).imbalance() - amount
   claim is_flow_but_for(old network, network, start, owed)
 
+  cost = step_cost(@nodes[start].depth.int())
   var node = start
   while @nodes[node].role == :child {
     invariant node < @nodes.size and @nodes[node].side == side
@@ -278,7 +279,7 @@ fn Forest.send_to_root(edit self, edit network: Network<Id>, start: Size, amount
     spec network_before = network
     link = @nodes[node].link.int()
     network.send(link, amount)
-    @spend(1, step_cost(@nodes[node].depth.int()))
+    @spend(1, cost)
     if network.arcs[link].room == 0 {
       @nodes[node].role = :orphan
       @orphans.push_front(node)

@@ -53,7 +53,8 @@ pub fn run<Id: Stored>(edit network: Network<Id>, sign: Int) -> Bool {
   has_loads
 }
 
-// The nodes that have a way to get rid of a load. Each is the widest, given those before it.
+// Ranks the nodes that have a way to get rid of a load, as far as the last that has one. Each is
+// the widest, given those before it.
 fn widest_first<Id: Stored>(network: Network<Id>, sign: Int) -> List<Size> {
   proved require -1 <= sign <= 1, network.imbalance() <= max_amount
   claim never panics
@@ -69,13 +70,15 @@ fn widest_first<Id: Stored>(network: Network<Id>, sign: Int) -> List<Size> {
   }
 
   // A node is put in a tier at most once for itself and once for each arc.
-  var nodes = List<Size>()
+  var nodes = List<Size>(), loads_left = network.excess.count(amount => amount.sign() == sign)
   for _ in 0..count + network.arcs.size {
     invariant ranking.fits(count) and every node in nodes { node < count }
 
+    if loads_left == 0 { break }
     node = ranking.pop() else break
     if replace(edit ranking.widths[node], ranked) == ranked { continue }
     nodes.push(node)
+    if network.has_load(sign, node) { loads_left -= 1 }
     for arc in network.first_arc(node)..network.end_arc(node) {
       invariant ranking.fits(count)
 
