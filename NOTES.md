@@ -1,9 +1,7 @@
 # Notes
 
 ## Open questions about the spec
-- **Should a pin and a ruled-out label refuse each other?** A label can be ruled out "at any time",
-  but if its node is pinned to it, rules 2 and 9 can't both hold. So whichever call comes second is
-  refused, and the user has to unpin the node or allow the label first.
+None.
 
 ## Rules that must always hold
 1. My total never rises from one move to the next, and each total is the cost of real labels, with
@@ -41,6 +39,7 @@
 - A node whose cheapest labels tie starts with the lowest. Labels take their turns from 0 upward.
 - `moves` includes the moves that switched nothing.
 - Pinning a node to a second label is refused until it's unpinned.
+- A pin and a ruled-out label refuse each other, so whichever call comes second is refused.
 - Ruling out is refused for an unknown node, an unknown label, the node's last remaining label or
   the label that it's pinned to, checked in that order. Allowing is refused only for the first two.
 - Ruling out a label twice is the same as once, and allowing one that isn't ruled out does nothing.
