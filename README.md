@@ -69,6 +69,51 @@ ignoring signs, and all the fees would add up to more than 10^18. To force a lab
 `pin` or `rule_out` and not a huge cost. They use none of that limit, though a ruled-out label's cost
 still counts. A problem can have two billion nodes, as many edges, and any number of fees.
 
+## A fee that the search doesn't save
+With three or more labels, a move saves a fee only if one label takes over all of the fee's nodes.
+If pins, ruled-out labels or high costs leave no one label that suits them all, you can pay a large
+fee that was cheap to avoid. The way around is to rule out the fee's labels for every node, search
+again, and keep the cheaper answer.
+
+```stet
+import local/smoothlabels { Penalties, Problem, Solution }
+
+// Returns none if no labeling can avoid the fee.
+fn solve_without(problem: Problem, fee: Int) -> Solution? {
+  var trial = copy problem
+  for node in 0..problem.node_count {
+    for label in problem.fees[fee].labels {
+      trial.rule_out(node, label) catch _ { return none }
+    }
+  }
+
+  smoothlabels.solve(trial)
+}
+
+fn main() {
+  // Two fields prefer crop 0, which has a fee. The first can't grow crop 2, nor the second crop 1.
+  var problem = Problem.new(Penalties.uniform(3))
+  for _ in 0..2 { _ = problem.add_node([0, 1, 1]) }
+  fee = problem.add_fee([0], 1_000_000)
+  problem.rule_out(0, 2)
+  problem.rule_out(1, 1)
+
+  var best = smoothlabels.solve(problem)
+  Console.print("{best.labels} costs {best.cost.total}")  // [0, 0] costs 1000000
+
+  if solve_without(problem, fee) is some(other) and other.cost.total < best.cost.total {
+    best = other
+  }
+
+  Console.print("{best.labels} costs {best.cost.total}")  // [1, 2] costs 2
+}
+```
+
+That ruling out is refused with `:last_label` if a node has only the fee's labels left, or with
+`:pinned` if a node is pinned to one of them. Either way, every labeling that you allow pays the fee.
+The calls before a refusal aren't undone, which is why the example works on a copy. If `by_fee` shows
+several large fees, try each. The answer that you keep still needn't be the cheapest of all.
+
 ## Speed
 A noisy picture of a million pixels takes about 1 s with two labels, and 10 s with eight, on one core.
 A random graph of that size, with four labels, takes about a minute. To time your machine, build

@@ -215,3 +215,32 @@ test "a ruled-out label's cost still counts toward the limit" {
   problem.rule_out(problem.add_node([0, max_total]), 1)
   expect problem.add_node([0, 1]) fails :total_too_large
 }
+
+// Both nodes prefer label 0, which has a large fee.
+fn pair_with_fee() -> Problem {
+  var problem = Problem.new(Penalties.uniform(3))
+  for _ in 0..2 { _ = problem.add_node([0, 1, 1]) }
+  _ = problem.add_fee([0], 1_000_000)
+  problem
+}
+
+test "a fee that no one label can save is paid, until its labels are ruled out" {
+  var problem = pair_with_fee()
+  expect solve(problem).labels == [1, 1] and solve(problem).cost.total == 2
+
+  problem.rule_out(0, 2)
+  problem.rule_out(1, 1)
+  expect solve(problem).labels == [0, 0] and solve(problem).cost.total == 1_000_000
+
+  for node in 0..2 { problem.rule_out(node, 0) }
+  expect solve(problem).labels == [1, 2] and solve(problem).cost.total == 2
+}
+
+test "a fee's label can't be ruled out for a node that's pinned to it or has no other" {
+  var problem = pair_with_fee()
+  problem.pin(0, 0)
+  expect problem.rule_out(0, 0) fails :pinned(0, 0)
+
+  for label in [1, 2] { problem.rule_out(1, label) }
+  expect problem.rule_out(1, 0) fails :last_label(1, 0)
+}
