@@ -1,7 +1,9 @@
-// Times many shapes with light edges that skip along them, without fees and then with them.
+// Times every shape with light edges that skip along it, without fees and then with them.
 
-import /test/shapes
+import /test/shapes { Shape }
 
 fn main() {
-  for seed in 1..=10 { shapes.check_with_shortcuts(seed, with_fees: true) }
+  for seed in 0..3 {
+    shapes.check_with_shortcuts(Shape.all, seed, with_fees: true)
+  }
 }

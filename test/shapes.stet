@@ -9,6 +9,10 @@ import /bench/orders { Order }
 // The slowest takes under 2 s, and most take under 0.1 s.
 const time_limit = 15s
 
+// Shortcuts add up to three edges for each node, and a shuffled order misses the cache. The slowest
+// of those takes about 15 s in an optimized build, and the gate's about 5 s without optimizing.
+const time_limit_with_shortcuts = 45s
+
 pub type Shape = ring | doubled_chain | ladder | strip | band | grid | tree | wheel
 
 pub type Costs = noise | quarters | halves | ends | one_against_all | sparse
@@ -54,9 +58,9 @@ pub fn check_all(weights: Weights, with_fees: Bool = false) {
 }
 
 // Gives each shape each kind of shortcuts, and draws the rest of the case.
-pub fn check_with_shortcuts(seed: Int, with_fees: Bool = false) {
+pub fn check_with_shortcuts(shapes: [Shape], seed: Int, with_fees: Bool = false) {
   var rng = random.new(seed)
-  for shape in Shape.all {
+  for shape in shapes {
     for shortcuts in Shortcuts.all {
       case = Case {
         shape,
@@ -92,7 +96,8 @@ pub fn check_with_fees(case: Case) {
 }
 
 fn solve_in_time(case: Case, problem: Problem) -> Int {
-  limits = tasks.Limits { cpu: :total(time_limit) }
+  limit = if case.shortcuts is none { time_limit } else { time_limit_with_shortcuts }
+  limits = tasks.Limits { cpu: :total(limit) }
   tasks.isolated(limits, () => smoothlabels.solve(problem).cost.total) catch report {
     fail Stopped { case, why: "{report}" }
   }

@@ -1,5 +1,8 @@
-// Times each shape with light edges that skip along it. slow/shortcuts.stet draws more of these.
+// Times the thinnest shapes with light edges that skip along them. slow/shortcuts.stet has them
+// all.
 
 import ./shapes
 
-fn main() { shapes.check_with_shortcuts(seed: 0) }
+fn main() {
+  shapes.check_with_shortcuts([:ring, :doubled_chain, :ladder], seed: 0)
+}
