@@ -137,6 +137,45 @@ that are only just worth saving can make that 14 s for 800,000. With a table tha
 one way of disagreeing, heavy edges on a strip or a grid take up to 1 s for 100,000 nodes, and 5 to
 35 s for 400,000.
 
+### The number of moves
+Time also grows with the number of moves. With three or more labels that can exceed the number of
+nodes, so even a small problem with light edges can take minutes. A poor start can cost both time and
+quality, so prefer `solve` unless you have a good one. bench/moves.stet times these:
+
+| Problem | Start | Moves | Time | Total |
+|-|-|-|-|-|
+| A 400 by 400 grid with 32 labels and random preferences | The preferred labels | 63 | 2 to 4 s | 3,088,630 |
+| The same | All zeros | 1,205 | 4 to 6 minutes | 3,814,225 |
+| A chain of 30,000 nodes with 7 labels, built to be slow | The preferred labels | 105,006 | 3 to 5 minutes | 29,999 |
+
+If you need a time limit, make one move at a time with `expand`. The labels after any move keep your
+pins and what you've ruled out, and cost no more than those before. A move that has begun runs to its
+end, so this can overrun by one.
+
+```stet
+import local/smoothlabels { Penalties, Problem }
+
+fn solve_within(problem: Problem, limit: Duration) -> List<Int> {
+  deadline = Clock.monotonic() + limit
+  var labels = problem.preferred_labels(), label = 0, unchanged = 0
+  while unchanged < problem.label_count() and Clock.monotonic() < deadline {
+    moved = smoothlabels.expand(problem, labels, label)
+    unchanged = if moved == labels { unchanged + 1 } else { 0 }
+    labels = moved
+    label = (label + 1) % problem.label_count()
+  }
+
+  labels
+}
+
+fn main() {
+  var problem = Problem.new(Penalties.uniform(3))
+  for costs in [[0, 9, 9], [2, 0, 9], [0, 9, 9]] { _ = problem.add_node(costs) }
+  for node in 1..3 { problem.add_edge(node - 1, node, weight: 2) }
+  Console.print("{solve_within(problem, 10s)}")  // [0, 0, 0]
+}
+```
+
 ## What you can rely on
 **Proved,** for every problem, with or without fees, as long as memory and time don't run out:
 - **You get an answer.** `solve`, `solve_from` and `expand` always end, with no panic and no overflow.
