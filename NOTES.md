@@ -25,7 +25,8 @@ None.
   inequality has to hold in each direction.
 - A malformed table is refused for that, before any triangle is looked at.
 - The ready-made tables panic at a label count below 1 or a negative cap.
-- Heavy edges with a one-way table may be as slow as README.md describes.
+- Heavy edges may be as slow as README.md describes. A strong chain with weak shortcuts takes time
+  about in proportion to its size, however its nodes are numbered and its edges ordered.
 - A problem can have any number of fees. They may overlap or repeat, and each is charged on its own.
   A label that's listed twice in one fee counts once, and an amount of 0 is allowed.
 - A pinned node makes its label's fees due, like any other. A problem with no nodes pays nothing.

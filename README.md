@@ -115,27 +115,46 @@ The calls before a refusal aren't undone, which is why the example works on a co
 several large fees, try each. The answer that you keep still needn't be the cheapest of all.
 
 ## Speed
-A noisy picture of a million pixels takes about 1 s with two labels, and 10 s with eight, on one core.
-A random graph of that size, with four labels, takes about a minute. To time your machine, build
-bench/main.stet as you would the demo, and give it the picture's side, such as `1000`.
+These times are from optimized builds, on one core of a shared machine, where the same search took up
+to twice as long when it was busy. They're measurements, and not bounds.
+
+A noisy picture of a million pixels takes about 1 s with two labels, and 9 to 12 s with eight. A random
+graph of that size, with four labels, takes 60 to 90 s. To time your machine, build bench/main.stet as
+you would the demo, and give it the picture's side, such as `1000`.
 
 bench/fees.stet times a 640 by 480 depth map of 15 surfaces, with 32 labels and the same fee on each.
 Fees that are large enough to merge real surfaces take more moves, and slower ones.
 
 | Fee on each label | Labels used | Time |
 |-|-|-|
-| None | 22 | 4.6 s |
-| 1,000 or 10,000 | 15 | 8 s |
-| 100,000 | 8 | 14 s |
-| 1,000,000 | 4 | 20 s |
-| 10,000,000 | 1 | 5 s |
+| None | 22 | 5 to 10 s |
+| 1,000 or 10,000 | 15 | 8 to 17 s |
+| 100,000 | 8 | 14 to 26 s |
+| 1,000,000 | 4 | 20 to 32 s |
+| 10,000,000 | 1 | 5 to 8 s |
 
-The cuts use the algorithm of Boykov and Kolmogorov, with waves of push-relabel when its paths get
-long. That's quick in practice, but has no polynomial bound. Heavy edges are the hard case. With two
-labels and a symmetric table, the slowest shapes tried take about 10 s for a million nodes, and fees
-that are only just worth saving can make that 14 s for 800,000. With a table that charges for only
-one way of disagreeing, heavy edges on a strip or a grid take up to 1 s for 100,000 nodes, and 5 to
-35 s for 400,000.
+### Heavy edges
+The cuts use the algorithm of Boykov and Kolmogorov. When its paths get long, sweeps along the widest
+routes and waves of pseudoflow move the flow in bulk. That's quick in practice, but has no polynomial
+bound. Heavy edges make a move slow, and so does numbering neighbors far apart, which misses the
+processor's cache. bench/chains.stet and bench/splits.stet time these, with two labels:
+
+| Problem | Nodes | Numbered in order | Shuffled |
+|-|-|-|-|
+| A strong chain of readings, with weak edges to an hour, a day and a week before | 1,000,000 | 1 to 4 s | 5 to 21 s |
+| A strong chain between two pins, with weak edges at random | 400,000 | 1 to 2 s | 1 to 4 s |
+| A strong chain, with weak edges to two hubs | 200,000 | 0.1 s | 1 to 3 s |
+| A noisy picture that's split between pins | 1,000 by 1,000 | 10 to 19 s | Not timed |
+| A noisy volume that's split between pins | 100 by 100 by 100 | 12 to 23 s | Not timed |
+
+Several hundred other problems with two labels were tried, on heavy rings, strips, grids and the like.
+The slowest of those take longer:
+- With a symmetric table, 15 s for a million nodes. Fees that are only just worth saving can make that
+  27 s for 800,000.
+- With a table that charges for only one way of disagreeing, 4 s for 100,000 nodes, and 20 s for
+  400,000.
+- With light edges that skip along the heavy ones, 45 s for a million nodes in order, and two and a
+  half minutes if they're shuffled. With a one-way table too, up to 40 s for 100,000.
 
 ### The number of moves
 Time also grows with the number of moves. With three or more labels that can exceed the number of
@@ -208,7 +227,7 @@ Each cut is also checked against its flow as the search runs, and that check is 
 **Only tested:**
 - Speed. The proof that a search ends gives no useful bound on its time or memory. Several hundred
   large problems with two labels are held to a time limit, with fees and without, in test/ and
-  slow/speed.stet. REVIEWS.md has problems that take minutes, well over the times above.
+  slow/.
 - The order in which labels take their turns, and that the search makes no more moves than it needs
   to see that none helps.
 - Which error a refused call gets, which of several broken triangles or ruled-out labels is named,
