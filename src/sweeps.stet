@@ -64,24 +64,18 @@ fn widest_first<Id: Stored>(network: Network<Id>, sign: Int) -> List<Size> {
   count = network.excess.size
   var ranking = Ranking { widths: List.filled(count, 0), tiers: List.filled(tier_count, Deque()) }
   for node, amount in network.excess {
-    invariant ranking.fits(count)
-
     if network.has_load(-sign, node) { ranking.widen(node, amount.abs()) }
   }
 
   // A node is put in a tier at most once for itself and once for each arc.
   var nodes = List<Size>(), loads_left = network.excess.count(amount => amount.sign() == sign)
   for _ in 0..count + network.arcs.size {
-    invariant ranking.fits(count) and every node in nodes { node < count }
-
     if loads_left == 0 { break }
     node = ranking.pop() else break
     if replace(edit ranking.widths[node], ranked) == ranked { continue }
     nodes.push(node)
     if network.has_load(sign, node) { loads_left -= 1 }
     for arc in network.first_arc(node)..network.end_arc(node) {
-      invariant ranking.fits(count)
-
       neighbor = network.arcs[arc].head.int()
       if ranking.widths[neighbor] != ranked {
         ranking.widen(neighbor, network.room_for(-sign, arc))

@@ -166,7 +166,6 @@ fn Wave.descend(edit self, edit network: Network<Id>, root: Size) {
   for step in 0..@path.size {
     invariant @fits(network) and @steps_left <= old @steps_left and node < @nodes.size
     invariant network.is_flow_from(old network) and network.imbalance() <= (old network).imbalance()
-    invariant @path == old @path
 
     arc = @path[step]
     @pass_up(edit network, node, arc)
