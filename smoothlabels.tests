@@ -244,3 +244,53 @@ test "a fee's label can't be ruled out for a node that's pinned to it or has no 
   for label in [1, 2] { problem.rule_out(1, label) }
   expect problem.rule_out(1, 0) fails :last_label(1, 0)
 }
+
+test "with no nodes, each label has a turn and no fee is paid" {
+  var problem = Problem.new(Penalties.uniform(3))
+  _ = problem.add_fee([0], 5)
+  solution = solve(problem)
+  expect solution.start_total == 0 and moves_of(solution) == [(0, 0, 0), (1, 0, 0), (2, 0, 0)]
+  expect solution.labels == [] and solution.cost.by_fee == [0]
+}
+
+test "with one label, there's one move, and that label can't be ruled out" {
+  var problem = Problem.new(Penalties.uniform(1))
+  for costs in [[-4], [7]] { _ = problem.add_node(costs) }
+  problem.add_edge(0, 1, weight: 5)
+  _ = problem.add_fee([0], 2)
+  solution = solve(problem)
+  expect solution.start_total == 5 and moves_of(solution) == [(0, 0, 5)]
+  expect solution.labels == [0, 0] and parts_of(solution) == (3, 0, 2)
+  expect problem.rule_out(0, 0) fails :last_label(0, 0)
+}
+
+test "a broken pin is named before a later fault, and the lowest node's first" {
+  var problem = Problem.new(Penalties.uniform(3))
+  for _ in 0..2 { _ = problem.add_node([0, 0, 0]) }
+  problem.pin(1, 2)
+  problem.pin(0, 1)
+  expect solve_from(problem, [0, 0]) fails :pinned(0, 1)
+  expect expand(problem, [0, 0], 9) fails :pinned(0, 1)
+  expect expand(problem, [1, 2], 9) fails :no_such_label(9)
+
+  problem.rule_out(0, 0)
+  expect problem.pin(0, 0) fails :pinned(0, 1)
+}
+
+test "leaving each node two labels doesn't make a search find the optimum" {
+  var problem = Problem.new(Penalties.linear(4))
+  for _ in 0..2 { _ = problem.add_node([12, 0, 0, 0]) }
+  problem.add_edge(0, 1, weight: 10)
+  for (node, label) in [(0, 1), (0, 3), (1, 1), (1, 2)] { problem.rule_out(node, label) }
+  stuck = solve_from(problem, [0, 0])
+  expect moves_of(stuck) == [(0, 0, 24), (1, 0, 24), (2, 0, 24), (3, 0, 24)]
+  expect stuck.cost.total == 24
+  expect solve(problem).labels == [2, 3] and solve(problem).cost.total == 10
+}
+
+test "an edge that can cost nothing may have any weight" {
+  var problem = Problem.new(Penalties.linear(2, cap: 0))
+  for costs in [[0, 1], [1, 0]] { _ = problem.add_node(costs) }
+  problem.add_edge(0, 1, weight: Int.max_value())
+  expect solve(problem).labels == [0, 1] and solve(problem).cost.total == 0
+}

@@ -1,3 +1,6 @@
+import sim
+import tasks
+
 test "squared distances are refused, with the three labels responsible" {
   squares: List<List<Int>> = [[0, 1, 4], [1, 0, 1], [4, 1, 0]]
   expect Penalties.of(squares) fails :broken_triangle(Triangle { from: 0, via: 1, to: 2 })
@@ -35,6 +38,11 @@ test "a malformed table is refused, with the place" {
   expect Penalties.of([[0, 1], [-1, 0]]) fails :negative(1, 0)
 }
 
+test "a malformed table is refused for that, and not for its broken triangle" {
+  expect Penalties.of([[0, 1, 4], [1, 0, 1], [4, 1, 7]]) fails :agreement_not_free(2)
+  expect Penalties.of([[0, 1, 4], [1, 0, 1], [4, -1, 0]]) fails :negative(2, 1)
+}
+
 test "the ready-made tables" {
   expect Penalties.uniform(1).rows == [[0]]
   expect Penalties.uniform(3).rows == [[0, 1, 1], [1, 0, 1], [1, 1, 0]]
@@ -45,6 +53,19 @@ test "the ready-made tables" {
 test "a ready-made table is the same as a checked one" {
   ready = Penalties.linear(each(1..6), cap: each(0..7))
   expect Penalties.of(ready.rows) == ready
+}
+
+fn panics(make: concurrent fn() -> Penalties) -> Bool {
+  _ = tasks.isolated(() => make()) catch report { return report.reason == :panic }
+  false
+}
+
+test "a ready-made table panics at a label count below 1 or a negative cap" {
+  sim.allow_panics(3)
+  (label_count, cap) = (each(0, -1), each(-1, Int.min_value()))
+  expect panics(() => Penalties.uniform(label_count))
+  expect panics(() => Penalties.linear(label_count, cap: 1))
+  expect panics(() => Penalties.linear(3, cap))
 }
 
 type Small = Int where 0 <= it <= 4

@@ -46,6 +46,16 @@ test "what's refused leaves the problem as it was" {
   expect problem == two_nodes()
 }
 
+test "an edge is refused for its first fault" {
+  var problem = Problem.new(Penalties.uniform(2))
+  for _ in 0..2 { _ = problem.add_node([0, 0]) }
+  expect problem.add_edge(5, 7, -1, 3) fails :no_such_node(5)
+  expect problem.add_edge(0, 7, -1, 3) fails :no_such_node(7)
+  expect problem.add_edge(0, 1, -1, 3) fails :negative_weight(-1)
+  expect problem.add_edge(0, 1, 2 * max_total, 3) fails :no_such_table(3)
+  expect problem.add_edge(0, 1, 2 * max_total, 0) fails :total_too_large
+}
+
 test "a labeling needs one real label for each node" {
   expect two_nodes().breakdown([0]) fails :wrong_node_count(2, 1)
   expect two_nodes().breakdown([0, 3]) fails :no_such_label(3)
