@@ -2,16 +2,14 @@
 // proportion to the square of the size would go over the limit.
 
 import smoothlabels { Move, Problem, Solution }
-import tasks
 import /bench/chains { chain_with_hubs, pinned_chain, sensor }
 import /bench/orders { Order }
+import ./support/timed
 
 // The slowest of these takes about 10 s in the gate, which doesn't optimize.
 const time_limit = 45s
 
 data WrongAnswer { name: Text, total: Int }
-
-data Stopped { name: Text, why: Text }
 
 fn main() {
   steady = check("steady sensor", sensor(1_000_000, weight: 1_000_000), ones: 0, total: 500_000)
@@ -32,11 +30,7 @@ fn main() {
 
 // The last `ones` nodes have to get label 1, and the others label 0.
 fn check(name: Str, problem: Problem, ones: Int, total: Int) -> Solution {
-  limits = tasks.Limits { cpu: :total(time_limit) }
-  solution = tasks.isolated(limits, () => smoothlabels.solve(problem)) catch report {
-    fail Stopped { name, why: "{report}" }
-  }
-
+  solution = timed.solve(name, time_limit, problem)
   labels = List.filled(problem.node_count - ones, 0) + List.filled(ones, 1)
   if solution.labels != labels or solution.cost.total != total {
     fail WrongAnswer { name, total: solution.cost.total }

@@ -2,7 +2,7 @@
 
 import random
 import smoothlabels { Penalties, Problem }
-import tasks
+import ./support/timed
 
 const node_count = 1_000_000
 
@@ -10,8 +10,6 @@ const node_count = 1_000_000
 const time_limit = 30s
 
 data WrongTotal { name: Text, total: Int, optimum: Int }
-
-data Stopped { name: Text, why: Text }
 
 fn main() {
   // The heaviest chain would take hours if each node's excess had to find its own path.
@@ -32,11 +30,7 @@ fn main() {
 }
 
 fn check_total(name: Str, problem: Problem, optimum: Int) {
-  limits = tasks.Limits { cpu: :total(time_limit) }
-  total = tasks.isolated(limits, () => smoothlabels.solve(problem).cost.total) catch report {
-    fail Stopped { name, why: "{report}" }
-  }
-
+  total = timed.solve(name, time_limit, problem).cost.total
   if total != optimum { fail WrongTotal { name, total, optimum } }
 }
 

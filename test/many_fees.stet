@@ -1,7 +1,7 @@
 // Solves a chain with so many fees that joining each to all of its nodes would take 10^10 edges.
 
 import smoothlabels { Penalties, Problem }
-import tasks
+import ./support/timed
 
 const count = 200_000
 
@@ -9,8 +9,6 @@ const count = 200_000
 const time_limit = 15s
 
 data WrongAnswer { surplus: Int, total: Int }
-
-data Stopped { surplus: Int, why: Text }
 
 fn main() {
   for surplus in [-1, 0, 1] { check(surplus) }
@@ -26,11 +24,7 @@ fn check(surplus: Int) {
     _ = problem.add_fee([1, 2], if node == 0 { 2 + surplus } else { 2 })
   }
 
-  limits = tasks.Limits { cpu: :total(time_limit) }
-  cost = tasks.isolated(limits, () => smoothlabels.solve(problem).cost) catch report {
-    fail Stopped { surplus, why: "{report}" }
-  }
-
+  cost = timed.solve("surplus {surplus}", time_limit, problem).cost
   expected = if surplus > 0 { (2 * count, 0) } else { (0, 2 * count + surplus) }
   if (cost.node_total, cost.fee_total) != expected {
     fail WrongAnswer { surplus, total: cost.total }

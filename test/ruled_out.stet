@@ -1,14 +1,12 @@
 // Rules out tens of millions of labels, and solves a heavy chain of a million nodes that has some.
 
 import smoothlabels { Penalties, Problem }
-import tasks
+import ./support/timed
 
 // Each of these takes a few seconds in the gate, which doesn't optimize.
 const time_limit = 30s
 
 data WrongAnswer { name: Text }
-
-data Stopped { name: Text, why: Text }
 
 fn main() {
   check("one label left", keeps_the_one_label_left)
@@ -16,12 +14,7 @@ fn main() {
 }
 
 fn check(name: Str, is_right: fn() -> Bool fails smoothlabels.ProblemError) {
-  limits = tasks.Limits { cpu: :total(time_limit) }
-  passed = tasks.isolated(limits, () => is_right()) catch tasks.StopReport(report) {
-    fail Stopped { name, why: "{report}" }
-  }
-
-  if not passed { fail WrongAnswer { name } }
+  if not timed.run(name, time_limit, is_right) { fail WrongAnswer { name } }
 }
 
 // Ruling out all but one of a node's labels, upward or downward, mustn't take time in proportion to

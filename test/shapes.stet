@@ -3,8 +3,8 @@
 
 import random
 import smoothlabels { Penalties, Problem }
-import tasks
 import /bench/orders { Order }
+import ./support/timed
 
 // The slowest takes under 2 s, and most take under 0.1 s.
 const time_limit = 15s
@@ -40,8 +40,6 @@ pub data Case {
   shortcuts: Shortcuts? = none,
   order: Order = :natural,
 }
-
-data Stopped { case: Case, why: Text }
 
 data WrongTotal { case: Case, total: Int, optimum: Int }
 
@@ -97,10 +95,7 @@ pub fn check_with_fees(case: Case) {
 
 fn solve_in_time(case: Case, problem: Problem) -> Int {
   limit = if case.shortcuts is none { time_limit } else { time_limit_with_shortcuts }
-  limits = tasks.Limits { cpu: :total(limit) }
-  tasks.isolated(limits, () => smoothlabels.solve(problem).cost.total) catch report {
-    fail Stopped { case, why: "{report}" }
-  }
+  timed.solve("{case}", limit, problem).cost.total
 }
 
 fn problem_for(case: Case) -> Problem {
