@@ -3,21 +3,17 @@
 import random
 import smoothlabels { Penalties, Problem }
 import ./orders { Order }
+import ./timing { report }
 
 fn main() {
-  report("sensor, weight 1,000,000", sensor(1_000_000, weight: 1_000_000))
-  report("sensor, weight 100,000", sensor(1_000_000, weight: 100_000))
-  report("chain between pins", pinned_chain(400_000))
-  report("chain with two hubs", chain_with_hubs(200_000))
+  report_orders("sensor, weight 1,000,000", sensor(1_000_000, weight: 1_000_000))
+  report_orders("sensor, weight 100,000", sensor(1_000_000, weight: 100_000))
+  report_orders("chain between pins", pinned_chain(400_000))
+  report_orders("chain with two hubs", chain_with_hubs(200_000))
 }
 
-fn report(name: Str, problem: Problem) {
-  for order in Order.all {
-    reordered = order.apply(problem)
-    start = Clock.monotonic()
-    total = smoothlabels.solve(reordered).cost.total
-    Console.print("{name}, {order}: {total}, {(Clock.monotonic() - start).ms()} ms")
-  }
+fn report_orders(name: Str, problem: Problem) {
+  for order in Order.all { report("{name}, {order}", order.apply(problem), :total) }
 }
 
 // A sensor is off and then on, and one reading in five is wrong. It's read every minute, and each

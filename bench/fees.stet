@@ -3,26 +3,19 @@
 
 import random
 import smoothlabels { Penalties, Problem }
+import ./timing { report }
 
 const width = 640
 const height = 480
 const label_count = 32
 
 fn main() {
-  report("no fees", depth_map())
+  report("no fees", depth_map(), :labels_and_moves)
   for amount in [1_000, 10_000, 100_000, 1_000_000, 10_000_000] {
     var problem = depth_map()
     for label in 0..label_count { _ = problem.add_fee([label], amount) }
-    report("fees of {amount.with_commas()}", problem)
+    report("fees of {amount.with_commas()}", problem, :labels_and_moves)
   }
-}
-
-fn report(name: Str, problem: Problem) {
-  start = Clock.monotonic()
-  solution = smoothlabels.solve(problem)
-  elapsed = Clock.monotonic() - start
-  used = Set.of(solution.labels).size.with_noun("label", "labels")
-  Console.print("{name}: {used} after {solution.moves.size} moves, {elapsed.ms()} ms")
 }
 
 // A pixel's reading is up to three levels from its surface's depth.

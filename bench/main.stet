@@ -3,6 +3,7 @@
 
 import random
 import smoothlabels { Penalties, Problem }
+import ./timing { report }
 
 data BadSide {}
 
@@ -22,15 +23,6 @@ fn main() {
   report("chain, 4 labels", chain(side * side, weight: 200))
   report("chain, 4 labels, heavy edges", chain(side * side, weight: 1_000_000))
   report("random graph, 4 labels", random_graph(side * side))
-}
-
-fn report(name: Str, problem: Problem) {
-  start = Clock.monotonic()
-  solution = smoothlabels.solve(problem)
-  elapsed = Clock.monotonic() - start
-  Console.print(
-    "{name}: {solution.cost.total} after {solution.moves.size} moves, {elapsed.ms()} ms"
-  )
 }
 
 // The true label is the cheapest on average, but noise often hides that.

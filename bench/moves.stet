@@ -2,24 +2,16 @@
 
 import random
 import smoothlabels { Penalties, Problem }
+import ./timing { report }
 
 fn main() {
   grid = speckled_grid(400)
   zeros = List.filled(grid.node_count, 0)
-  report("grid, from the preferred labels", grid, grid.preferred_labels())
-  report("grid, from all zeros", grid, zeros)
+  report("grid, from the preferred labels", grid, start: grid.preferred_labels())
+  report("grid, from all zeros", grid, start: zeros)
 
   chain = creeping_chain(30_000)
-  report("chain", chain, chain.preferred_labels())
-}
-
-fn report(name: Str, problem: Problem, labels: [Int]) {
-  start = Clock.monotonic()
-  solution = smoothlabels.solve_from(problem, labels)
-  elapsed = Clock.monotonic() - start
-  Console.print(
-    "{name}: {solution.cost.total} after {solution.moves.size} moves, {elapsed.ms()} ms"
-  )
+  report("chain", chain, start: chain.preferred_labels())
 }
 
 // Each pixel costs 0 for one random label of the 32, and 25 for the rest.

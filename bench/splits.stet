@@ -1,16 +1,11 @@
 // Times splitting a noisy picture and a noisy volume between pins. Each has a million nodes.
 
 import smoothlabels { Penalties, Problem }
+import ./timing { report }
 
 fn main() {
-  report("picture", noisy_grid(side: 1_000, axes: 2))
-  report("volume", noisy_grid(side: 100, axes: 3))
-}
-
-fn report(name: Str, problem: Problem) {
-  start = Clock.monotonic()
-  total = smoothlabels.solve(problem).cost.total
-  Console.print("{name}: {total}, {(Clock.monotonic() - start).ms()} ms")
+  report("picture", noisy_grid(side: 1_000, axes: 2), :total)
+  report("volume", noisy_grid(side: 100, axes: 3), :total)
 }
 
 // Each node has a random gray, and is tied most strongly to the neighbors that are most like it.
