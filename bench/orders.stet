@@ -7,6 +7,8 @@ pub type Order = natural | reversed | strided | shuffled
 
 // The problem has to have just one table, and no fees or ruled-out labels.
 pub fn Order.apply(self, problem: Problem) -> Problem {
+  // A problem's costs are private, and this sees only what a user would. But pricing the labeling
+  // that gives every node one label shows each node's cost for it.
   costs = List.filled_by(problem.label_count(), label => {
     problem.breakdown(List.filled(problem.node_count, label)).by_node
   })

@@ -1,7 +1,11 @@
 // Times each shape with every kind of weights, without fees and then with them.
 
-import /test/shapes { Weights }
+import /test/support/shape_cases
+import /test/support/shape_checks { check_with_fees }
+import /test/support/shapes { Weights }
 
 fn main() {
-  for weights in Weights.all { shapes.check_all(weights, with_fees: true) }
+  for weights in Weights.all {
+    for case in shape_cases.plain(weights) { check_with_fees(case) }
+  }
 }

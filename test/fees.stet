@@ -1,10 +1,11 @@
 // Solves large problems with fees. Each of these once took time in proportion to the square of its
 // size, because a label's hub has an arc for each of its nodes.
 
-import ./shapes { Case }
+import ./support/shape_checks { check_with_fees }
+import ./support/shapes { Case }
 
 fn main() {
-  shapes.check_with_fees(Case {
+  check_with_fees(Case {
     shape: :wheel,
     costs: :noise,
     weights: :equal,
@@ -13,7 +14,7 @@ fn main() {
     scale: 4,
   })
 
-  shapes.check_with_fees(Case {
+  check_with_fees(Case {
     shape: :doubled_chain,
     costs: :quarters,
     weights: :equal,

@@ -1,5 +1,8 @@
 // Times each shape with one kind of weights. slow/speed.stet has every kind.
 
-import ./shapes
+import ./support/shape_cases
+import ./support/shape_checks { check }
 
-fn main() { shapes.check_all(:equal) }
+fn main() {
+  for case in shape_cases.plain(:equal) { check(case) }
+}

@@ -1,17 +1,9 @@
-// Solves mixes of some plain shapes, costs and weights, and gives each a time limit. The sizes are
-// such that time in proportion to the square of the size would go over it.
+// Builds problems with two labels from mixes of some plain shapes, costs and weights. The sizes are
+// such that time in proportion to the square of the size would go over shape_checks.stet's limits.
 
 import random
 import smoothlabels { Penalties, Problem }
 import /bench/orders { Order }
-import ./support/timed
-
-// The slowest takes under 2 s, and most take under 0.1 s.
-const time_limit = 15s
-
-// Shortcuts add up to three edges for each node, and a shuffled order misses the cache. The slowest
-// of those takes about 15 s in an optimized build, and the gate's about 5 s without optimizing.
-const time_limit_with_shortcuts = 45s
 
 pub type Shape = ring | doubled_chain | ladder | strip | band | grid | tree | wheel
 
@@ -41,64 +33,7 @@ pub data Case {
   order: Order = :natural,
 }
 
-data WrongTotal { case: Case, total: Int, optimum: Int }
-
-pub fn check_all(weights: Weights, with_fees: Bool = false) {
-  var rng = random.new(Int(weights))
-  for shape in Shape.all {
-    for costs in Costs.all {
-      for table in Table.all {
-        case = Case { shape, costs, weights, table, seed: rng.below(1_000) }
-        if with_fees { check_with_fees(case) } else { check(case) }
-      }
-    }
-  }
-}
-
-// Gives each shape each kind of shortcuts, and draws the rest of the case.
-pub fn check_with_shortcuts(shapes: [Shape], seed: Int, with_fees: Bool = false) {
-  var rng = random.new(seed)
-  for shape in shapes {
-    for shortcuts in Shortcuts.all {
-      case = Case {
-        shape,
-        costs: Costs.all[rng.below(Costs.all.size)],
-        weights: Weights.all[rng.below(Weights.all.size)],
-        table: Table.all[rng.below(Table.all.size)],
-        seed: rng.below(1_000),
-        shortcuts,
-        order: Order.all[rng.below(Order.all.size)],
-      }
-
-      if with_fees { check_with_fees(case) } else { check(case) }
-    }
-  }
-}
-
-// The search checks each of its cuts, so it only has to end.
-fn check(case: Case) { _ = solve_in_time(case, problem_for(case)) }
-
-// Solves the problem, and then again with a fee on each label that's only just worth saving, which
-// is the slowest kind. The optimum then has just one label.
-pub fn check_with_fees(case: Case) {
-  var problem = problem_for(case)
-  without_fees = solve_in_time(case, problem)
-  totals_alone =
-    [0, 1].map(label => problem.breakdown(List.filled(problem.node_count, label)).total)
-  fees = [1, 0].map(other => (totals_alone[other] - without_fees) * 101 / 100 + 100)
-  for label, fee in fees { _ = problem.add_fee([label], fee) }
-
-  total = solve_in_time(case, problem)
-  optimum = min(totals_alone[0] + fees[0], totals_alone[1] + fees[1])
-  if total != optimum { fail WrongTotal { case, total, optimum } }
-}
-
-fn solve_in_time(case: Case, problem: Problem) -> Int {
-  limit = if case.shortcuts is none { time_limit } else { time_limit_with_shortcuts }
-  timed.solve("{case}", limit, problem).cost.total
-}
-
-fn problem_for(case: Case) -> Problem {
+pub fn problem_for(case: Case) -> Problem {
   var rng = random.new(case.seed)
   count = case.scale * case.table.node_count
   var problem = Problem.new(case.table.penalties(edit rng))
