@@ -122,7 +122,7 @@ A noisy picture of a million pixels takes about 1 s with two labels, and 9 to 12
 graph of that size, with four labels, takes 60 to 90 s. To time your machine, build bench/main.stet as
 you would the demo, and give it the picture's side, such as `1000`.
 
-bench/fees.stet times a 640 by 480 depth map of 15 surfaces, with 32 labels and the same fee on each.
+bench/surfaces.stet times a 640 by 480 depth map of 15 surfaces, with 32 labels and the same fee on each.
 Fees that are large enough to merge real surfaces take more moves, and slower ones.
 
 | Fee on each label | Labels used | Time |

@@ -1,7 +1,7 @@
-// With a fee on each label, the depth map in bench/fees.stet has one label for each of its
+// With a fee on each label, the depth map in bench/surfaces.stet has one label for each of its
 // surfaces.
 
-import /bench/fees { depth_map }
+import /bench/surfaces { depth_map }
 import ./support/timed
 
 // It takes about 20 s in the gate, which doesn't optimize.

@@ -1,4 +1,4 @@
-// Times each shape with every kind of weights, without fees and then with them.
+// Times each plain shape with every kind of weights, without fees and then with them.
 
 import /test/support/shape_cases
 import /test/support/shape_checks { check_with_fees }

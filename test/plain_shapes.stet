@@ -1,4 +1,4 @@
-// Times each shape with one kind of weights. slow/speed.stet has every kind.
+// Times each plain shape with one kind of weights. slow/plain_shapes.stet has every kind.
 
 import ./support/shape_cases
 import ./support/shape_checks { check }
