@@ -81,10 +81,11 @@ fn move_in_bulk<Id: Stored>(edit network: Network<Id>) {
   claim terminates
   claim network.is_flow_from(old network) and network.imbalance() <= (old network).imbalance()
 
-  for sign in [1, -1] {
-    if not sweeps.run(edit network, 1) or not sweeps.run(edit network, -1) { return }
-    if not waves.run(edit network, sign) { return }
-  }
+  // A wave can tell that it has left nothing to do, but a sweep only that it found nothing to do.
+  if sweeps.run_both(edit network) == :no_way { return }
+  if waves.run(edit network, :positive) == :finished { return }
+  if sweeps.run_both(edit network) == :no_way { return }
+  _ = waves.run(edit network, :negative)
 }
 
 fn Forest.new(excess: [Int], steps_left: Int) -> Forest<Id> {

@@ -12,6 +12,18 @@ pub const max_amount = 2_000_000_000_000_000_000
 // goes the other way.
 pub data Arc<Id: Stored> { head: Id, twin: Id, room: Int }
 
+// Excess is moved in bulk one sign at a time, and what a node has of that sign is its load.
+pub type Sign = positive | negative
+
+pub fn Sign.opposite(self) -> Sign {
+  if self == :positive { :negative } else { :positive }
+}
+
+// Whether this much excess is a load.
+pub fn Sign.matches(self, excess: Int) -> Bool {
+  if self == :positive { excess > 0 } else { excess < 0 }
+}
+
 // What the proofs know of an arc, apart from its room. It goes from `tail` to `head`.
 pub data Wire { tail: Size, head: Size, twin: Size, edge: Size }
 
@@ -153,12 +165,11 @@ pub fn Network.send(edit self, arc: Size, amount: Int) {
 
 pub fn Network.add_excess(edit self, node: Size, amount: Int) { @excess[node] += amount }
 
-// Excess is moved in bulk one sign at a time, and what a node has of that sign is its load.
-pub fn Network.has_load(self, sign: Int, node: Size) -> Bool { @excess[node].sign() == sign }
+pub fn Network.has_load(self, sign: Sign, node: Size) -> Bool { sign.matches(@excess[node]) }
 
 // How much excess of this sign could pass along an arc. A shortfall moves against the flow.
-pub fn Network.room_for(self, sign: Int, arc: Size) -> Int {
-  @arcs[if sign > 0 { arc } else { @arcs[arc].twin.int() }].room
+pub fn Network.room_for(self, sign: Sign, arc: Size) -> Int {
+  @arcs[if sign == :positive { arc } else { @arcs[arc].twin.int() }].room
 }
 
 // Passes as much as fits of the excess at an arc's tail to its head, whichever its sign.

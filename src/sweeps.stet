@@ -5,7 +5,7 @@
 // adjacency order of Fujishige, and passes each load down that ranking. Small amounts merge or
 // cancel on the way. It needn't reach a maximum flow, since cut.stet finishes whatever is left.
 
-import ./network { Network, max_amount }
+import ./network { Network, Sign, max_amount }
 import ./stored { Stored }
 
 // Widths that are within a factor of four count as equal, and those nodes are ranked as they come.
@@ -18,10 +18,24 @@ const ranked = -1
 // far. It waits in the tier for that width, and `top` is the highest tier that may have any nodes.
 type Ranking { widths: List<Int>, tiers: List<Deque<Size>>, top: Size = 0 }
 
+// Whether any load had a way to go when a sweep began. It says nothing of what the sweep left.
+pub type Found = a_way | no_way
+
+// Sweeps the positive loads, and then the negative ones, unless the first sweep found no way.
+pub fn run_both<Id: Stored>(edit network: Network<Id>) -> Found {
+  proved require network.imbalance() <= max_amount
+  claim never panics
+  claim terminates
+  claim network.is_flow_from(old network) and network.imbalance() <= (old network).imbalance()
+
+  if run(edit network, :positive) == :no_way { return :no_way }
+  run(edit network, :negative)
+}
+
 // Moves the loads, which are the excesses that have this sign, toward those that have the other.
-// Returns false if none had a way there. It takes time in proportion to the network's size.
-pub fn run<Id: Stored>(edit network: Network<Id>, sign: Int) -> Bool {
-  proved require -1 <= sign <= 1, network.imbalance() <= max_amount
+// It takes time in proportion to the network's size.
+fn run<Id: Stored>(edit network: Network<Id>, sign: Sign) -> Found {
+  proved require network.imbalance() <= max_amount
   claim never panics
   claim terminates
   claim network.is_flow_from(old network) and network.imbalance() <= (old network).imbalance()
@@ -30,12 +44,12 @@ pub fn run<Id: Stored>(edit network: Network<Id>, sign: Int) -> Bool {
   var ranks = List.filled(network.excess.size, network.excess.size)
   for rank, node in nodes { ranks[node] = rank }
 
-  var ways = List<(Int, Size)>(), has_loads = false
+  var ways = List<(Int, Size)>(), found = Found.no_way
   for node in reverse nodes {
     invariant network.is_flow_from(old network) and network.imbalance() <= (old network).imbalance()
 
     if not network.has_load(sign, node) { continue }
-    has_loads = true
+    found = :a_way
 
     // The best ranked neighbors go first, so a load fills the shortcuts that it passes.
     ways.clear()
@@ -50,13 +64,13 @@ pub fn run<Id: Stored>(edit network: Network<Id>, sign: Int) -> Bool {
     }
   }
 
-  has_loads
+  found
 }
 
 // Ranks the nodes that have a way to get rid of a load, as far as the last that has one. Each is
 // the widest, given those before it.
-fn widest_first<Id: Stored>(network: Network<Id>, sign: Int) -> List<Size> {
-  proved require -1 <= sign <= 1, network.imbalance() <= max_amount
+fn widest_first<Id: Stored>(network: Network<Id>, sign: Sign) -> List<Size> {
+  proved require network.imbalance() <= max_amount
   claim never panics
   claim terminates
   claim every node in result { node < network.excess.size }
@@ -64,11 +78,11 @@ fn widest_first<Id: Stored>(network: Network<Id>, sign: Int) -> List<Size> {
   count = network.excess.size
   var ranking = Ranking { widths: List.filled(count, 0), tiers: List.filled(tier_count, Deque()) }
   for node, amount in network.excess {
-    if network.has_load(-sign, node) { ranking.widen(node, amount.abs()) }
+    if network.has_load(sign.opposite(), node) { ranking.widen(node, amount.abs()) }
   }
 
   // A node is put in a tier at most once for itself and once for each arc.
-  var nodes = List<Size>(), loads_left = network.excess.count(amount => amount.sign() == sign)
+  var nodes = List<Size>(), loads_left = network.excess.count(amount => sign.matches(amount))
   for _ in 0..count + network.arcs.size {
     if loads_left == 0 { break }
     node = ranking.pop() else break
@@ -78,7 +92,7 @@ fn widest_first<Id: Stored>(network: Network<Id>, sign: Int) -> List<Size> {
     for arc in network.first_arc(node)..network.end_arc(node) {
       neighbor = network.arcs[arc].head.int()
       if ranking.widths[neighbor] != ranked {
-        ranking.widen(neighbor, network.room_for(-sign, arc))
+        ranking.widen(neighbor, network.room_for(sign.opposite(), arc))
       }
     }
   }

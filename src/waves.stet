@@ -5,7 +5,7 @@
 // cost. The arcs that have carried a load join the nodes into trees, and only a root has any
 // excess. A wave needn't reach a maximum flow, since cut.stet finishes whatever is left.
 
-import ./network { Network, max_amount }
+import ./network { Network, Sign, max_amount }
 import ./stored { Stored }
 
 // The heights go stale as arcs fill, and then a way down takes ever more steps to find. So a wave
@@ -30,7 +30,7 @@ data Turn { height: Size, root: Size }
 // `counts` has the number of nodes at each height. `path` has the arcs from the root whose turn it
 // is to the node that's being scanned.
 type Wave<Id: Stored> {
-  sign: Int,
+  sign: Sign,
   nodes: List<Node<Id>>,
   counts: List<Int>,
   turns: Heap<Turn> = Heap(),
@@ -38,9 +38,12 @@ type Wave<Id: Stored> {
   steps_left: Int = 0,
 }
 
-// Moves the loads that have this sign. Returns false if none has a way to go any more.
-pub fn run<Id: Stored>(edit network: Network<Id>, sign: Int) -> Bool {
-  proved require -1 <= sign <= 1, network.imbalance() <= max_amount
+// A wave that has finished leaves no load with a way to go. One that gave up may leave some.
+pub type Ending = finished | gave_up
+
+// Moves the loads that have this sign.
+pub fn run<Id: Stored>(edit network: Network<Id>, sign: Sign) -> Ending {
+  proved require network.imbalance() <= max_amount
   claim never panics
   claim terminates
   claim network.is_flow_from(old network) and network.imbalance() <= (old network).imbalance()
@@ -53,7 +56,7 @@ pub fn run<Id: Stored>(edit network: Network<Id>, sign: Int) -> Bool {
     invariant network.is_flow_from(old network) and network.imbalance() <= (old network).imbalance()
     decreases (size - descents, wave.steps_left)
 
-    Turn { height, root, .. } = wave.turns.pop(goes_before) else return false
+    Turn { height, root, .. } = wave.turns.pop(goes_before) else return :finished
     wave.nodes[root].is_queued = false
     if height > 0 and wave.counts[height - 1] == 0 {
       wave.strand(network, root)
@@ -66,14 +69,13 @@ pub fn run<Id: Stored>(edit network: Network<Id>, sign: Int) -> Bool {
     }
   }
 
-  true
+  :gave_up
 }
 
 fn goes_before(a: Turn, b: Turn) -> Bool { a.height > b.height }
 
 // Finds the true heights, by a breadth-first search. Each node starts as a tree of its own.
-fn Wave.new(network: Network<Id>, sign: Int) -> Wave<Id> {
-  proved require -1 <= sign <= 1
+fn Wave.new(network: Network<Id>, sign: Sign) -> Wave<Id> {
   claim never panics
   claim terminates
   claim result.fits(network)
@@ -88,7 +90,7 @@ fn Wave.new(network: Network<Id>, sign: Int) -> Wave<Id> {
   for node in 0..count {
     invariant wave.fits(network) and every listed in found { listed < count }
 
-    if not network.has_load(-sign, node) { continue }
+    if not network.has_load(sign.opposite(), node) { continue }
     wave.set_height(node, 0)
     found.push(node)
   }
@@ -103,7 +105,7 @@ fn Wave.new(network: Network<Id>, sign: Int) -> Wave<Id> {
       invariant wave.fits(network) and every listed in found { listed < count }
 
       neighbor = network.arcs[arc].head.int()
-      if wave.height(neighbor) != count or network.room_for(-sign, arc) == 0 { continue }
+      if wave.height(neighbor) != count or network.room_for(sign.opposite(), arc) == 0 { continue }
       wave.set_height(neighbor, wave.height_above(node))
       found.push(neighbor)
     }

@@ -11,21 +11,21 @@ fn network_of(excess: [Int], ends: [(Size, Size)], room: Int) -> Network {
 
 test "a load that no one route has room for is split among several" {
   var network = network_of([9, 0, 0, -9], [(0, 1), (0, 2), (0, 3), (1, 3), (2, 3)], room: 3)
-  _ = run(edit network, each(1, -1))
+  _ = run(edit network, each(Sign.all))
   expect network.excess == [0, 0, 0, 0]
 }
 
 test "nothing moves against a one-way edge" {
   var network = network_of([-4, 4], [(0, 1)], room: 9)
-  expect not run(edit network, each(1, -1))
+  expect run(edit network, each(Sign.all)) == :finished
   expect network.excess == [-4, 4]
 }
 
 test "one wave gathers all that's scattered along a chain, whichever its sign" {
   ends = List.filled_by(99, node => (Size(node), Size(node + 1)))
-  sign = each(1, -1)
-  var excess = List.filled(100, sign)
-  excess[if sign > 0 { 99 } else { 0 }] = -99 * sign
+  (sign, load) = each((Sign.positive, 1), (Sign.negative, -1))
+  var excess = List.filled(100, load)
+  excess[if load > 0 { 99 } else { 0 }] = -99 * load
 
   var network = network_of(excess, ends, room: 99)
   _ = run(edit network, sign)
@@ -38,9 +38,9 @@ test "a wave that says it's done has left no load with a way to go" (seed: u64) 
   count = rng.between(1, 60)
   excess = List.filled_by(count, _ => rng.between(-9, 9))
   ends = List.filled_by(rng.below(4 * count), _ => (Size(rng.below(count)), Size(rng.below(count))))
-  sign = each(1, -1)
+  sign = each(Sign.all)
 
   var network = network_of(excess, ends, room: rng.between(1, 12))
-  while run(edit network, sign) {}
+  while run(edit network, sign) == :gave_up {}
   expect Wave<Narrow>.new(network, sign).turns.is_empty()
 }
