@@ -11,6 +11,13 @@ import ./stored { Stored }
 import ./sweeps
 import ./waves
 
+// A long path is a sign that moving the excess in bulk would be quicker, so its steps cost more.
+// These two come from tuning, and not from theory. Without them, the shuffled sensor in
+// bench/chains.stet spent most of its time on long paths before its first sweep. They affect only
+// speed, since every maximum flow has the same least cut.
+const longest_short_path = 100
+const long_step_cost = 8
+
 type Side = source | sink | free
 
 // An orphan has lost its way to a root, and is waiting for a new parent.
@@ -38,6 +45,9 @@ type Forest<Id: Stored> {
   steps_left: Int,
 }
 
+// What the trees have to do after a node's turn to grow.
+type Next = keep_growing | restart
+
 // Chooses the set of nodes whose excess, less the room on the arcs that leave the set, is greatest.
 // Of the sets that tie, it returns the smallest, which is inside all the others. It leaves a
 // maximum flow in the network.
@@ -62,8 +72,7 @@ pub fn source_side<Id: Stored>(edit network: Network<Id>, patience: Int = 8) -> 
     decreases (forest.work_left(network), forest.turns_left())
 
     forest.nodes[node].is_active = false
-    forest.grow(edit network, node)
-    if forest.should_restart() {
+    if forest.grow(edit network, node) == :restart {
       move_in_bulk(edit network)
       forest = Forest<Id>.new(network.excess, allowance)
     }
@@ -109,27 +118,30 @@ fn Forest.spend(edit self, steps: Size, cost: u8 = 1) {
   @steps_left = @steps_left.saturating_sub(steps * Int(cost))
 }
 
-// A long path is a sign that moving the excess in bulk would be quicker, so its steps cost more.
 fn step_cost(length: Size) -> u8 {
-  if length > 100 { 8 } else { 1 }
+  if length > longest_short_path { long_step_cost } else { 1 }
 }
 
-// Every start has to fill a path or finish, or else the search could go round forever.
-fn Forest.should_restart(self) -> Bool { @steps_left < 0 and @paths_filled > 0 }
+// The steps don't run out until a path has been filled, or else the trees could restart forever.
+fn Forest.is_out_of_steps(self) -> Bool { @steps_left < 0 and @paths_filled > 0 }
+
+fn Forest.next_by_steps(self) -> Next {
+  if @is_out_of_steps() { :restart } else { :keep_growing }
+}
 
 // Takes in the node's free neighbors, and sends all the flow that it can to or from the others. It
-// may stop early if the steps run out.
-fn Forest.grow(edit self, edit network: Network<Id>, node: Size) {
+// asks for a restart, and may stop early, if the steps run out or a depth would overflow.
+fn Forest.grow(edit self, edit network: Network<Id>, node: Size) -> Next {
   proved require node < @nodes.size, @can_grow(network)
   proved require @overlooks_only(network, network.first_arc(node), network.end_arc(node))
   claim never panics
   claim terminates
   claim network.is_flow_from(old network) and @can_grow(network)
   claim @is_no_further_back(network, old self, old network)
-  claim @should_restart() or @overlooks_only(network, 0, 0)
+  claim if result == :restart { @paths_filled > 0 } else { @overlooks_only(network, 0, 0) }
 
   side = @nodes[node].side
-  if side == :free { return }
+  if side == :free { return @next_by_steps() }
 
   for arc in network.first_arc(node)..network.end_arc(node) {
     invariant network.is_flow_from(old network) and @can_grow(network) and @nodes[node].side == side
@@ -152,11 +164,7 @@ fn Forest.grow(edit self, edit network: Network<Id>, node: Size) {
 
       if @nodes[neighbor].side == :free {
         // An estimate can drift above any true depth. Starting again keeps it from overflowing.
-        if @nodes[node].depth.int() == Id.most {
-          @steps_left = -1
-          return
-        }
-
+        if @nodes[node].depth.int() == Id.most { return :restart }
         @attach(neighbor, node, link)
         @activate(neighbor)
         break
@@ -164,9 +172,11 @@ fn Forest.grow(edit self, edit network: Network<Id>, node: Size) {
 
       @fill_path(edit network, link)
       @adopt_orphans(network)
-      if @nodes[node].side == :free or @should_restart() { return }
+      if @nodes[node].side == :free or @is_out_of_steps() { return @next_by_steps() }
     }
   }
+
+  @next_by_steps()
 }
 
 // Whether the parent is nearer to a root, by an estimate that's at least as fresh. No descendant of
@@ -318,7 +328,7 @@ fn Forest.adopt_orphans(edit self, network: Network<Id>) {
     // An orphan is freed or made fresh, and then it can't become an orphan again.
     decreases stale_count(@nodes, @paths_filled)
 
-    if @should_restart() { @release(network, orphan) } else { @adopt(network, orphan) }
+    if @is_out_of_steps() { @release(network, orphan) } else { @adopt(network, orphan) }
   }
 }
 
@@ -344,7 +354,7 @@ fn Forest.adopt(edit self, network: Network<Id>, orphan: Size) {
     invariant best_depth == Id.most or @has_candidate(network, orphan)
 
     // A hub has very many neighbors, and each may walk a long way to look for a root.
-    if @should_restart() { break }
+    if @is_out_of_steps() { break }
 
     arc = if first <= arc + 1 < end { arc + 1 } else { first }
     @spend(1)

@@ -58,8 +58,7 @@ test "the trees start again before an estimate of depth can overflow" {
   var forest = Forest<Narrow>.new(network.excess, 100)
   forest.paths_filled = 1
   forest.nodes[0].depth = Narrow.store(Narrow.most)
-  forest.grow(edit network, 0)
-  expect forest.should_restart()
+  expect forest.grow(edit network, 0) == :restart
 }
 
 // Node 2 loses its parent, and could hang from node 1 instead.
@@ -69,7 +68,7 @@ test "an orphan doesn't look for a parent once the steps have run out" {
   for edge, room in [1, 5, 5] { network.set_room(edge, room, 0) }
 
   var forest = Forest<Narrow>.new(network.excess, 100)
-  forest.grow(edit network, 0)
+  expect forest.grow(edit network, 0) == :keep_growing
   forest.fill_path(edit network, network.end_arc(2) - 1)
   has_steps = each(true, false)
   if not has_steps { forest.steps_left = -1 }

@@ -9,7 +9,8 @@ import ./network { Network, Sign, max_amount }
 import ./stored { Stored }
 
 // Widths that are within a factor of four count as equal, and those nodes are ranked as they come.
-const tier_count = 33
+// There's a tier for a width of 0, and one for each two of an Int's 63 bits, which makes 33.
+const tier_count = tier_of(Int.max_value()) + 1
 
 // The width of a node that has been ranked.
 const ranked = -1

@@ -10,7 +10,7 @@ import ./stored { Stored }
 
 // The heights go stale as arcs fill, and then a way down takes ever more steps to find. So a wave
 // has only this many steps for each node and arc, but wins some back with each descent.
-const patience = 4
+const steps_per_item = 4
 const steps_per_descent = 200
 
 // A node's `height` estimates how far it is from one that can absorb a load, and `up` is the arc to
@@ -50,9 +50,9 @@ pub fn run<Id: Stored>(edit network: Network<Id>, sign: Sign) -> Ending {
 
   size = network.excess.size + network.arcs.size
   var wave = Wave<Id>.new(network, sign), descents = 0
-  wave.steps_left = patience * size
-  while descents < size and wave.spend() {
-    invariant wave.fits(network) and wave.steps_left <= patience * size
+  wave.steps_left = steps_per_item * size
+  while descents < size and wave.take_step() {
+    invariant wave.fits(network) and wave.steps_left <= steps_per_item * size
     invariant network.is_flow_from(old network) and network.imbalance() <= (old network).imbalance()
     decreases (size - descents, wave.steps_left)
 
@@ -62,7 +62,7 @@ pub fn run<Id: Stored>(edit network: Network<Id>, sign: Sign) -> Ending {
       wave.strand(network, root)
     } else if wave.find_way_down(network, root) {
       descents += 1
-      wave.steps_left = min(wave.steps_left + steps_per_descent, patience * size)
+      wave.steps_left = min(wave.steps_left + steps_per_descent, steps_per_item * size)
       wave.descend(edit network, root)
     } else {
       wave.enqueue(root)
@@ -125,7 +125,7 @@ fn Wave.find_way_down(edit self, network: Network<Id>, root: Size) -> Bool {
   height = @height(root)
   var node = root
   @path.clear()
-  while @spend() {
+  while @take_step() {
     invariant @fits(network) and @steps_left <= old @steps_left and node < @nodes.size
     decreases @steps_left
 
@@ -178,7 +178,7 @@ fn Wave.descend(edit self, edit network: Network<Id>, root: Size) {
     }
   }
 
-  while network.has_load(@sign, node) and @spend() {
+  while network.has_load(@sign, node) and @take_step() {
     invariant @fits(network) and @steps_left <= old @steps_left and node < @nodes.size
     invariant network.is_flow_from(old network) and network.imbalance() <= (old network).imbalance()
     decreases @steps_left
@@ -215,7 +215,7 @@ fn Wave.strand(edit self, network: Network<Id>, root: Size) {
   claim @fits(network) and @steps_left <= old @steps_left
 
   var left: List<Size> = [root]
-  while @spend() and left.pop() is some(node) {
+  while @take_step() and left.pop() is some(node) {
     invariant @fits(network) and every listed in left { listed < @nodes.size }
     decreases @steps_left
 
@@ -246,8 +246,8 @@ fn Wave.set_height(edit self, node: Size, height: Size) {
   @nodes[node].height = Id.store(height)
 }
 
-// Takes a step, unless they've run out.
-fn Wave.spend(edit self) -> Bool {
+// Returns false, and takes none, if the steps have run out.
+fn Wave.take_step(edit self) -> Bool {
   if @steps_left <= 0 { return false }
   @steps_left -= 1
   true
