@@ -23,7 +23,7 @@ type Side = source | sink | free
 // An orphan has lost its way to a root, and is waiting for a new parent.
 type Role = root | child | orphan
 
-// A child's `link` is the arc that carries flow between it and its `parent`, so it points away from
+// A child's `tree_arc` carries flow between it and its `parent`, so it points away from
 // the root on the source side, and toward the root on the sink side. `depth` was right when `stamp`
 // paths had been filled, and is only an estimate after that.
 type Node<Id: Stored> {
@@ -31,7 +31,7 @@ type Node<Id: Stored> {
   role: Role = :root,
   is_active: Bool,
   parent: Id = Id.store(0),
-  link: Id = Id.store(0),
+  tree_arc: Id = Id.store(0),
   depth: Id = Id.store(1),
   stamp: Int = 0,
 }
@@ -150,27 +150,27 @@ fn Forest.grow(edit self, edit network: Network<Id>, node: Size) -> Next {
 
     @spend(1)
     neighbor = network.arcs[arc].head.int()
-    link = if side == :source { arc } else { network.arcs[arc].twin.int() }
-    while network.arcs[link].room > 0 {
+    flow_arc = if side == :source { arc } else { network.arcs[arc].twin.int() }
+    while network.arcs[flow_arc].room > 0 {
       invariant network.is_flow_from(old network) and @can_grow(network)
       invariant @nodes[node].side == side and @is_no_further_back(network, old self, old network)
       invariant @overlooks_only(network, arc, (old network).end_arc(node))
       decreases @work_left(network)
 
       if @nodes[neighbor].side == side {
-        if @is_shortcut(neighbor, node) { @attach(neighbor, node, link) }
+        if @is_shortcut(neighbor, node) { @attach(neighbor, node, flow_arc) }
         break
       }
 
       if @nodes[neighbor].side == :free {
         // An estimate can drift above any true depth. Starting again keeps it from overflowing.
         if @nodes[node].depth.int() == Id.most { return :restart }
-        @attach(neighbor, node, link)
+        @attach(neighbor, node, flow_arc)
         @activate(neighbor)
         break
       }
 
-      @fill_path(edit network, link)
+      @fill_path(edit network, flow_arc)
       @adopt_orphans(network)
       if @nodes[node].side == :free or @is_out_of_steps() { return @next_by_steps() }
     }
@@ -186,14 +186,14 @@ fn Forest.is_shortcut(self, node: Size, parent: Size) -> Bool {
     and @nodes[node].depth.int() > @nodes[parent].depth.int()
 }
 
-fn Forest.attach(edit self, node: Size, parent: Size, link: Size) {
+fn Forest.attach(edit self, node: Size, parent: Size, tree_arc: Size) {
   Node { side, depth, stamp, .. } = @nodes[parent]
   @nodes[node] = Node {
     ..@nodes[node],
     side,
     role: :child,
     parent: Id.store(parent),
-    link: Id.store(link),
+    tree_arc: Id.store(tree_arc),
     depth: Id.store(depth.int() + 1),
     stamp,
   }
@@ -247,7 +247,7 @@ fn Forest.room_to_root(self, network: Network<Id>, start: Size) -> Int {
     invariant min(room, path_room(@nodes, network, node)) <= path_room(@nodes, network, start)
     decreases true_depth(@nodes, node)
 
-    room = min(room, network.arcs[@nodes[node].link.int()].room)
+    room = min(room, network.arcs[@nodes[node].tree_arc.int()].room)
     node = @nodes[node].parent.int()
   }
 
@@ -288,10 +288,10 @@ fn Forest.send_to_root(edit self, edit network: Network<Id>, start: Size, amount
 
     spec nodes_before = @nodes
     spec network_before = network
-    link = @nodes[node].link.int()
-    network.send(link, amount)
+    tree_arc = @nodes[node].tree_arc.int()
+    network.send(tree_arc, amount)
     @spend(1, cost)
-    if network.arcs[link].room == 0 {
+    if network.arcs[tree_arc].room == 0 {
       @nodes[node].role = :orphan
       @orphans.push_front(node)
     }
@@ -345,7 +345,7 @@ fn Forest.adopt(edit self, network: Network<Id>, orphan: Size) {
   claim stale_count(@nodes, @paths_filled) < stale_count(old @nodes, @paths_filled)
 
   (first, end) = (network.first_arc(orphan), network.end_arc(orphan))
-  var arc = @link_to_parent(network, orphan, @nodes[orphan].link.int()), best_depth = Id.most
+  var arc = @tree_arc_for(network, orphan, @nodes[orphan].tree_arc.int()), best_depth = Id.most
   for _ in first..end {
     invariant @is_adopting(network, orphan) and @nodes[orphan].is_orphan()
     invariant is_repair(old @nodes, @nodes, network)
@@ -360,21 +360,21 @@ fn Forest.adopt(edit self, network: Network<Id>, orphan: Size) {
     @spend(1)
     neighbor = network.arcs[arc].head.int()
     if @nodes[neighbor].side != @nodes[orphan].side { continue }
-    link = @link_to_parent(network, orphan, arc)
-    if network.arcs[link].room == 0 { continue }
+    tree_arc = @tree_arc_for(network, orphan, arc)
+    if network.arcs[tree_arc].room == 0 { continue }
     depth = @measure_depth(neighbor) else continue
     if depth >= best_depth { continue }
 
     best_depth = depth
     @nodes[orphan].parent = Id.store(neighbor)
-    @nodes[orphan].link = Id.store(link)
+    @nodes[orphan].tree_arc = Id.store(tree_arc)
     if depth < @nodes[orphan].depth.int() { break }
   }
 
   if best_depth == Id.most {
     @release(network, orphan)
   } else {
-    @attach(orphan, @nodes[orphan].parent.int(), @nodes[orphan].link.int())
+    @attach(orphan, @nodes[orphan].parent.int(), @nodes[orphan].tree_arc.int())
   }
 }
 
@@ -397,7 +397,7 @@ fn Forest.release(edit self, network: Network<Id>, orphan: Size) {
 
     neighbor = network.arcs[arc].head.int()
     if @nodes[neighbor].side != @nodes[orphan].side { continue }
-    if network.arcs[@link_to_parent(network, orphan, arc)].room > 0 { @activate(neighbor) }
+    if network.arcs[@tree_arc_for(network, orphan, arc)].room > 0 { @activate(neighbor) }
     if @nodes[neighbor].role == :child and @nodes[neighbor].parent.int() == orphan {
       @nodes[neighbor].role = :orphan
       @orphans.push_back(neighbor)
@@ -407,9 +407,9 @@ fn Forest.release(edit self, network: Network<Id>, orphan: Size) {
   @nodes[orphan].side = :free
 }
 
-// The link that a node would have if its parent were at the head of this arc of its own. Given the
-// link, it returns the arc.
-fn Forest.link_to_parent(self, network: Network<Id>, node: Size, arc: Size) -> Size {
+// The tree arc that a node would have if its parent were at the head of this arc of its own. Given
+// that tree arc, it returns the node's own.
+fn Forest.tree_arc_for(self, network: Network<Id>, node: Size, arc: Size) -> Size {
   if @nodes[node].side == :source { network.arcs[arc].twin.int() } else { arc }
 }
 

@@ -130,14 +130,14 @@ fn move_by_cut<Id: Stored>(
   claim is_network_for(problem, hubs, network)
   claim saves_most(problem, labels, offers, result.labels, result.most_saved)
 
-  load(problem, labels, offers, hubs, edit network)
-  spec loaded = network
+  encode(problem, labels, offers, hubs, edit network)
+  spec encoded = network
   switches = cut.source_side(edit network)
   moved =
     List.filled_by(labels.size, node => if switches[node] { offers[node] } else { labels[node] })
 
   spec choice = choice_of(problem, labels, offers, hubs)
-  proof flow_keeps_gains(choice, loaded, network)
+  proof flow_keeps_gains(choice, encoded, network)
   proof cut_is_best(choice, network, switches)
   most = most_saved(problem, labels, offers, hubs, network)
   proof best_set_is_proposed(problem, labels, offers, hubs, switches, most, moved)
@@ -155,7 +155,7 @@ fn added_fees(problem: Problem, before: [Int], after: [Int]) -> Int {
   added.sum()
 }
 
-fn load<Id: Stored>(
+fn encode<Id: Stored>(
   problem: Problem,
   labels: [Int],
   offers: [Int],
@@ -168,7 +168,7 @@ fn load<Id: Stored>(
   proved require is_network_for(problem, hubs, network)
   claim never panics
   claim is_network_for(problem, hubs, network)
-  claim is_loaded(choice, network) and network.imbalance() <= max_amount
+  claim is_encoded(choice, network) and network.imbalance() <= max_amount
 
   proof choice_has_parts(problem, labels, offers, hubs)
   for node in 0..labels.size + hubs.gains.size {
@@ -233,7 +233,7 @@ fn most_saved<Id: Stored>(
   spec choice = choice_of(problem, labels, offers, hubs)
 
   proved require can_offer(problem, labels, offers), hubs.fit(problem)
-  proved require is_loaded(choice, network), network.imbalance() <= max_amount
+  proved require is_encoded(choice, network), network.imbalance() <= max_amount
   claim never panics
   claim result == positive_sum(network.excess)
 

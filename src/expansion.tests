@@ -61,7 +61,7 @@ test "only a maximum flow vouches for a move" {
   problem = row()
   (labels, offers) = ([0, 0, 0], [1, 1, 1])
   var network = network_for<Narrow>(problem)
-  load(problem, labels, offers, Hubs {}, edit network)
+  encode(problem, labels, offers, Hubs {}, edit network)
   expect most_saved(problem, labels, offers, Hubs {}, network) == 6
 
   _ = cut.source_side(edit network)

@@ -5,11 +5,11 @@ import random
 import ./penalties { Penalties }
 import ./problem { Fee, Problem }
 
-pub data Link { from: Int, to: Int, weight: Int, table: Int }
+pub data Edge { from: Int, to: Int, weight: Int, table: Int }
 
 pub data Model {
   costs: List<List<Int>>,
-  links: List<Link>,
+  edges: List<Edge>,
   tables: List<List<List<Int>>>,
   pins: List<Int?>,
   fees: List<Fee> = [],
@@ -21,7 +21,7 @@ pub data Model {
 pub fn random_model(edit rng: random.Rng, node_count: Size, label_count: Size) -> Model {
   tables = List.filled_by(2, _ => random_table(edit rng, label_count))
   costs = List.filled_by(node_count, _ => List.filled_by(label_count, _ => rng.between(-4, 12)))
-  links = List.filled_by(rng.between(0, 3 * node_count), _ => Link {
+  edges = List.filled_by(rng.between(0, 3 * node_count), _ => Edge {
     from: rng.below(node_count),
     to: rng.below(node_count),
     weight: rng.below(4),
@@ -36,7 +36,7 @@ pub fn random_model(edit rng: random.Rng, node_count: Size, label_count: Size) -
   }
 
   fees = if rng.chance(0.3) { [] } else { random_fees(edit rng, node_count, label_count) }
-  var model = Model { costs, links, tables, pins, fees }
+  var model = Model { costs, edges, tables, pins, fees }
 
   // Half have nothing ruled out, and some have so little that their fees can still be saved.
   most = [0, 0, min(node_count, 4), node_count * label_count][rng.below(4)]
@@ -58,17 +58,17 @@ fn random_fees(edit rng: random.Rng, node_count: Size, label_count: Size) -> Lis
 
 // A picture, whose patches each favor one label. Its moves switch whole regions.
 pub fn random_picture(edit rng: random.Rng, width: Size, height: Size, label_count: Size) -> Model {
-  var picture = Model { ..random_model(edit rng, width * height, label_count), links: [] }
+  var picture = Model { ..random_model(edit rng, width * height, label_count), edges: [] }
   for to in 0..width * height {
     (x, y) = (to % width, to / width)
     picture.costs[to][(x / 5 + y / 4) % label_count] -= 4
     if rng.chance(0.9) { picture.pins[to] = none }
     if x > 0 {
-      picture.links.push(Link { from: to - 1, to, weight: rng.below(6), table: 0 })
+      picture.edges.push(Edge { from: to - 1, to, weight: rng.below(6), table: 0 })
     }
 
     if y > 0 {
-      picture.links.push(Link { from: to - width, to, weight: rng.below(6), table: 1 })
+      picture.edges.push(Edge { from: to - width, to, weight: rng.below(6), table: 1 })
     }
   }
 
@@ -93,8 +93,8 @@ pub fn Model.problem(self) -> Problem {
   for rows in @tables[1..] { _ = problem.add_table(Penalties.of(rows)) }
   for fee in @fees { _ = problem.add_fee(fee.labels, fee.amount) }
   for row in @costs { _ = problem.add_node(row) }
-  for link in @links {
-    problem.add_edge(link.from, link.to, link.weight, link.table)
+  for edge in @edges {
+    problem.add_edge(edge.from, edge.to, edge.weight, edge.table)
   }
 
   for node, pin in @pins {
@@ -125,8 +125,8 @@ pub fn Model.preferred_labels(self) -> List<Int> {
 pub fn Model.total(self, labels: [Int]) -> Int {
   var total = 0
   for node, label in labels { total += @costs[node][label] }
-  for link in @links {
-    total += link.weight * @tables[link.table][labels[link.from]][labels[link.to]]
+  for edge in @edges {
+    total += edge.weight * @tables[edge.table][labels[edge.from]][labels[edge.to]]
   }
 
   for fee in @fees {
@@ -141,8 +141,8 @@ pub fn Model.worst_case(self) -> i128 {
   var total: i128 = 0
   for fee in @fees { total += fee.amount }
   for row in @costs { total += row.map(cost => cost.abs()).max() else 0 }
-  for link in @links {
-    total += i128(link.weight) * (@tables[link.table].flat_map(row => row).max() else 0)
+  for edge in @edges {
+    total += i128(edge.weight) * (@tables[edge.table].flat_map(row => row).max() else 0)
   }
 
   total
@@ -163,7 +163,7 @@ pub fn Model.best_move_by_flow(self, labels: [Int], label: Int) -> List<Int> {
   nodes = List.filled_by(labels.size, node => node)
   var ends = List<(Int, Int)>(), capacities = List<u32>()
   var prices = List.filled_by(labels.size, node => @costs[node][label] - @costs[node][labels[node]])
-  for Link { from, to, weight, table } in @links {
+  for Edge { from, to, weight, table } in @edges {
     rows = @tables[table]
     (a, b) = (labels[from], labels[to])
     prices[from] += weight * (rows[label][b] - rows[a][b])

@@ -1,4 +1,4 @@
-// A flow network whose shape is fixed, so that one can be loaded again for each move.
+// A flow network whose shape is fixed, so that one can be used again for each move.
 
 part proofs/flow, proofs/wiring
 

@@ -1,5 +1,5 @@
 import random
-import ./model { Link, Model }
+import ./model { Model }
 
 fn two_nodes() -> Problem {
   var problem = Problem.new(Penalties.linear(3))
@@ -253,7 +253,7 @@ fn call_both(edit rng: random.Rng, edit problem: Problem, edit plain: Model) {
     1 => {
       (to, table) = (rng.below(plain.costs.size), rng.below(plain.tables.size))
       weight = unit * rng.below(4)
-      plain.links.push(Link { from: node, to, weight, table })
+      plain.edges.push(model.Edge { from: node, to, weight, table })
       problem.add_edge(node, to, weight, table)
     }
     2 => {

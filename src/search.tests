@@ -101,7 +101,7 @@ test "a solution doesn't depend on the order of the edges or the fees" (seed: u6
   var rng = random.new(seed)
   var plain = model.random_model(edit rng, 40, 4)
   first = solve(plain.problem())
-  rng.shuffle(edit plain.links)
+  rng.shuffle(edit plain.edges)
   rng.shuffle(edit plain.fees)
   second = solve(plain.problem())
   expect second.labels == first.labels and second.moves == first.moves
@@ -125,7 +125,7 @@ test "scaling a problem up to max_total changes no label" (seed: u64) {
 
   scale = max_total / max(Int(plain.worst_case()), 1)
   plain.costs = plain.costs.map(row => row.map(cost => cost * scale))
-  for edit link in plain.links { link.weight *= scale }
+  for edit edge in plain.edges { edge.weight *= scale }
   for edit fee in plain.fees { fee.amount *= scale }
 
   large = solve_from(plain.problem(), start)

@@ -45,30 +45,30 @@ spec fn fresh_are_exact<Id: Stored>(nodes: [Node<Id>], now: Int) -> Bool {
   }
 }
 
-// A child's link joins it to its parent, the way that flow goes on its side, and has room.
-spec fn are_linked<Id: Stored>(nodes: [Node<Id>], wires: [Wire], arcs: [Arc<Id>]) -> Bool {
+// A child's tree arc joins it to its parent, the way that flow goes on its side, and has room.
+spec fn have_tree_arcs<Id: Stored>(nodes: [Node<Id>], wires: [Wire], arcs: [Arc<Id>]) -> Bool {
   every at, node in nodes {
-    (node.link.int() == 0 or node.link.int() < wires.size)
+    (node.tree_arc.int() == 0 or node.tree_arc.int() < wires.size)
       and (not node.is_child()
-        or is_link(wires, arcs, node.side, at, node.parent.int(), node.link.int()))
+        or is_tree_arc(wires, arcs, node.side, at, node.parent.int(), node.tree_arc.int()))
   }
 }
 
-spec fn is_link<Id: Stored>(
+spec fn is_tree_arc<Id: Stored>(
   wires: [Wire],
   arcs: [Arc<Id>],
   side: Side,
   child: Int,
   parent: Int,
-  link: Size,
+  tree_arc: Size,
 ) -> Bool {
-  link < wires.size
-    and link < arcs.size
-    and arcs[link].room > 0
+  tree_arc < wires.size
+    and tree_arc < arcs.size
+    and arcs[tree_arc].room > 0
     and if side == :source {
-      wires[link].tail == parent and wires[link].head == child
+      wires[tree_arc].tail == parent and wires[tree_arc].head == child
     } else {
-      wires[link].tail == child and wires[link].head == parent
+      wires[tree_arc].tail == child and wires[tree_arc].head == parent
     }
 }
 
@@ -97,7 +97,7 @@ spec fn Forest.is_sound(self, network: Network<Id>) -> Bool {
   @paths_filled >= 0
     and roots_hold(@nodes, network.excess)
     and are_ordered(@nodes, @paths_filled)
-    and are_linked(@nodes, network.wires, network.arcs)
+    and have_tree_arcs(@nodes, network.wires, network.arcs)
     and lists_active(@active.items(), @nodes)
 }
 
@@ -141,14 +141,21 @@ spec fn Forest.is_whole(self, network: Network<Id>) -> Bool {
   @is_sound(network) and @orphans.size == 0 and every node in @nodes { not node.is_orphan() }
 }
 
-// Whether an orphan's `parent` and `link` name a fresh node that could take it in.
+// Whether an orphan's `parent` and `tree_arc` name a fresh node that could take it in.
 spec fn Forest.has_candidate(self, network: Network<Id>, orphan: Size) -> Bool {
   @nodes.get(orphan) is some(node)
     and @nodes.get(node.parent.int()) is some(parent)
     and parent.side == node.side
     and parent.stamp == @paths_filled
     and parent.depth.int() < Id.most
-    and is_link(network.wires, network.arcs, node.side, orphan, node.parent.int(), node.link.int())
+    and is_tree_arc(
+      network.wires,
+      network.arcs,
+      node.side,
+      orphan,
+      node.parent.int(),
+      node.tree_arc.int(),
+    )
 }
 
 // All that has changed is that some nodes have become orphans, or active.

@@ -1,4 +1,4 @@
-// The choice that a move loads into its network, and why its gains never overflow.
+// The choice that a move encodes in its network, and why its gains never overflow.
 
 part of expansion
 
@@ -54,7 +54,7 @@ spec fn Pair.is_within(self, limit: Int) -> Bool {
     and 0 <= @both <= limit
 }
 
-// The forward room that `load` gives an edge or a link.
+// The forward room that `encode` gives an edge or a link.
 spec fn first_room(problem: Problem, choice: Choice, index: Int) -> Int {
   if index < problem.edges.size and choice.pairs.get(index) is some(pair) {
     pair.room() / 2

@@ -24,7 +24,7 @@ spec fn Forest.is_new(self, excess: [Int]) -> Bool {
     and lists_active(@active.items(), @nodes)
     and every node in @nodes {
       node.role == :root
-        and node.link.int() == 0
+        and node.tree_arc.int() == 0
         and node.depth.int() == 1
         and node.stamp == 0
         and node.is_active == (node.side != :free)

@@ -8,7 +8,7 @@ spec fn path_room<Id: Stored>(nodes: [Node<Id>], network: Network<Id>, at: Size)
   decreases true_depth(nodes, at)
 
   if has_parent(nodes, nodes[at]) {
-    min(network.room(nodes[at].link.int()), path_room(nodes, network, nodes[at].parent.int()))
+    min(network.room(nodes[at].tree_arc.int()), path_room(nodes, network, nodes[at].parent.int()))
   } else {
     excess = network.excess.get(at) else 0
     max(excess, -excess)
@@ -32,7 +32,7 @@ proof fn path_is_untouched<Id: Stored>(
         and network.excess[at] == was.excess[at]
         and (not node.is_child()
           or (has_parent(before, node)
-            and network.room(node.link.int()) >= was.room(node.link.int())))
+            and network.room(node.tree_arc.int()) >= was.room(node.tree_arc.int())))
     }
   }
 

@@ -1,5 +1,5 @@
 // Why no set saves more than the cut, and why every set that ties with it has all of its nodes.
-// This holds for any choice that a network is loaded with, so it doesn't mention labels or fees.
+// This holds for any choice that a network encodes, so it doesn't mention labels or fees.
 //
 // A set saves exactly its gains less the room that leaves it. So it saves all the positive gains if
 // it has those, has no negative ones, and has no way out. The cut is the least such set.
@@ -53,7 +53,7 @@ spec fn Choice.has_room_for(self, rooms: [Int]) -> Bool {
   rooms.size == @pairs.size and every index, pair in @pairs { 0 <= rooms[index] <= pair.room() }
 }
 
-spec fn is_loaded<Id: Stored>(choice: Choice, network: Network<Id>) -> Bool {
+spec fn is_encoded<Id: Stored>(choice: Choice, network: Network<Id>) -> Bool {
   choice.is_valid()
     and network.is_for(choice.own.size, choice.ends())
     and choice.has_room_for(network.forward_rooms())
@@ -90,20 +90,20 @@ spec fn is_inside(set: [Bool], other: [Bool]) -> Bool {
 }
 
 // Sending flow moves excess just as changing the pairs' rooms moves gain.
-proof fn flow_keeps_gains<Id: Stored>(choice: Choice, loaded: Network<Id>, network: Network<Id>) {
-  require is_loaded(choice, loaded), network.is_flow_from(loaded)
-  claim is_loaded(choice, network)
+proof fn flow_keeps_gains<Id: Stored>(choice: Choice, encoded: Network<Id>, network: Network<Id>) {
+  require is_encoded(choice, encoded), network.is_flow_from(encoded)
+  claim is_encoded(choice, network)
 
   // No edge carries more than it has room for.
   networks.edges_hold_their_flow(network)
 
   gains = choice.gains(network.forward_rooms(), choice.pairs.size)
   prove every node, excess in network.excess { excess == gains[node] } by {
-    networks.held_by_edges(loaded, choice.ends(), node)
+    networks.held_by_edges(encoded, choice.ends(), node)
     networks.held_by_edges(network, choice.ends(), node)
     rooms_move_gain(
       choice,
-      loaded.forward_rooms(),
+      encoded.forward_rooms(),
       network.forward_rooms(),
       node,
       choice.pairs.size,
@@ -154,7 +154,7 @@ proof fn saving_is_exact(choice: Choice, rooms: [Int], set: [Bool], done: Int) {
 }
 
 proof fn saving_in_network<Id: Stored>(choice: Choice, network: Network<Id>, set: [Bool]) {
-  require is_loaded(choice, network), set.size == choice.own.size
+  require is_encoded(choice, network), set.size == choice.own.size
   claim choice.saving(set) <= gains_in(network.excess, set)
   claim (choice.saving(set) == gains_in(network.excess, set)) == network.has_no_way_out(set)
 
@@ -187,7 +187,7 @@ proof fn best_gains(gains: [Int], set: [Bool]) {
 }
 
 proof fn cut_is_best<Id: Stored>(choice: Choice, network: Network<Id>, switches: [Bool]) {
-  require is_loaded(choice, network), cut.is_least_cut(network, switches)
+  require is_encoded(choice, network), cut.is_least_cut(network, switches)
 
   spec most = positive_sum(network.excess)
   claim choice.is_least_best(switches, most)
