@@ -51,20 +51,19 @@ test "a move is the same with wide numbers" (seed: u64) {
   var rng = random.new(seed)
   plain = model.random_model(edit rng, rng.between(0, 40), 4)
   (problem, labels) = (plain.problem(), plain.random_start(edit rng))
-  offers = plain.pins.map(pin => pin else 0)
-  hubs = Hubs.new(problem, labels, offers)
-  expect move_by_new_network<Wide>(problem, labels, offers, hubs)
-    == move_by_new_network<Narrow>(problem, labels, offers, hubs)
+  move = Expansion.new(problem, labels, 0)
+  expect move.cut_in_new_network<Wide>() == move.cut_in_new_network<Narrow>()
 }
 
 test "only a maximum flow vouches for a move" {
   problem = row()
-  (labels, offers) = ([0, 0, 0], [1, 1, 1])
-  var network = network_for<Narrow>(problem)
-  encode(problem, labels, offers, Hubs {}, edit network)
-  expect most_saved(problem, labels, offers, Hubs {}, network) == 6
+  labels = [0, 0, 0]
+  move = Expansion.new(problem, labels, 1)
+  var network = network_for(problem)
+  move.encode(edit network)
+  expect move.most_saved(network) == 6
 
   _ = cut.source_side(edit network)
-  expect most_saved(problem, labels, offers, Hubs {}, network) == 1
+  expect move.most_saved(network) == 1
   expect problem.total([1, 1, 0]) == 5 and problem.total(labels) == 6
 }

@@ -8,22 +8,31 @@
 import ./network { are_nodes, total_size }
 import ./problem as problems { Problem }
 
-// The hubs are numbered after the problem's nodes, first the labels' and then the fees'. A link is
-// `(node, hub)`, and a set that has the hub has to have that node too.
-internal data Hubs { gains: List<Int> = [], links: List<(Size, Size)> = [] }
+// `gains` has the labels' hubs and then the fees'. A link is `(node, hub)`, by their numbers in the
+// network, and a set that has the hub has to have that node too.
+internal data Hubs { gains: List<Int>, links: List<(Size, Size)> }
+
+// In the network, the hubs come after the problem's own nodes, and the links after its own edges.
+
+fn label_hub(problem: Problem, label: Int) -> Size { problem.node_count + label }
+
+fn fee_hub(problem: Problem, fee: Size) -> Size { problem.node_count + problem.label_count() + fee }
+
+// A hub's place in `gains`.
+internal fn hub_index(problem: Problem, hub: Size) -> Int { hub - problem.node_count }
+
+internal fn link_edge(problem: Problem, link: Size) -> Size { problem.edges.size + link }
 
 // There are no hubs unless taking all of the offers would save some fee.
-internal fn Hubs.new(problem: Problem, labels: [Int], offers: [Int]) -> Hubs {
+internal fn Hubs.of(problem: Problem, labels: [Int], offers: [Int]) -> Hubs? {
   proved require problem.is_labeling(labels), problem.is_labeling(offers)
   claim never panics
-  claim result.are_for(problem, labels, offers)
-  claim if result.gains.is_empty() { result == Hubs {} }
+  claim are_hubs_for(problem, labels, offers, result)
 
   savings = problem.savings(labels, offers)
   proof problems.fee_sums_fit(problem, savings)
-  if savings.all(saving => saving == 0) { return Hubs {} }
+  if savings.all(saving => saving == 0) { return none }
 
-  first_hub = problem.node_count
   var links = List<(Size, Size)>(), is_linked = List.filled(problem.label_count(), false)
   for index, fee in problem.fees {
     invariant every link in links { is_link(problem, labels, link) }
@@ -40,7 +49,7 @@ internal fn Hubs.new(problem: Problem, labels: [Int], offers: [Int]) -> Hubs {
 
       invariant links_fee(problem, links, is_linked, index, fee.labels[..at])
 
-      links.push((first_hub + label, first_hub + problem.label_count() + index))
+      links.push((label_hub(problem, label), fee_hub(problem, index)))
       is_linked[label] = true
     }
   }
@@ -52,10 +61,10 @@ internal fn Hubs.new(problem: Problem, labels: [Int], offers: [Int]) -> Hubs {
     }
 
     invariant every done in 0..node {
-      not is_linked[labels[done]] or joins(links, done, first_hub + labels[done])
+      not is_linked[labels[done]] or joins(links, done, problem.node_count + labels[done])
     }
 
-    if is_linked[label] { links.push((node, first_hub + label)) }
+    if is_linked[label] { links.push((node, label_hub(problem, label))) }
   }
 
   spec all_savings = savings.sum()
@@ -70,22 +79,21 @@ internal spec fn first_fee_hub(problem: Problem) -> Int {
   problem.node_count + problem.label_count()
 }
 
-internal spec fn Hubs.are_for(self, problem: Problem, labels: [Int], offers: [Int]) -> Bool {
-  @fit(problem)
-    and @have_gains_for(problem, labels, offers)
-    and @have_links_for(problem, labels, offers)
+internal spec fn are_hubs_for(problem: Problem, labels: [Int], offers: [Int], hubs: Hubs?) -> Bool {
+  match hubs {
+    none => every fee in problem.fees { fee.saved(labels, offers) == 0 }
+    some(added) => added.fit(problem)
+      and added.have_gains_for(problem, labels, offers)
+      and added.have_links_for(problem, labels, offers)
+  }
 }
 
-internal spec fn Hubs.fit(self, problem: Problem) -> Bool {
+spec fn Hubs.fit(self, problem: Problem) -> Bool {
   are_nodes(@links, problem.node_count + @gains.size)
     and total_size(@gains) <= problem.limit_of_fees()
 }
 
-internal spec fn Hubs.have_gains_for(self, problem: Problem, labels: [Int], offers: [Int]) -> Bool {
-  if @gains.is_empty() {
-    return every fee in problem.fees { fee.saved(labels, offers) == 0 }
-  }
-
+spec fn Hubs.have_gains_for(self, problem: Problem, labels: [Int], offers: [Int]) -> Bool {
   @gains.size == problem.label_count() + problem.fees.size
     and (every label in 0..problem.label_count() { @gains[label] == 0 })
     and every index, fee in problem.fees {
@@ -94,7 +102,7 @@ internal spec fn Hubs.have_gains_for(self, problem: Problem, labels: [Int], offe
 }
 
 // No link is a stray one, and each fee that could be saved is linked to all the nodes that pay it.
-internal spec fn Hubs.have_links_for(self, problem: Problem, labels: [Int], offers: [Int]) -> Bool {
+spec fn Hubs.have_links_for(self, problem: Problem, labels: [Int], offers: [Int]) -> Bool {
   (every link in @links { is_link(problem, labels, link) }) and every index, fee in problem.fees {
     every node, label in labels {
       if fee.saved(labels, offers) != 0 and fee.labels.has(label) {

@@ -4,7 +4,6 @@ part proofs/two_labels
 
 import ./expansion { is_move }
 import ./problem as problems { Breakdown, Problem, ProblemError, label_at }
-import ./stored { Narrow }
 
 // A label that was offered, the number of nodes that switched to it, and the total after that.
 pub data Move { label: Int, switched: Int, total: Int }
@@ -39,7 +38,7 @@ fn search(problem: Problem, take start: List<Int>) -> Solution {
 
   start_total = problem.total(start)
   var labels = start, total = start_total, moves = List<Move>()
-  var network = expansion.network_for<Narrow>(problem)
+  var network = expansion.network_for(problem)
 
   // The labels take turns. The last `settled` of them are known not to help any more.
   var label = 0, settled = 0

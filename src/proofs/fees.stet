@@ -15,39 +15,37 @@ spec fn takes(labels: [Int], offers: [Int], set: [Bool], mix: [Int]) -> Bool {
     }
 }
 
-spec fn keeps_links(hubs: Hubs, set: [Bool]) -> Bool {
-  every link in hubs.links { is_in(set, link.0) or not is_in(set, link.1) }
+spec fn keeps_links(links: [(Size, Size)], set: [Bool]) -> Bool {
+  every link in links { is_in(set, link.0) or not is_in(set, link.1) }
 }
 
 // The gains of the hubs that are in the set.
-spec fn hub_gains(problem: Problem, labels: [Int], offers: [Int], set: [Bool]) -> Int {
-  range_list(0, problem.fees.size).sum(index => hub_gain(problem, labels, offers, set, index))
+spec fn hub_gains_in(move: Expansion, set: [Bool]) -> Int {
+  range_list(0, move.problem.fees.size).sum(index => hub_gain_in(move, set, index))
 }
 
-spec fn hub_gain(problem: Problem, labels: [Int], offers: [Int], set: [Bool], index: Int) -> Int {
-  fee = problem.fees.get(index) else return 0
-  if is_in(set, first_fee_hub(problem) + index) { fee.saved(labels, offers) } else { 0 }
+spec fn hub_gain_in(move: Expansion, set: [Bool], index: Int) -> Int {
+  fee = move.problem.fees.get(index) else return 0
+  if is_in(set, first_fee_hub(move.problem) + index) {
+    fee.saved(move.labels, move.offers)
+  } else {
+    0
+  }
 }
 
 // The set that has each node that takes its offer, and each hub whose nodes all do.
-spec fn is_set_for(
-  problem: Problem,
-  labels: [Int],
-  offers: [Int],
-  mix: [Int],
-  set: [Bool],
-) -> Bool {
-  every at, has in set { has == belongs(problem, labels, offers, mix, at) }
+spec fn is_set_for(move: Expansion, mix: [Int], set: [Bool]) -> Bool {
+  every at, has in set { has == belongs(move, mix, at) }
 }
 
-spec fn belongs(problem: Problem, labels: [Int], offers: [Int], mix: [Int], at: Int) -> Bool {
-  if at < problem.node_count { return label_at(mix, at) == label_at(offers, at) }
-  if at < first_fee_hub(problem) {
-    return all_take(labels, offers, mix, at - problem.node_count)
+spec fn belongs(move: Expansion, mix: [Int], at: Int) -> Bool {
+  if at < move.problem.node_count { return label_at(mix, at) == label_at(move.offers, at) }
+  if at < first_fee_hub(move.problem) {
+    return all_take(move.labels, move.offers, mix, at - move.problem.node_count)
   }
 
-  problem.fees.get(at - first_fee_hub(problem)) is some(fee)
-    and every label in fee.labels { all_take(labels, offers, mix, label) }
+  move.problem.fees.get(at - first_fee_hub(move.problem)) is some(fee)
+    and every label in fee.labels { all_take(move.labels, move.offers, mix, label) }
 }
 
 spec fn all_take(labels: [Int], offers: [Int], mix: [Int], label: Int) -> Bool {
@@ -82,56 +80,50 @@ spec fn later_gain(gains: [Int], set: [Bool], first: Int, at: Int) -> Int {
   if is_in(set, first + at) { gains.get(at) else 0 } else { 0 }
 }
 
-proof fn own_gains_of_set(problem: Problem, labels: [Int], offers: [Int], hubs: Hubs, set: [Bool]) {
-  require hubs.have_gains_for(problem, labels, offers)
+proof fn own_gains_of_set(move: Expansion, set: [Bool]) {
+  spec own = own_gains(move)
+  claim gains_in(own + move.hub_gains(), set) == gains_in(own, set) + hub_gains_in(move, set)
 
-  spec own = own_gains(problem, labels, offers)
-  claim gains_in(own + hubs.gains, set)
-    == gains_in(own, set) + hub_gains(problem, labels, offers, set)
-
-  if hubs.gains.is_empty() {
-    prove hub_gains(problem, labels, offers, set) == 0
-    prove own + hubs.gains == own
+  if move.hub_gains().is_empty() {
+    prove hub_gains_in(move, set) == 0
+    prove own + move.hub_gains() == own
   } else {
-    (zeros, savings) = (hubs.gains[..problem.label_count()], hubs.gains[problem.label_count()..])
-    prove own + hubs.gains == (own + zeros) + savings
+    (zeros, savings) = (
+      move.hub_gains()[..move.problem.label_count()],
+      move.hub_gains()[move.problem.label_count()..],
+    )
+    prove own + move.hub_gains() == (own + zeros) + savings
     prove gains_in(own + zeros, set) == gains_in(own, set) by {
       gains_in_join(own, zeros, set, zeros.size)
     }
 
     gains_in_join(own + zeros, savings, set, savings.size)
     sum_same(
-      range_list(0, problem.fees.size),
+      range_list(0, move.problem.fees.size),
       at => later_gain(savings, set, (own + zeros).size, at),
-      index => hub_gain(problem, labels, offers, set, index),
+      index => hub_gain_in(move, set, index),
     )
   }
 }
 
-proof fn nodes_and_edges_save(
-  problem: Problem,
-  labels: [Int],
-  offers: [Int],
-  set: [Bool],
-  mix: [Int],
-) {
-  require labels.size == problem.node_count, takes(labels, offers, set, mix)
-  claim problem.total_before_fees(labels) - problem.total_before_fees(mix)
-    == gains_in(own_gains(problem, labels, offers), set)
-      + problem.edges.sum(edge => edge_pair(problem, labels, offers, edge).saving(set))
+proof fn nodes_and_edges_save(move: Expansion, set: [Bool], mix: [Int]) {
+  require takes(move.labels, move.offers, set, mix)
+  claim move.problem.total_before_fees(move.labels) - move.problem.total_before_fees(mix)
+    == gains_in(own_gains(move), set)
+      + move.problem.edges.sum(edge => edge_pair(move, edge).saving(set))
 
   sum_of_differences(
-    range_list(0, problem.node_count),
-    node => problem.cost(node, label_at(labels, node)),
-    node => problem.cost(node, label_at(mix, node)),
-    node => gain_in(own_gains(problem, labels, offers), set, node),
+    range_list(0, move.problem.node_count),
+    node => move.problem.cost(node, label_at(move.labels, node)),
+    node => move.problem.cost(node, label_at(mix, node)),
+    node => gain_in(own_gains(move), set, node),
   )
 
   sum_of_differences(
-    problem.edges,
-    edge => problem.penalty_under(edge, labels),
-    edge => problem.penalty_under(edge, mix),
-    edge => edge_pair(problem, labels, offers, edge).saving(set),
+    move.problem.edges,
+    edge => move.problem.penalty_under(edge, move.labels),
+    edge => move.problem.penalty_under(edge, mix),
+    edge => edge_pair(move, edge).saving(set),
   )
 }
 
@@ -144,149 +136,101 @@ spec fn link_savings(links: [(Size, Size)], set: [Bool]) -> Int {
   links.sum(link => link_pair(link).saving(set))
 }
 
-proof fn broken_links_cost(hubs: Hubs, set: [Bool]) {
-  claim if keeps_links(hubs, set) {
-    link_savings(hubs.links, set) == 0
+proof fn broken_links_cost(links: [(Size, Size)], set: [Bool]) {
+  claim if keeps_links(links, set) {
+    link_savings(links, set) == 0
   } else {
-    link_savings(hubs.links, set) <= -max_amount
+    link_savings(links, set) <= -max_amount
   }
 }
 
-proof fn saving_of_set(
-  problem: Problem,
-  labels: [Int],
-  offers: [Int],
-  hubs: Hubs,
-  set: [Bool],
-  mix: [Int],
-) {
-  require hubs.have_gains_for(problem, labels, offers)
-  require labels.size == problem.node_count, takes(labels, offers, set, mix)
+proof fn saving_of_set(move: Expansion, set: [Bool], mix: [Int]) {
+  require takes(move.labels, move.offers, set, mix)
 
-  spec choice = choice_of(problem, labels, offers, hubs)
+  spec choice = choice_of(move)
   claim choice.saving(set)
-    == problem.total_before_fees(labels)
-      - problem.total_before_fees(mix)
-      + hub_gains(problem, labels, offers, set)
-      + link_savings(hubs.links, set)
+    == move.problem.total_before_fees(move.labels)
+      - move.problem.total_before_fees(mix)
+      + hub_gains_in(move, set)
+      + link_savings(move.links(), set)
 
-  own_gains_of_set(problem, labels, offers, hubs, set)
-  nodes_and_edges_save(problem, labels, offers, set, mix)
+  own_gains_of_set(move, set)
+  nodes_and_edges_save(move, set, mix)
 }
 
-proof fn hubs_are_limited(problem: Problem, labels: [Int], offers: [Int], set: [Bool]) {
-  claim hub_gains(problem, labels, offers, set) <= max_total
+proof fn hubs_are_limited(move: Expansion, set: [Bool]) {
+  claim hub_gains_in(move, set) <= max_total
 
-  prove hub_gains(problem, labels, offers, set) <= problem.limit_of_fees()
+  prove hub_gains_in(move, set) <= move.problem.limit_of_fees()
 
-  problems.limits_fit(problem, 0, 0)
+  problems.limits_fit(move.problem, 0, 0)
 }
 
-proof fn hubs_are_earned(
-  problem: Problem,
-  labels: [Int],
-  offers: [Int],
-  hubs: Hubs,
-  set: [Bool],
-  mix: [Int],
-) {
-  require hubs.have_links_for(problem, labels, offers)
-  require takes(labels, offers, set, mix), keeps_links(hubs, set)
-  claim hub_gains(problem, labels, offers, set) <= problem.fees_saved(labels, mix)
+proof fn hubs_are_earned(move: Expansion, set: [Bool], mix: [Int]) {
+  require takes(move.labels, move.offers, set, mix), keeps_links(move.links(), set)
+  claim hub_gains_in(move, set) <= move.problem.fees_saved(move.labels, mix)
 
-  prove every index, fee in problem.fees {
-    hub_gain(problem, labels, offers, set, index) <= fee.saved(labels, mix)
+  prove every index, fee in move.problem.fees {
+    hub_gain_in(move, set, index) <= fee.saved(move.labels, mix)
   }
 }
 
-proof fn savings_have_hubs(
-  problem: Problem,
-  labels: [Int],
-  offers: [Int],
-  hubs: Hubs,
-  set: [Bool],
-  mix: [Int],
-) {
-  require can_offer(problem, labels, offers), hubs.have_gains_for(problem, labels, offers)
-  require set.size == problem.node_count + hubs.gains.size
-  require is_mix(labels, offers, mix), is_set_for(problem, labels, offers, mix, set)
-  claim hub_gains(problem, labels, offers, set) >= problem.fees_saved(labels, mix)
+proof fn savings_have_hubs(move: Expansion, set: [Bool], mix: [Int]) {
+  require set.size == move.problem.node_count + move.hub_gains().size
+  require is_mix(move.labels, move.offers, mix), is_set_for(move, mix, set)
+  claim hub_gains_in(move, set) >= move.problem.fees_saved(move.labels, mix)
 
-  prove every index, fee in problem.fees {
-    hub_gain(problem, labels, offers, set, index) >= fee.saved(labels, mix)
+  prove every index, fee in move.problem.fees {
+    hub_gain_in(move, set, index) >= fee.saved(move.labels, mix)
   }
 }
 
-proof fn its_set_keeps_links(
-  problem: Problem,
-  labels: [Int],
-  offers: [Int],
-  hubs: Hubs,
-  set: [Bool],
-  mix: [Int],
-) {
-  require problem.is_labeling(labels), hubs.have_links_for(problem, labels, offers)
-  require is_set_for(problem, labels, offers, mix, set)
-  claim keeps_links(hubs, set)
+proof fn its_set_keeps_links(move: Expansion, set: [Bool], mix: [Int]) {
+  require is_set_for(move, mix, set)
+  claim keeps_links(move.links(), set)
 }
 
-proof fn no_move_saves_more(
-  problem: Problem,
-  labels: [Int],
-  offers: [Int],
-  hubs: Hubs,
-  switches: [Bool],
-  most: Int,
-  mix: [Int],
-) {
-  spec choice = choice_of(problem, labels, offers, hubs)
+proof fn no_move_saves_more(move: Expansion, switches: [Bool], most: Int, mix: [Int]) {
+  spec choice = choice_of(move)
 
-  require can_offer(problem, labels, offers), hubs.are_for(problem, labels, offers)
-  require choice.is_least_best(switches, most), is_mix(labels, offers, mix)
+  require choice.is_least_best(switches, most), is_mix(move.labels, move.offers, mix)
 
-  claim gross_saving(problem, labels, mix) <= most
-  claim if gross_saving(problem, labels, mix) == most {
-    every node, given in mix { given == offers[node] or not switches[node] }
+  claim gross_saving(move.problem, move.labels, mix) <= most
+  claim if gross_saving(move.problem, move.labels, mix) == most {
+    every node, given in mix { given == move.offers[node] or not switches[node] }
   }
 
-  set = range_list(0, switches.size).map(at => belongs(problem, labels, offers, mix, at))
-  prove choice.saving(set) >= gross_saving(problem, labels, mix) by {
-    unfold gross_saving(problem, labels, mix)
-    saving_of_set(problem, labels, offers, hubs, set, mix)
-    savings_have_hubs(problem, labels, offers, hubs, set, mix)
-    its_set_keeps_links(problem, labels, offers, hubs, set, mix)
+  set = range_list(0, switches.size).map(at => belongs(move, mix, at))
+  prove choice.saving(set) >= gross_saving(move.problem, move.labels, mix) by {
+    unfold gross_saving(move.problem, move.labels, mix)
+    saving_of_set(move, set, mix)
+    savings_have_hubs(move, set, mix)
+    its_set_keeps_links(move, set, mix)
   }
 }
 
-proof fn best_set_is_proposed(
-  problem: Problem,
-  labels: [Int],
-  offers: [Int],
-  hubs: Hubs,
-  switches: [Bool],
-  most: Int,
-  moved: [Int],
-) {
-  require can_offer(problem, labels, offers), hubs.are_for(problem, labels, offers)
-  require choice_of(problem, labels, offers, hubs).is_least_best(switches, most)
-  require takes(labels, offers, switches, moved)
-  claim saves_most(problem, labels, offers, moved, most)
+proof fn best_set_is_proposed(move: Expansion, switches: [Bool], most: Int, moved: [Int]) {
+  require choice_of(move).is_least_best(switches, most)
+  require takes(move.labels, move.offers, switches, moved)
+  claim saves_most(move, moved, most)
 
-  prove gross_saving(problem, labels, moved) == most by {
-    no_move_saves_more(problem, labels, offers, hubs, switches, most, moved)
-    saving_of_set(problem, labels, offers, hubs, switches, moved)
+  prove gross_saving(move.problem, move.labels, moved) == most by {
+    no_move_saves_more(move, switches, most, moved)
+    saving_of_set(move, switches, moved)
 
     // A broken link would cost more than all of the hubs gain.
-    broken_links_cost(hubs, switches)
-    hubs_are_limited(problem, labels, offers, switches)
-    prove problem.fees_saved(labels, moved) >= 0
-    hubs_are_earned(problem, labels, offers, hubs, switches, moved)
+    broken_links_cost(move.links(), switches)
+    hubs_are_limited(move, switches)
+    prove move.problem.fees_saved(move.labels, moved) >= 0
+    hubs_are_earned(move, switches, moved)
   }
 
   prove every other: List<Int> {
-    if is_mix(labels, offers, other) { is_no_better(problem, labels, moved, most, other) }
+    if is_mix(move.labels, move.offers, other) {
+      is_no_better(move.problem, move.labels, moved, most, other)
+    }
   } by {
-    no_move_saves_more(problem, labels, offers, hubs, switches, most, other)
+    no_move_saves_more(move, switches, most, other)
   }
 }
 
@@ -305,38 +249,27 @@ proof fn moves_add_the_same_fees(
   prove other.has(label)
 }
 
-proof fn proposal_or_nothing_is_best(
-  problem: Problem,
-  labels: [Int],
-  label: Int,
-  offers: [Int],
-  moved: [Int],
-  most: Int,
-) {
-  require problem.allows(labels), problem.has_label(label), offers.size == labels.size
-  require every node, offer in offers {
-    offer == if problem.can_take(node, label) { label } else { labels[node] }
-  }
+proof fn proposal_or_nothing_is_best(move: Expansion, label: Int, moved: [Int], most: Int) {
+  require move.problem.allows(move.labels), move.problem.has_label(label), move.is_to(label)
+  require saves_most(move, moved, most)
 
-  require saves_most(problem, labels, offers, moved, most)
-
-  spec helps = problem.exact_total(moved) < problem.exact_total(labels)
+  spec helps = move.problem.exact_total(moved) < move.problem.exact_total(move.labels)
   claim if helps {
-    is_best_move(problem, labels, label, moved)
+    is_best_move(move.problem, move.labels, label, moved)
   } else {
-    is_best_move(problem, labels, label, labels)
+    is_best_move(move.problem, move.labels, label, move.labels)
   }
 
-  prove is_move(problem, labels, label, moved)
+  prove is_move(move.problem, move.labels, label, moved)
   prove every other: List<Int> {
-    if is_move(problem, labels, label, other) and other != labels {
-      problem.exact_total(moved) <= problem.exact_total(other)
-        and (problem.exact_total(moved) < problem.exact_total(other)
-          or switches_no_more(labels, moved, other))
+    if is_move(move.problem, move.labels, label, other) and other != move.labels {
+      move.problem.exact_total(moved) <= move.problem.exact_total(other)
+        and (move.problem.exact_total(moved) < move.problem.exact_total(other)
+          or switches_no_more(move.labels, moved, other))
     }
   } by {
-    gross_is_net_and_fees(problem, labels, moved)
-    gross_is_net_and_fees(problem, labels, other)
-    moves_add_the_same_fees(problem, labels, label, moved, other)
+    gross_is_net_and_fees(move.problem, move.labels, moved)
+    gross_is_net_and_fees(move.problem, move.labels, other)
+    moves_add_the_same_fees(move.problem, move.labels, label, moved, other)
   }
 }

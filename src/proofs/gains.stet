@@ -2,12 +2,13 @@
 
 part of expansion
 
-spec fn own_gain(problem: Problem, labels: [Int], offers: [Int], node: Int) -> Int {
-  problem.cost(node, label_at(labels, node)) - problem.cost(node, label_at(offers, node))
+spec fn own_gain(move: Expansion, node: Int) -> Int {
+  move.problem.cost(node, label_at(move.labels, node))
+    - move.problem.cost(node, label_at(move.offers, node))
 }
 
-spec fn own_gains(problem: Problem, labels: [Int], offers: [Int]) -> [Int] {
-  range_list(0, problem.node_count).map(node => own_gain(problem, labels, offers, node))
+spec fn own_gains(move: Expansion) -> [Int] {
+  range_list(0, move.problem.node_count).map(node => own_gain(move, node))
 }
 
 // What an edge costs if its ends take their labels from two labelings.
@@ -15,7 +16,7 @@ spec fn price(problem: Problem, edge: Edge, at_from: [Int], at_to: [Int]) -> Int
   problem.penalty(edge, label_at(at_from, edge.from), label_at(at_to, edge.to))
 }
 
-spec fn edge_pair(problem: Problem, labels: [Int], offers: [Int], edge: Edge) -> Pair {
+spec fn edge_pair(move: Expansion, edge: Edge) -> Pair {
   opaque
 
   claim result.from == edge.from and result.to == edge.to
@@ -23,10 +24,10 @@ spec fn edge_pair(problem: Problem, labels: [Int], offers: [Int], edge: Edge) ->
   Pair {
     from: edge.from,
     to: edge.to,
-    neither: price(problem, edge, labels, labels),
-    only_from: price(problem, edge, offers, labels),
-    only_to: price(problem, edge, labels, offers),
-    both: price(problem, edge, offers, offers),
+    neither: price(move.problem, edge, move.labels, move.labels),
+    only_from: price(move.problem, edge, move.offers, move.labels),
+    only_to: price(move.problem, edge, move.labels, move.offers),
+    both: price(move.problem, edge, move.offers, move.offers),
   }
 }
 
@@ -34,16 +35,16 @@ spec fn link_pair(link: (Size, Size)) -> Pair {
   Pair { from: link.0, to: link.1, neither: 0, only_from: 0, only_to: max_amount, both: 0 }
 }
 
-spec fn choice_of(problem: Problem, labels: [Int], offers: [Int], hubs: Hubs) -> Choice {
+spec fn choice_of(move: Expansion) -> Choice {
   opaque
 
-  claim result.own.size == problem.node_count + hubs.gains.size
-  claim result.pairs.size == problem.edges.size + hubs.links.size
+  claim result.own.size == move.problem.node_count + move.hub_gains().size
+  claim result.pairs.size == move.problem.edges.size + move.links().size
 
   Choice {
-    own: own_gains(problem, labels, offers) + hubs.gains,
-    pairs: problem.edges.map(edge => edge_pair(problem, labels, offers, edge))
-      + hubs.links.map(link => link_pair(link)),
+    own: own_gains(move) + move.hub_gains(),
+    pairs: move.problem.edges.map(edge => edge_pair(move, edge))
+      + move.links().map(link => link_pair(link)),
   }
 }
 
@@ -77,45 +78,46 @@ spec fn can_offer(problem: Problem, labels: [Int], offers: [Int]) -> Bool {
   }
 }
 
-proof fn choice_has_parts(problem: Problem, labels: [Int], offers: [Int], hubs: Hubs) {
-  require hubs.fit(problem)
-
-  spec choice = choice_of(problem, labels, offers, hubs)
-  claim choice.is_valid() and choice.ends() == ends_of(problem, hubs)
+proof fn choice_has_parts(move: Expansion) {
+  spec choice = choice_of(move)
+  claim choice.is_valid() and choice.ends() == ends_of(move)
   claim every node, gain in choice.own {
     gain
-      == if node < problem.node_count {
-        own_gain(problem, labels, offers, node)
+      == if node < move.problem.node_count {
+        own_gain(move, node)
       } else {
-        hubs.gains[node - problem.node_count]
+        move.hub_gains()[node - move.problem.node_count]
       }
   }
 
   claim every index, pair in choice.pairs {
     pair
-      == if index < problem.edges.size {
-        edge_pair(problem, labels, offers, problem.edges[index])
+      == if index < move.problem.edges.size {
+        edge_pair(move, move.problem.edges[index])
       } else {
-        link_pair(hubs.links[index - problem.edges.size])
+        link_pair(move.links()[index - move.problem.edges.size])
       }
   }
 }
 
-proof fn first_rooms_fit(problem: Problem, labels: [Int], offers: [Int], hubs: Hubs) {
-  require can_offer(problem, labels, offers), hubs.fit(problem)
-  claim every index, pair in choice_of(problem, labels, offers, hubs).pairs {
-    pair.room() >= 0
-  } by {
-    if index < problem.edges.size { edge_has_room(problem, labels, offers, problem.edges[index]) }
+proof fn first_rooms_fit(move: Expansion) {
+  claim every index, pair in choice_of(move).pairs { pair.room() >= 0 } by {
+    if index < move.problem.edges.size { edge_has_room(move, move.problem.edges[index]) }
   }
 }
 
 // This is where the triangle inequality is needed.
-proof fn edge_has_room(problem: Problem, labels: [Int], offers: [Int], edge: Edge) {
-  require can_offer(problem, labels, offers), problem.edges.has(edge)
-  claim edge_pair(problem, labels, offers, edge).room() >= 0
+proof fn edge_has_room(move: Expansion, edge: Edge) {
+  require move.problem.edges.has(edge)
+  claim edge_pair(move, edge).room() >= 0
 
-  weight_keeps_triangles(problem, edge, labels[edge.from], offers[edge.from], labels[edge.to])
+  weight_keeps_triangles(
+    move.problem,
+    edge,
+    move.labels[edge.from],
+    move.offers[edge.from],
+    move.labels[edge.to],
+  )
 }
 
 proof fn weight_keeps_triangles(problem: Problem, edge: Edge, from: Int, via: Int, to: Int) {
@@ -125,50 +127,42 @@ proof fn weight_keeps_triangles(problem: Problem, edge: Edge, from: Int, via: In
     <= problem.penalty(edge, from, via) + problem.penalty(edge, via, to)
 }
 
-proof fn own_gain_is_limited(problem: Problem, labels: [Int], offers: [Int], node: Int) {
-  require problem.has_node(node)
+proof fn own_gain_is_limited(move: Expansion, node: Int) {
+  require move.problem.has_node(node)
 
-  spec limit = 2 * problem.node_limit(node)
-  claim -limit <= own_gain(problem, labels, offers, node) <= limit <= max_amount
+  spec limit = 2 * move.problem.node_limit(node)
+  claim -limit <= own_gain(move, node) <= limit <= max_amount
 
-  problems.limits_fit(problem, node + 1, 0)
+  problems.limits_fit(move.problem, node + 1, 0)
 }
 
-proof fn gains_are_limited(
-  problem: Problem,
-  labels: [Int],
-  offers: [Int],
-  hubs: Hubs,
-  rooms: [Int],
-  done: Int,
-) {
-  spec choice = choice_of(problem, labels, offers, hubs)
+proof fn gains_are_limited(move: Expansion, rooms: [Int], done: Int) {
+  spec choice = choice_of(move)
 
-  require hubs.fit(problem), choice.is_valid(), choice.has_room_for(rooms)
-  require 0 <= done <= problem.edges.size
+  require choice.is_valid(), choice.has_room_for(rooms)
+  require 0 <= done <= move.problem.edges.size
 
-  spec limit = problem.limit_of_nodes(problem.node_count)
-    + problem.limit_of_edges(done)
-    + problem.limit_of_fees()
+  spec limit = move.problem.limit_of_nodes(move.problem.node_count)
+    + move.problem.limit_of_edges(done)
+    + move.problem.limit_of_fees()
   claim total_size(choice.gains(rooms, done)) <= 2 * limit <= max_amount
 
-  problems.limits_fit(problem, problem.node_count, done)
+  problems.limits_fit(move.problem, move.problem.node_count, done)
   if done == 0 {
-    prove every node in 0..problem.node_count {
-      gain = own_gain(problem, labels, offers, node)
-      max(gain, -gain) <= 2 * problem.node_limit(node)
+    prove every node in 0..move.problem.node_count {
+      gain = own_gain(move, node)
+      max(gain, -gain) <= 2 * move.problem.node_limit(node)
     }
 
-    prove total_size(own_gains(problem, labels, offers))
-      <= 2 * problem.limit_of_nodes(problem.node_count)
+    prove total_size(own_gains(move)) <= 2 * move.problem.limit_of_nodes(move.problem.node_count)
   } else {
     // Each end's share lies between two differences of the edge's prices, so it's within its limit.
-    edge = problem.edges[done - 1]
-    prove choice.pairs[done - 1].is_within(edge.limit(problem.tables)) by {
-      choice_has_parts(problem, labels, offers, hubs)
+    edge = move.problem.edges[done - 1]
+    prove choice.pairs[done - 1].is_within(edge.limit(move.problem.tables)) by {
+      choice_has_parts(move)
     }
 
-    gains_are_limited(problem, labels, offers, hubs, rooms, done - 1)
+    gains_are_limited(move, rooms, done - 1)
   }
 }
 
