@@ -1,6 +1,47 @@
-// Why no sum of a problem's costs passes `max_total`.
+// The limit of 10^18: what counts toward it, and why no sum of a problem's costs passes it.
 
 part of problem
+
+// A problem is refused if its largest costs, penalties and fees could add up to more than this. It
+// leaves room for the differences and flows that a cut works out, so that none overflows an Int.
+pub const max_total = 1_000_000_000_000_000_000
+
+// The claims are written in terms of these definitions, which are never compiled.
+
+// What each node's largest cost, each edge's largest penalty and each fee add up to, ignoring
+// signs.
+pub spec fn Problem.worst_case(self) -> Int {
+  worst_case_of(@node_count, @costs, @edges, @tables, @fees)
+}
+
+spec fn worst_case_of(
+  node_count: Int,
+  costs: [List<Int>],
+  edges: [Edge],
+  tables: [Penalties],
+  fees: [Fee],
+) -> Int {
+  range_list(0, node_count).sum(node => largest_size(costs_of(costs, node)))
+    + edges.sum(edge => edge.limit(tables))
+    + fees.sum(fee => fee.amount)
+}
+
+pub spec fn Problem.node_limit(self, node: Int) -> Int { largest_size(costs_of(@costs, node)) }
+
+pub spec fn Edge.limit(self, tables: [Penalties]) -> Int {
+  if @table < tables.size { @weight * tables[@table].largest } else { 0 }
+}
+
+spec fn costs_of(costs: [List<Int>], node: Int) -> [Int] {
+  costs.map(column => column.get(node) else 0)
+}
+
+pub spec fn largest_size(costs: [Int]) -> Int {
+  claim result >= 0 and every cost in costs { -result <= cost <= result }
+
+  last = costs.last() else return 0
+  max(largest_size(costs[..costs.size - 1]), max(last, -last))
+}
 
 // These four add up the first `done` nodes or edges.
 
