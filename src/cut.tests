@@ -1,8 +1,7 @@
 import graph
 import random
+import ./network { Pipe, network_of, network_with, one_way }
 import ./stored { Narrow, Wide }
-
-data Pipe { from: Size, to: Size, forward: Int, backward: Int }
 
 // With the least patience, even a small network is often swept partway through.
 fn cut_of(excess: [Int], pipes: [Pipe], patience: Int = 1) -> List<Bool> {
@@ -12,9 +11,7 @@ fn cut_of(excess: [Int], pipes: [Pipe], patience: Int = 1) -> List<Bool> {
 }
 
 fn cut_with<Id: Stored>(excess: [Int], pipes: [Pipe], patience: Int) -> List<Bool> {
-  var network = Network<Id>.new(excess.size, pipes.map(pipe => (pipe.from, pipe.to)))
-  for node, amount in excess { network.set_excess(node, amount) }
-  for edge, pipe in pipes { network.set_room(edge, pipe.forward, pipe.backward) }
+  var network = network_with<Id>(excess, pipes)
   source_side(edit network, patience)
 }
 
@@ -51,10 +48,7 @@ test "a tie goes to the smaller set" {
 }
 
 test "the trees start again before an estimate of depth can overflow" {
-  var network = Network<Narrow>.new(2, [(0, 1)])
-  network.set_excess(0, 5)
-  network.set_room(0, 5, 0)
-
+  var network = network_of([5, 0], [one_way(0, 1, 5)])
   var forest = Forest<Narrow>.new(network.excess, 100)
   forest.paths_filled = 1
   forest.nodes[0].depth = Narrow.store(Narrow.most)
@@ -63,10 +57,7 @@ test "the trees start again before an estimate of depth can overflow" {
 
 // Node 2 loses its parent, and could hang from node 1 instead.
 test "an orphan doesn't look for a parent once the steps have run out" {
-  var network = Network<Narrow>.new(4, [(0, 2), (1, 2), (2, 3)])
-  for node, amount in [9, 9, 0, -9] { network.set_excess(node, amount) }
-  for edge, room in [1, 5, 5] { network.set_room(edge, room, 0) }
-
+  var network = network_of([9, 9, 0, -9], [one_way(0, 2, 1), one_way(1, 2, 5), one_way(2, 3, 5)])
   var forest = Forest<Narrow>.new(network.excess, 100)
   expect forest.grow(edit network, 0) == :keep_growing
   forest.fill_path(edit network, network.end_arc(2) - 1)

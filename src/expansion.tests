@@ -51,8 +51,10 @@ test "a move is the same with wide numbers" (seed: u64) {
   var rng = random.new(seed)
   plain = model.random_model(edit rng, rng.between(0, 40), 4)
   (problem, labels) = (plain.problem(), plain.random_start(edit rng))
-  move = Expansion.new(problem, labels, 0)
-  expect move.cut_in_new_network<Wide>() == move.cut_in_new_network<Narrow>()
+  for label in 0..4 {
+    move = Expansion.new(problem, labels, label)
+    expect move.cut_in_new_network<Wide>() == move.cut_in_new_network<Narrow>()
+  }
 }
 
 test "only a maximum flow vouches for a move" {

@@ -1,33 +1,27 @@
 import random
+import ./network { network_of, one_way }
 import ./stored { Narrow }
 
-// Joins each pair by an edge with this much room forward, and none backward.
-fn network_of(excess: [Int], ends: [(Size, Size)], room: Int) -> Network {
-  var network = Network.new(excess.size, ends)
-  for node, amount in excess { network.set_excess(node, amount) }
-  for edge in 0..ends.size { network.set_room(edge, room, 0) }
-  network
-}
-
 test "a load that no one route has room for is split among several" {
-  var network = network_of([9, 0, 0, -9], [(0, 1), (0, 2), (0, 3), (1, 3), (2, 3)], room: 3)
+  pipes = [(0, 1), (0, 2), (0, 3), (1, 3), (2, 3)].map(((from, to)) => one_way(from, to, 3))
+  var network = network_of([9, 0, 0, -9], pipes)
   _ = run(edit network, each(Sign.all))
   expect network.excess == [0, 0, 0, 0]
 }
 
 test "nothing moves against a one-way edge" {
-  var network = network_of([-4, 4], [(0, 1)], room: 9)
+  var network = network_of([-4, 4], [one_way(0, 1, 9)])
   expect run(edit network, each(Sign.all)) == :finished
   expect network.excess == [-4, 4]
 }
 
 test "one wave gathers all that's scattered along a chain, whichever its sign" {
-  ends = List.filled_by(99, node => (Size(node), Size(node + 1)))
+  pipes = List.filled_by(99, node => one_way(node, node + 1, 99))
   (sign, load) = each((Sign.positive, 1), (Sign.negative, -1))
   var excess = List.filled(100, load)
   excess[if load > 0 { 99 } else { 0 }] = -99 * load
 
-  var network = network_of(excess, ends, room: 99)
+  var network = network_of(excess, pipes)
   _ = run(edit network, sign)
   expect network.excess == List.filled(100, 0)
 }
@@ -40,7 +34,8 @@ test "a wave that says it's done has left no load with a way to go" (seed: u64) 
   ends = List.filled_by(rng.below(4 * count), _ => (Size(rng.below(count)), Size(rng.below(count))))
   sign = each(Sign.all)
 
-  var network = network_of(excess, ends, room: rng.between(1, 12))
+  room = rng.between(1, 12)
+  var network = network_of(excess, ends.map(((from, to)) => one_way(from, to, room)))
   while run(edit network, sign) == :gave_up {}
   expect Wave<Narrow>.new(network, sign).turns.is_empty()
 }
