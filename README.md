@@ -1,15 +1,18 @@
 # smoothlabels
-A Stet package that cleans up noisy guesses about pixels, parcels of land or sensor states. You give
-each node a cost for each label, and each edge a penalty for disagreement. You can also charge a fee
-for using a label at all, or rule out a label for one node. It returns a label for each node, and a
-breakdown of what those cost.
+This is a Stet package that cleans up noisy guesses about pixels, parcels of land or sensor states, by
+encouraging neighbors to agree. Each thing that you're guessing about is a *node*, each possible answer
+is a *label*, and an *edge* joins two neighbors. You give each node a cost for each label, and each
+edge a penalty for disagreement. The package returns a label for each node, and a breakdown of what
+those cost. You can also *pin* a node to a label, *rule out* a label for one node, or charge a *fee*
+for using a label at all.
 
-The method is alpha expansion. It takes one label at a time, and uses a minimum cut to choose the
-best set of nodes to switch to it, until no label helps. With two labels that's the true optimum.
-With more, a cheaper labeling may exist.
+The method is alpha expansion. Each *move* takes one label, and uses a minimum cut to choose the best
+set of nodes to switch to it. The search ends when no move helps. With two labels that's the true
+optimum. With more, a cheaper labeling may exist.
 
 ## Using it
-Add it to a program with `stet add PATH/TO/THIS/FOLDER local/smoothlabels`.
+Add the package to your program with `stet add PATH/TO/THIS/FOLDER local/smoothlabels`. Then put this
+in src/main.stet, and run it with `stet run src/main.stet`.
 
 ```stet
 import local/smoothlabels { Penalties, Problem }
@@ -19,33 +22,71 @@ fn main() {
   var problem = Problem.new(Penalties.uniform(2))
   for costs in [[0, 4], [3, 0], [0, 4], [6, 0], [6, 0]] { _ = problem.add_node(costs) }
 
-  // A change from one reading to the next costs 2, and the first is known to be off.
+  // A change from one reading to the next costs 2.
   for node in 1..5 { problem.add_edge(node - 1, node, weight: 2) }
-  problem.pin(0, 0)
 
   solution = smoothlabels.solve(problem)
   Console.print("{solution.labels} costs {solution.cost.total}")  // [0, 0, 0, 1, 1] costs 5
-
-  // A fee of 11 for having any reading "on" makes it cheaper to have none.
-  _ = problem.add_fee([1], 11)
-  with_fee = smoothlabels.solve(problem)
-  Console.print("{with_fee.labels} costs {with_fee.cost.total}")  // [0, 0, 0, 0, 0] costs 15
-
-  // If the last reading can't be "off", that fee has to be paid.
-  problem.rule_out(4, 0)
-  forced = smoothlabels.solve(problem)
-  Console.print("{forced.labels} costs {forced.cost.total}")  // [0, 0, 0, 1, 1] costs 16
 }
 ```
 
-demo/main.stet cleans up a map. Build it with `stet build demo/main.stet -o tmp/demo`, and run
-`tmp/demo`.
+The second reading was a blip, and overruling it costs 3. The change at the fourth is real, and keeping
+it costs 2.
 
+For a larger example, demo/main.stet cleans up a map. In this folder, build it with
+`stet build demo/main.stet -o tmp/demo`, and run `tmp/demo`.
+
+## What you can rely on
+**These are proved** for every problem, with or without fees, as long as memory and time don't run out.
+The calls that they name are described in the next section.
+- **You get an answer.** `solve`, `solve_from` and `expand` always end, with no panic and no overflow.
+  `solve` never fails, and the other two fail only on labels that don't fit the problem, break a pin
+  or are ruled out.
+- **Pinned nodes keep their labels.** Only `unpin` lets a pin go, and only the one that you name.
+- **No search or move gives a node a label that's ruled out for it.** Only `rule_out` and `allow`
+  change what's ruled out, and only for the node and the label that you name. Given a real node and
+  label, `allow` always succeeds, and `rule_out` is refused only for the node's last label or its pin.
+- **The total never rises.** `start_total` is the cost of your start, or of the preferred labels. The
+  `moves` lead from there to your result, and each has its step's real total and `switched` count.
+- **Each move switches a best set of the nodes that may take its label,** with the fees counted. If
+  several sets tie, it switches the smallest. When the search ends, no set of nodes could lower the
+  total by switching to one label that they may take.
+- **If the problem has just two labels, a search finds the cheapest labeling** that keeps the pins and
+  avoids what's ruled out. With more, its answer can cost far more than the cheapest, even if you've
+  ruled out all but two labels for each node.
+- **A breakdown is the exact cost of its labels,** and its parts add up to its total.
+- **Each fee is paid exactly once** if any node has any of its labels, and otherwise not at all.
+- **A table that breaks the triangle inequality is refused,** and the three labels that a refusal
+  names really do break it. Any other is accepted if it's square and not empty, agreement costs 0 and
+  nothing is negative. The ready-made tables hold what's described above.
+- **A problem holds just what you put in it,** and a refused call changes nothing. A valid node, edge or
+  fee is refused exactly when it would pass a limit, counting each table's true largest penalty.
+  Building a problem and pricing a labeling never panic, except that `Penalties.uniform` and `linear`
+  do if they're given a label count below 1 or a negative cap.
+
+Each cut is also checked against its flow as the search runs, and that check is proved to pass.
+
+**These are only tested.**
+- Speed isn't proved, since the proof that a search ends gives no useful bound on its time or memory.
+  The scripts in test/ and slow/ hold several hundred large problems with two labels to a time limit,
+  with fees and without.
+- Tests check the order in which labels take their turns, and that the search makes no more moves than
+  it needs to see that none helps.
+- Tests check which error a refused call gets, which of several broken triangles or ruled-out labels
+  is named, and the messages.
+- Tests check that a new problem starts with no fees, and that the limits are 10^18 and two billion.
+
+The tests compare whole searches with brute force on a few nodes, with the graph library's cuts on
+hundreds of nodes and up to nine labels, and with dynamic programming on a million nodes and two or
+five labels. The first two have random fees and ruled-out labels. Nothing near two billion nodes has
+been run.
+
+## The calls
 | Call | What it does |
 |-|-|
-| `Penalties.uniform(label_count)` | A table in which every disagreement costs 1. |
-| `Penalties.linear(label_count, cap)` | One in which it costs the difference between the labels, up to an optional cap. |
-| `Penalties.of(rows)` | Your own table, read as `rows[from][to]`. It needn't be symmetric. Agreement has to cost 0, and nothing may be negative. If going from one label to another costs more than going by way of a third, it fails with `:broken_triangle(Triangle { from, via, to })`. |
+| `Penalties.uniform(label_count)` | Makes a table in which every disagreement costs 1. |
+| `Penalties.linear(label_count, cap)` | Makes one in which it costs the difference between the labels, up to an optional cap. |
+| `Penalties.of(rows)` | Checks your own table, which is read as `rows[from][to]`. It needn't be symmetric. Agreement has to cost 0, and nothing may be negative. If going from one label to another costs more than going by way of a third, it fails with `:broken_triangle(Triangle { from, via, to })`. |
 | `Problem.new(penalties)` | Starts a problem. Nodes, edges and labels are numbered from 0. |
 | `problem.add_node(costs)` | Adds a node and returns its number. Costs are integers, and may be negative. |
 | `problem.add_edge(from, to, weight, table)` | Adds an edge, which costs its weight (1 by default) times its table's penalty. |
@@ -68,6 +109,23 @@ So that nothing overflows, a node, an edge or a fee is refused if the largest co
 ignoring signs, and all the fees would add up to more than 10^18. To force a label or forbid one, use
 `pin` or `rule_out` and not a huge cost. They use none of that limit, though a ruled-out label's cost
 still counts. A problem can have two billion nodes, as many edges, and any number of fees.
+
+## Pins, fees and ruling out
+These lines go at the end of the first example's `main`.
+
+```stet
+  // The first reading is known to be "off". A fee of 11 for having any reading "on" then makes it
+  // cheaper to have none.
+  problem.pin(0, 0)
+  _ = problem.add_fee([1], 11)
+  with_fee = smoothlabels.solve(problem)
+  Console.print("{with_fee.labels} costs {with_fee.cost.total}")  // [0, 0, 0, 0, 0] costs 15
+
+  // If the last reading can't be "off", that fee has to be paid.
+  problem.rule_out(4, 0)
+  forced = smoothlabels.solve(problem)
+  Console.print("{forced.labels} costs {forced.cost.total}")  // [0, 0, 0, 1, 1] costs 16
+```
 
 ## A fee that the search doesn't save
 With three or more labels, a move saves a fee only if one label takes over all of the fee's nodes.
@@ -194,47 +252,3 @@ fn main() {
   Console.print("{solve_within(problem, 10s)}")  // [0, 0, 0]
 }
 ```
-
-## What you can rely on
-**Proved,** for every problem, with or without fees, as long as memory and time don't run out:
-- **You get an answer.** `solve`, `solve_from` and `expand` always end, with no panic and no overflow.
-  `solve` never fails, and the other two fail only on labels that don't fit the problem, break a pin
-  or are ruled out.
-- **Pinned nodes keep their labels.** Only `unpin` lets a pin go, and only the one that you name.
-- **No search or move gives a node a label that's ruled out for it.** Only `rule_out` and `allow`
-  change what's ruled out, and only for the node and the label that you name. Given a real node and
-  label, `allow` always succeeds, and `rule_out` is refused only for the node's last label or its pin.
-- **The total never rises.** `start_total` is the cost of your start, or of the preferred labels. The
-  `moves` lead from there to your result, and each has its step's real total and `switched` count.
-- **Each move switches a best set of the nodes that may take its label,** with the fees counted. If
-  several sets tie, it switches the smallest. When the search ends, no set of nodes could lower the
-  total by switching to one label that they may take.
-- **If the problem has just two labels, a search finds the cheapest labeling** that keeps the pins and
-  avoids what's ruled out. With more, its answer can cost far more than the cheapest, even if you've
-  ruled out all but two labels for each node.
-- **A breakdown is the exact cost of its labels,** and its parts add up to its total.
-- **Each fee is paid exactly once** if any node has any of its labels, and otherwise not at all.
-- **A table that breaks the triangle inequality is refused,** and the three labels that a refusal
-  names really do break it. Any other is accepted if it's square and not empty, agreement costs 0 and
-  nothing is negative. The ready-made tables hold what's described above.
-- **A problem holds just what you put in it,** and a refused call changes nothing. A valid node, edge or
-  fee is refused exactly when it would pass a limit, counting each table's true largest penalty.
-  Building a problem and pricing a labeling never panic, except that `Penalties.uniform` and `linear`
-  do if they're given a label count below 1 or a negative cap.
-
-Each cut is also checked against its flow as the search runs, and that check is proved to pass.
-
-**Only tested:**
-- Speed. The proof that a search ends gives no useful bound on its time or memory. Several hundred
-  large problems with two labels are held to a time limit, with fees and without, in test/ and
-  slow/.
-- The order in which labels take their turns, and that the search makes no more moves than it needs
-  to see that none helps.
-- Which error a refused call gets, which of several broken triangles or ruled-out labels is named,
-  and the messages.
-- That a new problem starts with no fees, and that the limits are 10^18 and two billion.
-
-The tests compare whole searches with brute force on a few nodes, with the graph library's cuts on
-hundreds of nodes and up to nine labels, and with dynamic programming on a million nodes and two or
-five labels. The first two have random fees and ruled-out labels. Nothing near two billion nodes has
-been run.
