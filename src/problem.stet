@@ -50,7 +50,10 @@ pub type Problem {
   claim 0 <= @headroom <= max_total
     and @headroom == max_total - worst_case_of(@node_count, @costs, @edges, @tables, @fees)
   // Only `unpin` lets a pin go. This also covers the methods that are added later.
-  claim every method except [unpin] { loses_no_pin(old @pins, @pins) }
+  claim every method except [unpin] {
+    old @pins.size <= @pins.size
+      and every node, pin in old @pins { pin is none or @pins[node] == pin }
+  }
   claim every method except [rule_out, allow] { @ruled_out == old @ruled_out }
 
 pub fn Problem.label_count(self) -> Size { @costs.size }
@@ -79,7 +82,3 @@ pub spec fn Problem.is_labeling(self, labels: [Int]) -> Bool {
 }
 
 pub spec fn label_at(labels: [Int], node: Int) -> Int { labels.get(node) else -1 }
-
-spec fn loses_no_pin(before: [Int?], after: [Int?]) -> Bool {
-  before.size <= after.size and every node, pin in before { pin is none or after[node] == pin }
-}
