@@ -100,6 +100,7 @@ fn find_first_arcs(node_count: Size, ends: [(Size, Size)]) -> List<Size> {
 
   var first_arcs = List<Size>.filled(node_count + 1, 0)
   for edge, (from, to) in ends {
+    // Each node's arcs so far are counted in the place after its own.
     invariant every node, count in first_arcs {
       count == degree(ends[..edge], node - 1) and count <= 2 * edge
     }

@@ -46,6 +46,7 @@ pub fn Problem.add_node(edit self, costs: [Int]) -> Size fails ProblemError {
 
   var largest = 0
   for label, cost in costs {
+    // A node uses as much of the limit as its largest cost, ignoring signs.
     invariant largest == largest_size(costs[..label])
 
     if not -@headroom <= cost <= @headroom { fail :total_too_large }

@@ -202,7 +202,6 @@ proof fn no_move_saves_more(move: Expansion, switches: [Bool], most: Int, mix: [
 
   set = range_list(0, switches.size).map(at => belongs(move, mix, at))
   prove choice.saving(set) >= gross_saving(move.problem, move.labels, mix) by {
-    unfold gross_saving(move.problem, move.labels, mix)
     saving_of_set(move, set, mix)
     savings_have_hubs(move, set, mix)
     its_set_keeps_links(move, set, mix)
@@ -261,6 +260,8 @@ proof fn proposal_or_nothing_is_best(move: Expansion, label: Int, moved: [Int], 
   }
 
   prove is_move(move.problem, move.labels, label, moved)
+
+  // Compare the two by their savings before added fees. The other adds at least as many fees.
   prove every other: List<Int> {
     if is_move(move.problem, move.labels, label, other) and other != move.labels {
       move.problem.exact_total(moved) <= move.problem.exact_total(other)

@@ -173,6 +173,7 @@ proof fn all_are_placed(
   claim are_grouped(wires, first)
   claim are_numbered(wires, forward_arcs)
 
+  // Each node has used all of its places.
   prove every node in 0..first.size - 1 { next[node] == first[node + 1] } by {
     one_more_node(ends, node)
   }
